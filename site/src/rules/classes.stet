@@ -1,0 +1,82 @@
+// A school class, which carries what it has seen from one grade to the next.
+import ./calendar { Grade, Season }
+import ./plays { Play }
+import ./town { School }
+
+pub data Visit { play: Play, season: Season }
+
+// A class has no grade of its own. That's worked out from the year in which it `started` school,
+// so there's no end-of-year step at which its visits could be lost or left to the class below.
+pub type Class {
+  pub readonly school: School,
+  pub readonly letter: Char,
+  pub readonly started: u16,
+  pub readonly children: u8,
+  pub readonly visits: List<Visit>,
+}
+  // No class is ever brought to the same play twice.
+  claim every later in 0..@visits.size {
+    every earlier in 0..later { @visits[earlier].play != @visits[later].play }
+  }
+  // No class is ever brought to a play that it's too young or too old for.
+  claim every visit in @visits {
+    visit.play.youngest <= visit.season - @started + 1 <= visit.play.oldest
+  }
+
+pub fn Class.new(school: School, letter: Char, started: u16, children: u8) -> Class {
+  Class { school, letter, started, children, visits: [] }
+}
+
+// This is none before the class starts school, and after it leaves.
+pub fn Class.grade_in(self, season: Season) -> Grade? {
+  claim (result is not none) == (@started <= season < Int(@started) + calendar.top_grade)
+  claim if result is some(grade) { grade == season - @started + 1 }
+
+  Grade.of(season - @started + 1)
+}
+
+pub fn Class.is_right_age(self, play: Play, season: Season) -> Bool {
+  @grade_in(season) is some(grade) and play.suits(grade)
+}
+
+pub fn Class.saw_before(self, play: Play, season: Season) -> Bool {
+  @visits.any(visit => visit.play == play and visit.season < season)
+}
+
+pub fn Class.sees_in(self, play: Play, season: Season) -> Bool {
+  @visits.any(visit => visit.play == play and visit.season == season)
+}
+
+// Whether the class is a fresh audience for the play on the day that the season opens.
+pub fn Class.is_fresh(self, play: Play, season: Season) -> Bool {
+  spec is_of_age = play.youngest <= season - @started + 1 <= play.oldest
+  spec is_new_to_it = every visit in @visits { visit.play != play or visit.season >= season }
+  claim result == (is_of_age and is_new_to_it)
+
+  @is_right_age(play, season) and not @saw_before(play, season)
+}
+
+// Books the class to see the play. Returns false if its teacher would refuse.
+pub fn Class.book(edit self, play: Play, season: Season) -> Bool {
+  spec is_new_to_it = every visit in old @visits { visit.play != play }
+  claim result == (@is_right_age(play, season) and is_new_to_it)
+  claim @visits == if result { old @visits + [Visit { play, season }] } else { old @visits }
+  claim @school == old @school and @letter == old @letter
+  claim @started == old @started and @children == old @children
+
+  if not @is_right_age(play, season) or @visits.any(visit => visit.play == play) { return false }
+  @visits.push(Visit { play, season })
+  true
+}
+
+// However many grades a class moves up, a play that it has seen is never fresh to it again.
+pub proof fn history_is_kept(class: Class, play: Play, seen: Season, later: Season) {
+  require class.sees_in(play, seen) and later > seen
+  claim not class.is_fresh(play, later)
+}
+
+// Every class in the audience was a fresh one when the season opened.
+pub proof fn only_fresh_classes_come(class: Class, play: Play, season: Season) {
+  require class.sees_in(play, season)
+  claim class.is_fresh(play, season)
+}
