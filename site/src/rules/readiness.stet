@@ -1,0 +1,82 @@
+// Decides whether a resting play is ready to return, and which plays it would compete with.
+import ./audience { Audience }
+import ./calendar { Season }
+import ./classes { Class }
+import ./plays { Play }
+import ./program { Plan }
+
+// A play is ready when this share of the children of its age are a fresh audience.
+pub const ready_percent = 80
+
+pub fn is_ready(found: Audience) -> Bool {
+  require found.fresh.children >= 0 and found.seen.children >= 0
+  spec fresh = found.fresh.children
+  spec seen = found.seen.children
+  claim result == (fresh > 0 and fresh * 100 >= ready_percent * (fresh + seen))
+
+  // The director is never sent to an empty house, or one where over a fifth know the ending.
+  claim if result { fresh > 0 and seen * 4 <= fresh }
+
+  found.percent_fresh() >= ready_percent
+}
+
+fn is_ready_in(classes: [Class], play: Play, season: Season) -> Bool {
+  is_ready(audience.count(classes, [play], season))
+}
+
+// The first season after this one in which the play has a fresh enough audience.
+fn next_ready(classes: [Class], play: Play, season: Season) -> Season? {
+  claim if result is some(found) { found > season and is_ready_in(classes, play, found) }
+  claim every skipped in season + 1..(result else calendar.last_season + 1) {
+    not is_ready_in(classes, play, skipped)
+  }
+
+  for later in season + 1..=calendar.last_season {
+    if is_ready_in(classes, play, later) { return later }
+  }
+
+  none
+}
+
+pub type Verdict = on_stage | ready | resting(until: Season?) | before_premiere
+
+pub fn verdict(classes: [Class], plan: Plan, play: Play, season: Season) -> Verdict {
+  spec is_resting = not plan.stages(play, season) and plan.last_run([play], season) is not none
+  claim (result == :ready) == (is_resting and is_ready_in(classes, play, season))
+  claim (result is :resting(_)) == (is_resting and not is_ready_in(classes, play, season))
+  claim if result is :resting(until) { until == next_ready(classes, play, season) }
+
+  if plan.stages(play, season) { return :on_stage }
+  if plan.last_run([play], season) is none { return :before_premiere }
+  if is_ready_in(classes, play, season) { return :ready }
+  :resting(next_ready(classes, play, season))
+}
+
+// How one play stands in a season.
+pub data Outlook { key play: Play, audience: Audience, verdict: Verdict, last_run: Season? }
+
+// Every play's outlook, with the largest fresh audience first.
+pub fn outlooks(classes: [Class], plan: Plan, season: Season) -> List<Outlook> {
+  all = Play.all.map(play => Outlook {
+    play,
+    audience: audience.count(classes, [play], season),
+    verdict: verdict(classes, plan, play, season),
+    last_run: plan.last_run([play], season - 1),
+  })
+
+  all.sorted_by(outlook => -outlook.audience.fresh.children)
+}
+
+pub data Rival { key play: Play, shared_classes: Int }
+
+// The other plays that want classes from the pool of `plays`, with the closest rival first.
+pub fn rivals(classes: [Class], plays: [Play], season: Season) -> List<Rival> {
+  pool = audience.pool(classes, plays, season)
+  others = Play.all.filter(play => not plays.has(play))
+  all = others.map(play => Rival {
+    play,
+    shared_classes: pool.count(c => c.is_fresh(play, season)),
+  })
+
+  all.filter(rival => rival.shared_classes > 0).sorted_by(rival => -rival.shared_classes)
+}
