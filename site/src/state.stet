@@ -1,0 +1,39 @@
+// What the page knows. Only the focus is kept, and everything else is worked out from it.
+import router
+import ./rules/audience
+import ./rules/bookings
+import ./rules/calendar { Season }
+import ./rules/focus { Focus, in_district }
+import ./rules/plays { Play }
+import ./rules/program { Plan }
+import ./rules/readiness
+import ./rules/town { District }
+
+live record = bookings.invent_record()
+live current = Focus.read(name => router.query(name))
+
+pub live plan = Plan {}
+pub live chosen_plays = @current.plays
+pub live district = @current.district
+pub live season = @current.season
+
+pub live town_classes = bookings.forecast(@record, @plan)
+pub live classes = in_district(@town_classes, @district)
+pub live chosen_audience = audience.count(@classes, @chosen_plays, @season)
+pub live outlooks = readiness.outlooks(@classes, @plan, @season)
+
+fn show(next: Focus) {
+  if next != @current { router.step(next.address()) }
+}
+
+pub fn choose_plays(plays: [Play]) { show(Focus { ..@current, plays: plays.list() }) }
+
+pub fn choose_district(district: District?) { show(Focus { ..@current, district }) }
+
+pub fn choose_season(season: Season) { show(Focus { ..@current, season }) }
+
+pub fn set_play(play: Play, is_chosen: Bool) {
+  var next = copy @current
+  next.set_play(play, is_chosen)
+  show(next)
+}

@@ -1,0 +1,21 @@
+// Phrases that several views share.
+import ../rules/plays { Play }
+import ../rules/town { District }
+
+pub fn grades(play: Play) -> Text { "grades {play.youngest}–{play.oldest}" }
+
+pub fn children(count: Int) -> Text {
+  if count == 1 { "1 child" } else { "{count.with_commas()} children" }
+}
+
+pub fn classes(count: Int) -> Text { count.with_noun("class", "classes") }
+
+pub fn place(district: District?) -> Text { district?.title else "Loutkov" }
+
+pub fn selection(plays: [Play]) -> Text {
+  match plays {
+    [] => "no play"
+    [only] => only.title
+    else => "the {plays.size} chosen plays"
+  }
+}
