@@ -20,9 +20,11 @@
 }
 
 body { background: var(--paper); }
-h1, h2, h3 { margin: 0; }
+h1, h2, h3 { margin: 0; font-family: var(--font-heading); letter-spacing: 0; }
 
-.house { display: grid; grid-template-columns: 20.5rem minmax(0, 1fr); gap: 1.5rem; align-items: start; max-width: 96rem; margin: 0 auto; padding: 0 1.5rem 2rem 1rem; }
+.emblem { flex: none; width: var(--emblem-size, 2.1rem); }
+
+.house { display: grid; grid-template-columns: 21.5rem minmax(0, 1fr); gap: 1.5rem; align-items: start; max-width: 96rem; margin: 0 auto; padding: 0 1.5rem 2rem 1rem; }
 
 @media (width < 62rem) {
   .house { grid-template-columns: minmax(0, 1fr); gap: 0; padding-inline: 0.75rem; }

@@ -93,6 +93,11 @@ pub fn shared(classes: [Class], one: Play, other: Play, season: Season) -> Int {
   classes.count(class => class.is_fresh(one, season) and class.is_fresh(other, season))
 }
 
+// The classes that are fresh for more than one of the plays.
+pub fn contested(classes: [Class], plays: [Play], season: Season) -> Int {
+  classes.count(class => plays.count(play => class.is_fresh(play, season)) > 1)
+}
+
 // Two plays together have the classes of each, less one for every class that they share.
 pub proof fn shared_classes_count_once(classes: [Class], one: Play, other: Play, season: Season) {
   claim count(classes, [one, other], season).fresh.classes

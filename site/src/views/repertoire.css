@@ -12,6 +12,7 @@ li { display: flex; align-items: center; gap: 0.2rem; padding-right: 0.6rem; bor
 li:hover { background: var(--wash); }
 li.chosen { background: var(--sheet); box-shadow: 0 0 0 1.5px var(--gold); }
 li button { display: grid; flex: 1; grid-template: "head title share" "head note meter" / auto 1fr 2.4rem; gap: 0 0.5rem; align-items: center; min-width: 0; padding: 0.3rem 0.45rem; background: none; text-align: start; }
+li :global(.emblem) { grid-area: head; }
 .title { grid-area: title; font-size: 0.88rem; font-weight: 600; line-height: 1.25; }
 .note { grid-area: note; color: var(--muted-foreground); font-size: 0.76rem; }
 .share { grid-area: share; color: var(--tone); font-size: 0.82rem; font-weight: 700; text-align: end; }

@@ -2,6 +2,7 @@
 import ../rules/calendar
 import ../rules/readiness { Outlook, Verdict }
 import ../state
+import ./heads { Emblem }
 import ./words
 
 table Group       | title: Str {
@@ -47,6 +48,7 @@ view PlayRow(outlook: Outlook) {
 
   <li class.chosen={@is_chosen} data-play={@play.name}>
     <button class="plain" aria-label="Show {@play.title}" on.click={state.choose_plays([@play])}>
+      <Emblem play={@play}/>
       <span class="title">{@play.title}</span>
       <small class="note">"{words.grades(@play)} · {note(outlook)}"</small>
       <span class="share">"{percent}%"</span>

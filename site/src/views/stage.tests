@@ -1,0 +1,61 @@
+import test_tabs { BrowserTab, css, open_tab, role }
+import ../model
+import ../rules/plays { Play }
+
+with test_tabs
+
+fn said(tab: BrowserTab) -> List<Text> { tab.texts(css(".verdict h2, .verdict .detail")) }
+
+test "one play's verdict gives its fresh audience in the district" {
+  tab = open_tab("/?plays=golem&district=estate")
+  all = model.at_school(2027, district: :estate)
+  fresh = model.children(all, p => p.is_fresh([:golem]))
+  of_age = model.children(all, p => p.is_of_age([:golem]))
+  expect said(tab)[1]
+    == "At the start of 2027/28, it's new to {fresh} of the {of_age} children of its age in Sídliště. Its previous season: 2025/26."
+  expect tab.texts(css(".figures dd")).last()
+    == "{all.count(p => p.is_of_age([:golem]) and p.has_seen.has(:golem))}"
+}
+
+test "the headline follows a play through its life" {
+  tab = open_tab("/?plays=robots")
+  for (season, headline) in [
+    ("2015/16", "R.U.R. has yet to premiere"),
+    ("2016/17", "R.U.R. is on stage"),
+    ("2017/18", "R.U.R. should rest until 2019/20"),
+    ("2019/20", "R.U.R. is ready to return"),
+  ] {
+    tab.type("Season", season)
+    expect said(tab)[0] == headline
+  }
+}
+
+test "several plays count each class once, and say what adding them up would give" {
+  plays: List<Play> = [:kasparek, :devil, :golem]
+  tab = open_tab("/?plays=kasparek.devil.golem&season=2018")
+  all = model.at_school(2018)
+  pool = model.children(all, p => p.is_fresh(plays)).with_commas()
+  added_up = plays.sum(play => model.children(all, p => p.is_fresh([play]))).with_commas()
+  contested = all.count(p => plays.count(play => p.is_fresh([play])) > 1)
+  expect said(tab) == [
+    "3 plays are fresh to {pool} children between them",
+    "They compete for {contested} classes. Each of those is counted once here, where adding up the plays would promise {added_up} children.",
+  ]
+  expect tab.texts(css(".figures dd")) == [
+    "{model.percent_fresh(all, plays)}%",
+    "{all.count(p => p.is_fresh(plays))}",
+    "{all.count(p => p.comes(plays))}",
+  ]
+  expect tab.count(css(".marionette")) == 3 and tab.is_visible(role(:img, "Puppet for The Golem"))
+}
+
+test "plays for different ages don't compete" {
+  tab = open_tab("/?plays=fox.faust")
+  expect said(tab)[1] == "No class is fresh for more than one of them, so they don't compete."
+}
+
+test "unticking the last play empties the stage" {
+  tab = open_tab("/")
+  tab.click("Include Kate and the Devil")
+  expect said(tab)[0] == "The stage is empty" and tab.count(css(".marionette")) == 0
+}
