@@ -1,7 +1,9 @@
 // A dashboard for a puppet theater, which shows when each play has a fresh audience again.
 import site
+import widgets/tooltips
 import ./views/repertoire { Repertoire }
 import ./views/stage { Stage }
+import ./views/timeline { Timeline }
 import ./views/toolbar { Toolbar }
 
 const config = site.Config { base: "./" }
@@ -10,6 +12,10 @@ view Page() {
   <Stage/>
   <div class="house">
     <Repertoire/>
-    <main><Toolbar/></main>
+    <main>
+      <Toolbar/>
+      <Timeline/>
+    </main>
   </div>
+  <tooltips.Tooltips/>
 }

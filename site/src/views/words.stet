@@ -1,4 +1,5 @@
 // Phrases that several views share.
+import ../rules/calendar { Season }
 import ../rules/plays { Play }
 import ../rules/town { District }
 
@@ -18,4 +19,10 @@ pub fn selection(plays: [Play]) -> Text {
     [only] => only.title
     else => "the {plays.size} chosen plays"
   }
+}
+
+pub fn short_season(season: Season) -> Text { calendar.label(season)[2..] }
+
+pub fn came(season: Season) -> Str {
+  if calendar.is_ahead(season) { "expected" } else { "came" }
 }

@@ -1,0 +1,51 @@
+import test_tabs { BrowserTab, css, open_tab }
+import ../model { Pupils }
+import ../rules/plays { Play }
+
+with test_tabs
+
+fn drawn(tab: BrowserTab, season: Int, grade: Int, standing: Standing) -> Text {
+  path = css("#cell-{season}-{grade} [data-standing={standing.name}]")
+  if tab.count(path) == 0 { "" } else { tab.attribute(path, "d") else "" }
+}
+
+fn expected_standing(pupils: Pupils, plays: [Play]) -> Standing {
+  if pupils.comes(plays) { return :came }
+  if pupils.is_fresh(plays) { return :untapped }
+  if pupils.is_of_age(plays) { :seen } else { :wrong_age }
+}
+
+test "every class has one dot, in its own seat and its own color" {
+  tab = open_tab("/?plays=devil.golem")
+  for season in [2013, 2018, 2023, 2027, 2032] {
+    for grade in 1..=9 {
+      group = model.at_school(season).filter(p => p.grade == grade)
+      seats = group.map(p => expected_standing(p, [:devil, :golem]))
+      for standing in Standing.all {
+        expect drawn(tab, season, grade, standing) == Seating(seats.size).dots(seats, standing)
+      }
+    }
+  }
+}
+
+test "a district reshapes the grid, and a cell says what it holds" {
+  tab = open_tab("/")
+  tab.click("Sídliště")
+  group = model.at_school(2023, district: :estate).filter(p => p.grade == 4)
+  fresh = group.filter(p => p.is_fresh([:devil]))
+  expect tab.name_of(css("#cell-2023-4"))
+    == "Grade 4 in 2023/24: {fresh.size} of 6 classes fresh ({fresh.sum(p => p.children)} children)"
+  youngest = model.at_school(2023, district: :estate).filter(p => p.grade == 2)
+  expect tab.name_of(css("#cell-2023-2"))
+    == "Grade 2 in 2023/24: 6 of 6 classes fresh ({youngest.sum(p => p.children)} children), {youngest.count(p => p.comes([:devil]))} came"
+  expect tab.name_of(css("#cell-2023-7")) == "Grade 7 in 2023/24: not the right age"
+}
+
+test "a cell or a heading chooses its season, and the play's runs are marked" {
+  tab = open_tab("/")
+  tab.click(css("#cell-2016-3"))
+  expect tab.value("Season") == "2016"
+  tab.click("Season 2030/31")
+  expect tab.value("Season") == "2030"
+  expect tab.texts(css(".headings .staged")) == ["14/15", "15/16", "18/19", "22/23", "23/24"]
+}

@@ -1,0 +1,55 @@
+// The grid and the charts that share its seasons, so that one column runs down through them all.
+import ../rules/calendar
+import ../state
+import ./grid { Grid }
+import ./words
+
+pub view Timeline() {
+  <section class="sheet">
+    <header>
+      <hgroup>
+        <h2>"Every class, growing up"</h2>
+        <p>"Each dot is a class. It keeps its seat as it moves up a grade each season."</p>
+      </hgroup>
+      <Legend/>
+    </header>
+    <div class="season-scroller">
+      <div>
+        <SeasonHeadings/>
+        <Grid/>
+      </div>
+    </div>
+  </section>
+}
+
+view Legend() {
+  <ul class="legend">
+    <li class="fresh">"Fresh"</li>
+    <li class="came">"Came that season"</li>
+    <li class="seen">"Seen it already"</li>
+    <li class="wrong-age">"Wrong age"</li>
+  </ul>
+}
+
+// A season is underlined in red while a chosen play is on stage.
+view SeasonHeadings() {
+  <div class="by-season eras">
+    <span class="axis"></span>
+    <span class="recorded">"On record"</span>
+    <span class="planned">"Ahead, with what's penciled in"</span>
+  </div>
+  <div class="by-season headings">
+    <span class="axis"></span>
+    for season in calendar.seasons {
+      <button
+        class="plain"
+        class.staged={state.chosen_plays.any(play => state.plan.stages(play, season))}
+        aria-label="Season {calendar.label(season)}"
+        aria-pressed={season == state.season}
+        on.click={state.choose_season(season)}
+      >
+        {words.short_season(season)}
+      </button>
+    }
+  </div>
+}
