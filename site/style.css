@@ -51,7 +51,7 @@ h1, h2, h3 { margin: 0; font-family: var(--font-heading); letter-spacing: 0; }
 .by-season .now { background: var(--now); }
 
 /* It runs from right to left so that a narrow screen starts on the latest seasons. */
-.season-scroller { direction: rtl; overflow: auto hidden; }
+.season-scroller { container-type: inline-size; direction: rtl; overflow: auto hidden; }
 .season-scroller > div { direction: ltr; min-width: 50rem; }
 
 @media (width < 62rem) {

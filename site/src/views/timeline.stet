@@ -1,6 +1,7 @@
 // The grid and the charts that share its seasons, so that one column runs down through them all.
 import ../rules/calendar
 import ../state
+import ./charts { AttendanceChart, PoolChart }
 import ./grid { Grid }
 import ./words
 
@@ -17,6 +18,8 @@ pub view Timeline() {
       <div>
         <SeasonHeadings/>
         <Grid/>
+        <PoolChart/>
+        <AttendanceChart/>
       </div>
     </div>
   </section>

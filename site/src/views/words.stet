@@ -26,3 +26,7 @@ pub fn short_season(season: Season) -> Text { calendar.label(season)[2..] }
 pub fn came(season: Season) -> Str {
   if calendar.is_ahead(season) { "expected" } else { "came" }
 }
+
+pub fn who_came(season: Season) -> Str {
+  if calendar.is_ahead(season) { "who are expected" } else { "who came" }
+}

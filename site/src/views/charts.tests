@@ -1,0 +1,52 @@
+import test_tabs { BrowserTab, css, open_tab }
+import ../model
+
+with test_tabs
+
+// Reads a bar against its chart's axis, as a person would.
+fn bar(tab: BrowserTab, chart: Str, season: Int, kind: Str) -> Int? {
+  top = try tab.texts(css("#{chart} .axis span"))[0].replace(",", "").to_int()
+  style = try tab.attribute(css("#{chart} [data-season='{season}'] [data-kind={kind}]"), "style")
+  share = try (try style.cut(':').1).replace(";", "").trim().to_float()
+  expect share <= 1.0
+  (share * F64(top)).round().to_int()
+}
+
+test "the pool's bars are the fresh children and all those of the right age" {
+  tab = open_tab("/?plays=devil.golem&district=ponds")
+  plays: List<Play> = [:devil, :golem]
+  for season in 2013..=2032 {
+    all = model.at_school(season, district: :ponds)
+    expect bar(tab, "pool", season, "fresh") == model.children(all, p => p.is_fresh(plays))
+    expect bar(tab, "pool", season, "seen") == model.children(all, p => p.is_of_age(plays))
+    percent = model.percent_fresh(all, plays)
+    expect tab.texts(css("#pool [data-season='{season}'] .figure")) == ["{percent}%"]
+    expect (tab.count(css("#pool [data-season='{season}'] .ready")) == 1) == (percent >= 80)
+  }
+}
+
+test "attendance counts a class once, though it came to both plays in one season" {
+  tab = open_tab("/?plays=devil.golem")
+  plays: List<Play> = [:devil, :golem]
+  expect model.at_school(2018).any(p => p.comes([:devil]) and p.comes([:golem]))
+  for season in 2013..=2032 {
+    all = model.at_school(season)
+    expect bar(tab, "attendance", season, "came") == model.children(all, p => p.comes(plays))
+    expect bar(tab, "attendance", season, "everyone") == model.children(all, p => p.comes(Play.all))
+  }
+
+  came = model.children(model.at_school(2018), p => p.comes(plays))
+  expect tab.texts(css("#attendance [data-season='2018'] .figure")) == [came.with_commas()]
+  expect tab.texts(css("#attendance [data-season='2020'] .figure")) == ["closed"]
+}
+
+test "a bar chooses its season" {
+  tab = open_tab("/")
+  tab.click(css("#attendance [data-season='2015']"))
+  expect tab.value("Season") == "2015"
+}
+
+test "with no play, the pool is empty" {
+  tab = open_tab("/?plays=")
+  expect bar(tab, "pool", 2027, "fresh") == 0 and tab.count(css("#pool .figure")) == 0
+}
