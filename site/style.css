@@ -29,6 +29,9 @@ h1, h2, h3 { margin: 0; font-family: var(--font-heading); letter-spacing: 0; }
 
 .house { display: grid; grid-template-columns: 21.5rem minmax(0, 1fr); gap: 1.5rem; align-items: start; max-width: 96rem; margin: 0 auto; padding: 0 1.5rem 2rem 1rem; }
 
+.house > main { container: main / inline-size; display: grid; grid-template-columns: minmax(0, 1fr); }
+.sheet + .sheet { margin-top: 1rem; }
+
 /* A sheet is one panel of the dashboard. */
 .sheet { min-width: 0; padding: 1rem 1.1rem 1.1rem; border: 1px solid var(--rule); border-radius: 0.8rem; background: var(--sheet); }
 .sheet > header { display: flex; flex-wrap: wrap; align-items: end; justify-content: space-between; gap: 0.5rem 1.5rem; margin-bottom: 0.7rem; }
@@ -41,6 +44,7 @@ h1, h2, h3 { margin: 0; font-family: var(--font-heading); letter-spacing: 0; }
 .legend .fresh { --swatch: var(--fresh); --size: 10px; }
 .legend .came { --swatch: var(--came); --size: 12px; }
 .legend .seen { --swatch: var(--seen); --size: 8px; }
+.legend .followed::before { border: 1.5px solid var(--foreground); }
 .legend .wrong-age { --swatch: var(--faint); --size: 4px; }
 
 /* A row with a label and then a column for each season. */

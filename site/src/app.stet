@@ -1,6 +1,8 @@
 // A dashboard for a puppet theater, which shows when each play has a fresh audience again.
 import site
 import widgets/tooltips
+import ./state
+import ./views/journey { Journey }
 import ./views/repertoire { Repertoire }
 import ./views/stage { Stage }
 import ./views/timeline { Timeline }
@@ -15,6 +17,7 @@ view Page() {
     <main>
       <Toolbar/>
       <Timeline/>
+      if state.followed is some(class) { <Journey class={class}/> }
     </main>
   </div>
   <tooltips.Tooltips/>

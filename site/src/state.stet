@@ -4,6 +4,7 @@ import ./rules/audience
 import ./rules/bookings
 import ./rules/calendar { Season }
 import ./rules/focus { Focus, in_district }
+import ./rules/following
 import ./rules/plays { Play }
 import ./rules/program { Plan }
 import ./rules/readiness
@@ -21,6 +22,7 @@ pub live town_classes = bookings.forecast(@record, @plan)
 pub live classes = in_district(@town_classes, @district)
 pub live chosen_audience = audience.count(@classes, @chosen_plays, @season)
 pub live outlooks = readiness.outlooks(@classes, @plan, @season)
+pub live followed = following.find(@classes, @current.class_id)
 
 fn show(next: Focus) {
   if next != @current { router.step(next.address()) }
@@ -31,6 +33,10 @@ pub fn choose_plays(plays: [Play]) { show(Focus { ..@current, plays: plays.list(
 pub fn choose_district(district: District?) { show(Focus { ..@current, district }) }
 
 pub fn choose_season(season: Season) { show(Focus { ..@current, season }) }
+
+pub fn follow(class_id: Str) { show(Focus { ..@current, class_id }) }
+
+pub fn follow_in(class_id: Str, season: Season) { show(Focus { ..@current, class_id, season }) }
 
 pub fn set_play(play: Play, is_chosen: Bool) {
   var next = copy @current

@@ -27,6 +27,8 @@ pub fn Class.new(school: School, letter: Char, started: u16, children: u8) -> Cl
   Class { school, letter, started, children, visits: [] }
 }
 
+pub fn Class.id(self) -> Text { "{@started}-{@school.name}-{@letter}" }
+
 // This is none before the class starts school, and after it leaves.
 pub fn Class.grade_in(self, season: Season) -> Grade? {
   claim (result is not none) == (@started <= season < Int(@started) + calendar.top_grade)

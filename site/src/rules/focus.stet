@@ -9,6 +9,7 @@ pub data Focus {
   plays: List<Play> = [:devil],
   district: District? = none,
   season: Season = calendar.next_season,
+  class_id: Text = "",
 }
 
 // Anyone can edit an address, so a part that makes no sense gets its usual value.
@@ -18,6 +19,7 @@ pub fn Focus.read(query: fn(Str) -> Text?) -> Focus {
     plays: query("plays").map(text => read_plays(text)) else usual.plays,
     district: District.from_name(query("district") else ""),
     season: Season.of((query("season") else "").to_int() else 0) else usual.season,
+    class_id: query("class") else usual.class_id,
   }
 }
 
@@ -27,7 +29,7 @@ fn read_plays(text: Str) -> List<Play> {
 
 pub fn Focus.address(self) -> Href {
   plays = @plays.map(play => "{play.name}").join(".")
-  "?plays={plays}&district={@district?.name else "all"}&season={@season}"
+  "?plays={plays}&district={@district?.name else "all"}&season={@season}&class={@class_id}"
 }
 
 pub fn Focus.set_play(edit self, play: Play, is_chosen: Bool) {

@@ -1,13 +1,37 @@
 // The grade-by-year grid, with a dot for every class in every season.
 import ../rules/audience { Standing }
 import ../rules/calendar { Grade, Season }
+import ../rules/following
 import ../rules/year_groups { Cell }
 import ../state
 import ./seating { Seating, cell_height, cell_width }
 import ./words
 
+// Of the grid's cells, only the one at this grade in the chosen season is a stop for the Tab key.
+live cursor_grade = state.followed.map(class => following.nearest_grade(class, state.season)) else 1
+
+// Moves to a neighboring cell, and follows the class that has the same school and letter there.
+fn move_cursor(across: Int, up: Int) {
+  season = Season.of(state.season + across) else return
+  grade = Grade.of(@cursor_grade + up) else return
+  from = state.followed else return
+  group = year_groups.in_grade(state.classes, grade, season)
+  same = group.first_where(class => class.school == from.school and class.letter == from.letter)
+  class = same else group.first() else return
+  state.follow_in(class.id(), season)
+  Window.focus("cell-{season}-{grade}")
+}
+
 pub view Grid() {
-  <div class="grid" role="group" aria-label="Grades by season">
+  <div
+    class="grid"
+    role="group"
+    aria-label="Grades by season. Use the arrow keys to move."
+    on.keydown.left.prevent={move_cursor(-1, 0)}
+    on.keydown.right.prevent={move_cursor(1, 0)}
+    on.keydown.up.prevent={move_cursor(0, 1)}
+    on.keydown.down.prevent={move_cursor(0, -1)}
+  >
     for grade in reverse 1..=calendar.top_grade {
       <div class="by-season">
         <span class="axis" class.suited={state.chosen_plays.any(play => play.suits(grade))}>
@@ -22,6 +46,17 @@ pub view Grid() {
 view GridCell(grade: Grade, season: Season) {
   live cell = year_groups.cell(state.classes, state.chosen_plays, grade, season)
   live layout = Seating(@cell.seats.size)
+  live class_ids = year_groups.in_grade(state.classes, grade, season).map(class => class.id())
+  live followed_seat = @class_ids.find(state.followed?.id() else "")
+
+  fn pick(click: PointerEvent) {
+    scale = cell_width / click.width
+    pointed_at = @layout.nearest(@class_ids.size, click.x * scale, click.y * scale)
+
+    // A click that's made by a key doesn't point at any dot.
+    seat = (if click.click_count > 0 { pointed_at } else { @followed_seat }) else 0
+    state.follow_in(@class_ids[seat], season)
+  }
 
   <button
     id="cell-{season}-{grade}"
@@ -30,7 +65,8 @@ view GridCell(grade: Grade, season: Season) {
     class.ahead={calendar.is_ahead(season)}
     aria-label={describe(@cell)}
     data-tip={describe(@cell)}
-    on.click={state.choose_season(season)}
+    tabindex={if season == state.season and grade == @cursor_grade { 0 } else { -1 }}
+    on.click={pick(event)}
   >
     <svg viewBox="0 0 {cell_width} {cell_height}" aria-hidden="true">
       for standing in Standing.all if @cell.seats.has(standing) {
@@ -40,8 +76,25 @@ view GridCell(grade: Grade, season: Season) {
           stroke-width={@layout.pitch * dot_size(standing)}
         />
       }
+      if @followed_seat is some(seat) {
+        <Thread
+          layout={@layout}
+          seat={seat}
+          goes_on={grade < calendar.top_grade and season < calendar.last_season}
+        />
+      }
     </svg>
   </button>
+}
+
+// Rings the followed class, and ties it to its seat of the next season, a grade higher.
+view Thread(layout: Seating, seat: Int, goes_on: Bool) {
+  (x, y) = layout.center(seat)
+
+  if goes_on {
+    <line class="thread" x1={x} y1={y} x2={x + cell_width} y2={y - cell_height}/>
+  }
+  <circle class="ring" cx={x} cy={y} r={layout.pitch * 0.5 + 1.2}/>
 }
 
 // The dots differ in size as well as color, so the pattern shows to someone who is color-blind.

@@ -28,6 +28,15 @@ pub fn Seating.center(self, seat: Int) -> (F64, F64) {
   (cell_width / 2.0 + across * @pitch, cell_height / 2.0 + down * @pitch)
 }
 
+pub fn Seating.nearest(self, seats: Int, x: F64, y: F64) -> Int? {
+  distances = List.filled_by(seats, seat => {
+    (seat_x, seat_y) = @center(seat)
+    (seat_x - x).hypot(seat_y - y)
+  })
+
+  distances.find_min_by(distance => distance)
+}
+
 // The grid has some four thousand dots, so those of one color in a cell are a single path. Each is
 // a line of no length, which a round cap turns into a dot.
 pub fn Seating.dots(self, seats: [Standing], wanted: Standing) -> Text {

@@ -10,7 +10,7 @@ pub view Timeline() {
     <header>
       <hgroup>
         <h2>"Every class, growing up"</h2>
-        <p>"Each dot is a class. It keeps its seat as it moves up a grade each season."</p>
+        <p>"Each dot is a class, which climbs a grade each season. Click one to follow it."</p>
       </hgroup>
       <Legend/>
     </header>
@@ -31,6 +31,9 @@ view Legend() {
     <li class="came">"Came that season"</li>
     <li class="seen">"Seen it already"</li>
     <li class="wrong-age">"Wrong age"</li>
+    if state.followed is some(class) {
+      <li class="followed">"{class.school.title}, class {class.letter}"</li>
+    }
   </ul>
 }
 

@@ -1,0 +1,59 @@
+import test_tabs { BrowserTab, css, open_tab }
+import ../model
+
+with test_tabs
+
+fn threaded(tab: BrowserTab, season: Int, grade: Int) -> Bool {
+  tab.count(css("#cell-{season}-{grade} .ring")) == 1
+}
+
+test "each step shows the plays that the class saw in that grade, and how it stood" {
+  tab = open_tab("/?plays=golem&class=2016-zamecka-B")
+  for grade in 1..=9 {
+    year = model.at_school(2015 + grade)
+    pupils = year.filter(p => p.grade == grade and p.school == "ZŠ Zámecká" and p.letter == 'B')[0]
+    step = ".journey li:nth-child({grade})"
+    expect tab.texts(css("{step} .when")) == ["{grade}.B {2015 + grade}/{16 + grade}"]
+    expect tab.texts(css("{step} .visit")) == pupils.sees_now.map(play => "{play.title}")
+    expect tab.has_text(css("{step} small"), "came") == pupils.comes([:golem])
+    expect tab.has_text(css("{step} small"), "seen it")
+      == (pupils.is_of_age([:golem]) and pupils.has_seen.has(:golem))
+  }
+
+  expect tab.count(css(".visit")) > 5 and tab.is_visible("seen it already")
+}
+
+test "clicking a cell threads its year group's diagonal" {
+  tab = open_tab("/")
+  tab.click(css("#cell-2016-3"))
+  expect tab.count(css(".ring")) == 9
+  for grade in 1..=9 { expect threaded(tab, 2013 + grade, grade) }
+}
+
+test "clicking a dot follows that very class" {
+  tab = open_tab("/?district=old_town")
+  tab.resize(1440, 900)
+  box = tab.bounding_box(css("#cell-2016-3"))
+  tab.point_at(css("#cell-2016-3"), box.width * 0.3, box.height * 0.75)
+  tab.pointer_down()
+  tab.pointer_up()
+  expect tab.value("Class to follow") == "2014-radnice-A"
+}
+
+test "the arrow keys move through the grid, and stop at its edges" {
+  tab = open_tab("/?season=2031&class=2024-lesni-A")
+  tab.press_in(css("#cell-2031-8"), "right")
+  for key in ["right", "up", "up"] { tab.press(key) }
+  expect tab.is_focused(css("#cell-2032-9")) and tab.value("Season") == "2032"
+  expect tab.value("Class to follow") == "2024-lesni-A"
+  expect tab.count(css(".cell[tabindex='0']")) == 1
+}
+
+test "changing district keeps to the same year group" {
+  tab = open_tab("/?class=2006-lesni-A")
+  tab.type("Class to follow", "ZŠ Trnkova, class A")
+  expect tab.value("Class to follow") == "2006-trnkova-A"
+  tab.click("Rybníky")
+  expect tab.value("Class to follow") == "2006-hrazi-A"
+  expect tab.count(css(".journey small", text: "no theater yet")) == 7
+}
