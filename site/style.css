@@ -19,6 +19,7 @@
   --fresh: light-dark(#12897e, #3cc2b0);
   --came: light-dark(#d23c2e, #ff7a63);
   --seen: light-dark(#b5a07c, #8a7a70);
+  --rivalry: light-dark(#e5a02b, #a86f14);
   --fresh-text: light-dark(#0a6b62, #5fd6c6);
 }
 
@@ -30,7 +31,15 @@ h1, h2, h3 { margin: 0; font-family: var(--font-heading); letter-spacing: 0; }
 .house { display: grid; grid-template-columns: 21.5rem minmax(0, 1fr); gap: 1.5rem; align-items: start; max-width: 96rem; margin: 0 auto; padding: 0 1.5rem 2rem 1rem; }
 
 .house > main { container: main / inline-size; display: grid; grid-template-columns: minmax(0, 1fr); }
-.sheet + .sheet { margin-top: 1rem; }
+[role="tablist"] { border-color: var(--rule); }
+[role="tabpanel"] { display: grid; grid-template-columns: minmax(0, 1fr); gap: 1rem; padding-top: 0.7rem; }
+
+/* Two sheets side by side, where there's room. */
+.pair { display: grid; grid-template-columns: minmax(0, 1fr); gap: 1rem; }
+
+@container main (width >= 56rem) {
+  .pair { grid-template-columns: minmax(0, 1.9fr) minmax(0, 1fr); }
+}
 
 /* A sheet is one panel of the dashboard. */
 .sheet { min-width: 0; padding: 1rem 1.1rem 1.1rem; border: 1px solid var(--rule); border-radius: 0.8rem; background: var(--sheet); }

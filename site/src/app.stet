@@ -1,9 +1,12 @@
 // A dashboard for a puppet theater, which shows when each play has a fresh audience again.
 import site
+import widgets/tabs
 import widgets/tooltips
+import ./rules/focus { Topic }
 import ./state
 import ./views/journey { Journey }
 import ./views/repertoire { Repertoire }
+import ./views/rivals { Rivals }
 import ./views/stage { Stage }
 import ./views/timeline { Timeline }
 import ./views/toolbar { Toolbar }
@@ -16,9 +19,29 @@ view Page() {
     <Repertoire/>
     <main>
       <Toolbar/>
-      <Timeline/>
-      if state.followed is some(class) { <Journey class={class}/> }
+      <Topics/>
     </main>
   </div>
   <tooltips.Tooltips/>
+}
+
+view Topics() {
+  <tabs.Tabs
+    id="topics"
+    aria-label="Topics"
+    items={Topic.all}
+    selected={state.topic}
+    on.select={state.choose_topic(value)}
+  >
+    view label(topic) { {topic.title} }
+  </tabs.Tabs>
+  <tabs.Panel id="topics">
+    match state.topic {
+      :audience => {
+        <Timeline/>
+        if state.followed is some(class) { <Journey class={class}/> }
+      }
+      :rivals => <Rivals/>
+    }
+  </tabs.Panel>
 }

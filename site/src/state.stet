@@ -3,7 +3,7 @@ import router
 import ./rules/audience
 import ./rules/bookings
 import ./rules/calendar { Season }
-import ./rules/focus { Focus, in_district }
+import ./rules/focus { Focus, Topic, in_district }
 import ./rules/following
 import ./rules/plays { Play }
 import ./rules/program { Plan }
@@ -17,6 +17,7 @@ pub live plan = Plan {}
 pub live chosen_plays = @current.plays
 pub live district = @current.district
 pub live season = @current.season
+pub live topic = @current.topic
 
 pub live town_classes = bookings.forecast(@record, @plan)
 pub live classes = in_district(@town_classes, @district)
@@ -33,6 +34,8 @@ pub fn choose_plays(plays: [Play]) { show(Focus { ..@current, plays: plays.list(
 pub fn choose_district(district: District?) { show(Focus { ..@current, district }) }
 
 pub fn choose_season(season: Season) { show(Focus { ..@current, season }) }
+
+pub fn choose_topic(topic: Topic) { show(Focus { ..@current, topic }) }
 
 pub fn follow(class_id: Str) { show(Focus { ..@current, class_id }) }
 

@@ -4,12 +4,18 @@ import ./classes { Class }
 import ./plays { Play }
 import ./town { District }
 
+pub table Topic | title: Str {
+  audience      | "Audience"
+  rivals        | "Rivals"
+}
+
 // With no district, it's the whole town.
 pub data Focus {
   plays: List<Play> = [:devil],
   district: District? = none,
   season: Season = calendar.next_season,
   class_id: Text = "",
+  topic: Topic = :audience,
 }
 
 // Anyone can edit an address, so a part that makes no sense gets its usual value.
@@ -20,6 +26,7 @@ pub fn Focus.read(query: fn(Str) -> Text?) -> Focus {
     district: District.from_name(query("district") else ""),
     season: Season.of((query("season") else "").to_int() else 0) else usual.season,
     class_id: query("class") else usual.class_id,
+    topic: Topic.from_name(query("topic") else "") else usual.topic,
   }
 }
 
@@ -29,7 +36,7 @@ fn read_plays(text: Str) -> List<Play> {
 
 pub fn Focus.address(self) -> Href {
   plays = @plays.map(play => "{play.name}").join(".")
-  "?plays={plays}&district={@district?.name else "all"}&season={@season}&class={@class_id}"
+  "?plays={plays}&district={@district?.name else "all"}&season={@season}&class={@class_id}&topic={@topic.name}"
 }
 
 pub fn Focus.set_play(edit self, play: Play, is_chosen: Bool) {

@@ -15,7 +15,7 @@ pub fn place(district: District?) -> Text { district?.title else "Loutkov" }
 
 pub fn selection(plays: [Play]) -> Text {
   match plays {
-    [] => "no play"
+    [] => "a chosen play"
     [only] => only.title
     else => "the {plays.size} chosen plays"
   }

@@ -1,0 +1,39 @@
+import test_tabs { css, open_tab }
+import ../model
+
+with test_tabs
+
+test "each square has the classes that are fresh for both of its plays" {
+  tab = open_tab("/?district=estate&season=2025")
+  tab.click("Rivals")
+  all = model.at_school(2025, district: :estate)
+  for one in Play.all {
+    shared = Play.all.map(other => all.count(p => p.is_fresh([one]) and p.is_fresh([other])))
+    expect tab.texts(css("[id^=pair-{one.name}-]"))
+      == shared.map(n => if n > 0 { "{n}" } else { "" })
+  }
+}
+
+test "the rivals are ranked by how much of the pool they want" {
+  tab = open_tab("/?plays=fox&topic=rivals")
+  all = model.at_school(2027).filter(p => p.is_fresh([:fox]))
+  ranked: List<Play> = [:fireflies, :gingerbread, :kasparek, :goldenhair, :devil]
+  expect tab.texts(css(".rival .title")) == ranked.map(play => "{play.title}")
+  expect tab.texts(css(".rival strong"))
+    == ranked.map(play => "{all.count(p => p.is_fresh([play]))}")
+  expect tab.texts(css(".rival:has(.badge.success) .title"))
+    == ["The Fireflies", "The Gingerbread Cottage", "Kate and the Devil"]
+}
+
+test "a square chooses its pair, and one on the diagonal chooses a single play" {
+  tab = open_tab("/?topic=rivals")
+  tab.click(css("#pair-golem-goblin"))
+  expect tab.texts(css(".repertoire .chosen .title")).sorted() == ["The Golem", "The Water Goblin"]
+  tab.click(css("#pair-faust-faust"))
+  expect tab.is_visible("Doctor Faust is ready to return")
+}
+
+test "the whole repertoire has no rivals" {
+  tab = open_tab("/?topic=rivals&plays={Play.all.map(play => "{play.name}").join(".")}")
+  expect tab.is_visible("No other play wants these classes.")
+}
