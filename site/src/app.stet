@@ -5,6 +5,7 @@ import widgets/tooltips
 import ./rules/focus { Topic }
 import ./state
 import ./views/journey { Journey }
+import ./views/planner { Planner }
 import ./views/repertoire { Repertoire }
 import ./views/rivals { Rivals }
 import ./views/stage { Stage }
@@ -19,6 +20,9 @@ view Page() {
     <Repertoire/>
     <main>
       <Toolbar/>
+      if state.has_save_failed {
+        <p class="alert danger" role="alert">"This browser couldn't save your plan."</p>
+      }
       <Topics/>
     </main>
   </div>
@@ -42,6 +46,7 @@ view Topics() {
         if state.followed is some(class) { <Journey class={class}/> }
       }
       :rivals => <Rivals/>
+      :plan => <Planner/>
     }
   </tabs.Panel>
 }

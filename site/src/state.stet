@@ -1,5 +1,6 @@
-// What the page knows. Only the focus is kept, and everything else is worked out from it.
+// What the page knows. It keeps the focus and the plan, and works out everything else from them.
 import router
+import storage
 import ./rules/audience
 import ./rules/bookings
 import ./rules/calendar { Season }
@@ -12,8 +13,10 @@ import ./rules/town { District }
 
 live record = bookings.invent_record()
 live current = Focus.read(name => router.query(name))
+live saved_plan = storage.slot("plan", Plan {}, shows_notice: false)
 
-pub live plan = Plan {}
+pub live plan = @saved_plan.value
+pub live has_save_failed = @saved_plan.has_failed
 pub live chosen_plays = @current.plays
 pub live district = @current.district
 pub live season = @current.season
@@ -45,4 +48,8 @@ pub fn set_play(play: Play, is_chosen: Bool) {
   var next = copy @current
   next.set_play(play, is_chosen)
   show(next)
+}
+
+pub fn pencil(play: Play, season: Season, is_penciled: Bool) {
+  @saved_plan.change(it => it.set(play, season, is_penciled))
 }

@@ -7,6 +7,7 @@ import ./town { District }
 pub table Topic | title: Str {
   audience      | "Audience"
   rivals        | "Rivals"
+  plan          | "Plan"
 }
 
 // With no district, it's the whole town.

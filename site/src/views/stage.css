@@ -21,10 +21,12 @@ h1 { color: #ffe3a1; font-size: 1.45rem; letter-spacing: 0.01em; }
 .puppets.crowded :global(.marionette) { margin-inline: -1.1rem; }
 .puppets.crowded :global(.marionette:nth-child(even)) { margin-top: -1.6rem; }
 
-.verdict { padding-block: 1.4rem 0.8rem; }
+.verdict { padding-block: 1.3rem 0.6rem; }
 .kicker { margin: 0; color: #e6b54e; font: italic 1.02rem var(--font-heading); }
 h2 { margin: 0.15rem 0 0.45rem; font-size: clamp(1.35rem, 2.3vw, 2.1rem); line-height: 1.12; text-wrap: balance; }
-.detail { max-width: 38rem; margin: 0; color: #d8d6ea; }
+.detail { max-width: 42rem; margin: 0; color: #d8d6ea; }
+.pencil { margin-top: 0.55rem; border: 0; background: #e6b54e; color: #2a1714; font-weight: 600; }
+.pencil:hover { background: #ffd479; }
 
 .figures { display: grid; grid-template-columns: auto auto; gap: 0.2rem 1.4rem; align-items: center; margin: 1rem 0 0; }
 .figures div { display: flex; flex-direction: column-reverse; }

@@ -1,6 +1,8 @@
 // The top of the page: the chosen puppets, and the verdict on them in a sentence.
+import icons { Icon }
 import ../rules/audience { Audience }
 import ../rules/calendar { Season }
+import ../rules/plays { Play }
 import ../rules/readiness { Outlook }
 import ../state
 import ./marionette { Marionette }
@@ -46,6 +48,16 @@ view OnePlay(outlook: Outlook) {
     "{words.place(state.district)}."
     if outlook.last_run is some(season) { " Its previous season: {calendar.label(season)}." }
   </p>
+  if calendar.is_ahead(state.season) { <PencilButton play={play} season={state.season}/> }
+}
+
+view PencilButton(play: Play, season: Season) {
+  live is_penciled = state.plan.has(play, season)
+
+  <button class="pencil small" on.click={state.pencil(play, season, not @is_penciled)}>
+    <Icon name={if @is_penciled { icons.eraser } else { icons.pencil }}/>
+    "{if @is_penciled { "Rub out" } else { "Pencil in" }} for {calendar.label(season)}"
+  </button>
 }
 
 fn headline(outlook: Outlook, season: Season) -> Text {

@@ -1,0 +1,65 @@
+import test_tabs { BrowserTab, css, open_tab }
+import ../model
+import ../rules/program { Plan }
+
+with test_tabs
+
+fn penciled(tab: BrowserTab) -> Int { tab.count(css(".slot[aria-pressed=true]")) }
+
+test "penciled plays use up their audience, and a class at both is totaled once" {
+  tab = open_tab("/?topic=plan&district=castle")
+  tab.click("Kate and the Devil in 2028/29")
+  tab.click("Greedy Otesánek in 2028/29")
+
+  var plan = Plan {}
+  for play in [Play.devil, Play.otesanek] { plan.set(play, 2028, true) }
+  roll = model.roll(plan).filter(p => p.district == :castle)
+  years = calendar.seasons_ahead.map(season => roll.filter(p => p.season == season))
+  expect tab.texts(css("#plan-devil .percent"))
+    == years.map(all => "{model.percent_fresh(all, [:devil])}%")
+  expect tab.texts(css("#plan-devil strong"))
+    == ["{model.children(years[1], p => p.comes([:devil]))}"]
+  expect tab.texts(css(".totals strong"))
+    == years.map(all => "{model.children(all, p => p.sees_now.size > 0)}")
+  expect years[1].any(p => p.sees_now.size == 2)
+}
+
+test "the record marks a play's past runs" {
+  tab = open_tab("/?topic=plan")
+  all = model.at_school(2016)
+  came = model.children(all, p => p.comes([:robots])).with_commas()
+  expect tab.count(css("#plan-robots .past.staged")) == 3
+  expect tab.attribute(css("#plan-robots .past.staged:nth-child(4)"), "data-tip")
+    == "2016/17: 100% fresh, and {came} children came"
+}
+
+test "a play penciled in from the stage has to rest afterward, until it's rubbed out" {
+  tab = open_tab("/")
+  tab.click("Pencil in for 2027/28")
+  expect tab.is_visible("Kate and the Devil is penciled in")
+  expect tab.count(css("#cell-2027-2 [data-standing=came]")) == 1
+  tab.click("Next season")
+  expect tab.has_text(css(".verdict h2"), "should rest until")
+  tab.click("Previous season")
+  tab.click("Rub out for 2027/28")
+  expect tab.is_visible("Kate and the Devil is ready to return")
+  tab.click("Previous season")
+  expect tab.count(css(".pencil")) == 0
+}
+
+test "the plan outlasts a reload, and two tabs both add to it" {
+  (tab, other) = (open_tab("/?topic=plan"), open_tab("/?topic=plan"))
+  tab.click("The Golem in 2030/31")
+  other.click("R.U.R. in 2030/31")
+  tab.reload()
+  expect penciled(tab) == 2 and penciled(other) == 2
+  tab.click("The Golem in 2030/31")
+  expect penciled(other) == 1
+}
+
+test "the director is told when the plan can't be saved" {
+  tab = open_tab("/?topic=plan")
+  tab.set_storage_full(true)
+  tab.click("The Golem in 2030/31")
+  expect tab.is_visible("This browser couldn't save your plan.")
+}
