@@ -26,6 +26,9 @@
 body { background: var(--paper); }
 h1, h2, h3 { margin: 0; font-family: var(--font-heading); letter-spacing: 0; }
 
+/* In the usual corner, a toast would cover the plan that it speaks of. */
+.toasts { --toasts-inset: auto auto 1rem 1rem; }
+
 .emblem { flex: none; width: var(--emblem-size, 2.1rem); }
 
 .house { display: grid; grid-template-columns: 21.5rem minmax(0, 1fr); gap: 1.5rem; align-items: start; max-width: 96rem; margin: 0 auto; padding: 0 1.5rem 2rem 1rem; }
@@ -44,6 +47,7 @@ h1, h2, h3 { margin: 0; font-family: var(--font-heading); letter-spacing: 0; }
 /* A sheet is one panel of the dashboard. */
 .sheet { min-width: 0; padding: 1rem 1.1rem 1.1rem; border: 1px solid var(--rule); border-radius: 0.8rem; background: var(--sheet); }
 .sheet > header { display: flex; flex-wrap: wrap; align-items: end; justify-content: space-between; gap: 0.5rem 1.5rem; margin-bottom: 0.7rem; }
+.sheet hgroup { flex: 1 1 20rem; }
 .sheet h2 { font-size: 1.25rem; }
 .sheet hgroup p { max-width: 44rem; margin: 0.1rem 0 0; color: var(--muted-foreground); font-size: 0.86rem; }
 

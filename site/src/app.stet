@@ -1,6 +1,7 @@
 // A dashboard for a puppet theater, which shows when each play has a fresh audience again.
 import site
 import widgets/tabs
+import widgets/toasts
 import widgets/tooltips
 import ./rules/focus { Topic }
 import ./state
@@ -26,6 +27,7 @@ view Page() {
       <Topics/>
     </main>
   </div>
+  <toasts.ToastList/>
   <tooltips.Tooltips/>
 }
 

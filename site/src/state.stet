@@ -1,6 +1,7 @@
 // What the page knows. It keeps the focus and the plan, and works out everything else from them.
 import router
 import storage
+import widgets/toasts
 import ./rules/audience
 import ./rules/bookings
 import ./rules/calendar { Season }
@@ -9,6 +10,7 @@ import ./rules/following
 import ./rules/plays { Play }
 import ./rules/program { Plan }
 import ./rules/readiness
+import ./rules/suggestion
 import ./rules/town { District }
 
 live record = bookings.invent_record()
@@ -52,4 +54,21 @@ pub fn set_play(play: Play, is_chosen: Bool) {
 
 pub fn pencil(play: Play, season: Season, is_penciled: Bool) {
   @saved_plan.change(it => it.set(play, season, is_penciled))
+}
+
+pub fn suggest_plan() {
+  replace_plan(suggestion.suggest(@record), "Penciled in a suggested plan.")
+}
+
+pub fn clear_plan() { replace_plan(Plan {}, "Cleared the plan.") }
+
+action replace_plan(after: Plan, notice: Str) {
+  overlap if running
+
+  before = copy @saved_plan.value
+  if before == after { return }
+  @saved_plan.set(after)
+  if await toasts.show_with_button(notice, "Undo") {
+    @saved_plan.change(it => it.undo(before, after))
+  }
 }

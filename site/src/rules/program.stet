@@ -39,6 +39,14 @@ pub fn Plan.set(edit self, play: Play, season: Season, is_penciled: Bool) {
   if is_penciled { @revivals.push(Revival { play, season }) }
 }
 
+// Takes back the step from `before` to `after`, and keeps any other change that's been made since.
+pub fn Plan.undo(edit self, before: Plan, after: Plan) {
+  @revivals.retain(revival => before.revivals.has(revival) or not after.revivals.has(revival))
+  for revival in before.revivals {
+    if not after.revivals.has(revival) { @set(revival.play, revival.season, true) }
+  }
+}
+
 pub fn Plan.stages(self, play: Play, season: Season) -> Bool {
   if calendar.is_ahead(season) { @has(play, season) } else { recorded(season).has(play) }
 }

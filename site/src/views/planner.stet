@@ -18,6 +18,18 @@ pub view Planner() {
           "play, and see what that does to its later seasons and to its rivals."
         </p>
       </hgroup>
+      <div class="row">
+        <button
+          class="ghost"
+          disabled={state.plan.revivals.is_empty()}
+          on.click={state.clear_plan()}
+        >
+          "Clear the plan"
+        </button>
+        <button class="primary" on.click={state.suggest_plan()}>
+          <Icon name={icons.wand_sparkles}/>"Suggest a plan"
+        </button>
+      </div>
     </header>
     <div class="plan">
       <Headings/>

@@ -63,3 +63,26 @@ test "the director is told when the plan can't be saved" {
   tab.click("The Golem in 2030/31")
   expect tab.is_visible("This browser couldn't save your plan.")
 }
+
+test "a suggested plan replaces the one that was there, and Undo brings that back" {
+  tab = open_tab("/?topic=plan")
+  expect tab.is_disabled("Clear the plan")
+  tab.click("The Golem in 2027/28")
+  tab.click("Suggest a plan")
+  expect penciled(tab) > 12 and tab.attribute("The Golem in 2027/28", "aria-pressed") == "false"
+
+  // The second press changes nothing, so it mustn't offer a second Undo.
+  tab.click("Suggest a plan")
+  tab.click("Undo")
+  expect penciled(tab) == 1 and tab.attribute("The Golem in 2027/28", "aria-pressed") == "true"
+}
+
+test "undoing a clear keeps what has been penciled in since" {
+  tab = open_tab("/?topic=plan")
+  tab.click("The Golem in 2027/28")
+  tab.click("Clear the plan")
+  expect penciled(tab) == 0
+  tab.click("R.U.R. in 2029/30")
+  tab.click("Undo")
+  expect penciled(tab) == 2
+}

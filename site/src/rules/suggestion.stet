@@ -1,0 +1,56 @@
+// Suggests a plan for the seasons ahead. It's a sensible first draft, and not the best possible.
+import ./audience
+import ./bookings
+import ./calendar { Season }
+import ./classes { Class }
+import ./plays { Play }
+import ./program { Plan }
+import ./readiness
+
+// The company has kept this many plays going in every season that it was open.
+pub const plays_a_season = 4
+
+pub fn suggest(record: [Class]) -> Plan {
+  var plan = Plan {}
+  for season in calendar.seasons_ahead {
+    for play in choose(bookings.forecast(record, plan), plan, season) {
+      plan.set(play, season, true)
+    }
+  }
+
+  plan
+}
+
+// Takes, one at a time, the ready play that adds the most children to the pool. As no class counts
+// twice, that spreads the plays over the ages. In a tie, the play that has rested longest wins.
+fn choose(classes: [Class], plan: Plan, season: Season) -> List<Play> {
+  var ready = Play.all.filter(play => readiness.verdict(classes, plan, play, season) == :ready)
+  var chosen = List<Play>()
+  for _ in 0..plays_a_season {
+    best = ready.find_max_by(play => {
+      pool = audience.count(classes, chosen + [play], season).fresh.children
+      (pool, -(plan.last_run([play], season) else 0))
+    })
+
+    chosen.push(ready.remove(best else break))
+  }
+
+  chosen
+}
+
+test "a suggestion stages only plays that are ready, and fills next season" {
+  record = bookings.invent_record()
+  plan = suggest(record)
+  expected = bookings.forecast(record, plan)
+  for revival in plan.revivals {
+    expect readiness.is_ready(audience.count(expected, [revival.play], revival.season))
+  }
+
+  expect plan.on_stage(2027).size == plays_a_season
+  expect calendar.seasons_ahead.all(season => 1 <= plan.on_stage(season).size <= plays_a_season)
+}
+
+test "a play for other ages comes first, and then the one that has rested longest" {
+  classes = [Class(:lesni, 'A', 2027, 30), Class(:lesni, 'A', 2019, 10)]
+  expect choose(classes, Plan {}, 2027) == [:fireflies, :faust, :gingerbread, :robots]
+}
