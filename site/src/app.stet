@@ -5,6 +5,7 @@ import widgets/toasts
 import widgets/tooltips
 import ./rules/focus { Topic }
 import ./state
+import ./views/districts { Districts }
 import ./views/journey { Journey }
 import ./views/planner { Planner }
 import ./views/repertoire { Repertoire }
@@ -49,6 +50,7 @@ view Topics() {
       }
       :rivals => <Rivals/>
       :plan => <Planner/>
+      :invite => <Districts/>
     }
   </tabs.Panel>
 }

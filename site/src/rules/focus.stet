@@ -8,6 +8,7 @@ pub table Topic | title: Str {
   audience      | "Audience"
   rivals        | "Rivals"
   plan          | "Plan"
+  invite        | "Who to invite"
 }
 
 // With no district, it's the whole town.

@@ -1,0 +1,38 @@
+import test_tabs { css, open_tab }
+import ../model
+
+with test_tabs
+
+test "the map has every district's fresh children, whichever one is chosen" {
+  tab = open_tab("/?topic=invite&plays=golem&district=woods")
+  for district in District.all {
+    all = model.at_school(2027, district: district)
+    fresh = model.children(all, p => p.is_fresh([:golem]))
+    expect tab.texts(css("#map-{district.name} > span"))
+      == ["{fresh} · {model.percent_fresh(all, [:golem])}%"]
+  }
+}
+
+test "a district on the map is chosen by one click, and let go by another" {
+  tab = open_tab("/?topic=invite")
+  tab.click(css("#map-ponds"))
+  expect tab.texts(css(".districts [aria-pressed=true]")) == ["Rybníky"]
+  tab.click(css("#map-ponds"))
+  expect tab.texts(css(".districts [aria-pressed=true]")) == ["Whole town"]
+}
+
+test "turnout is for the latest run, and leaves out a play that was resting then" {
+  tab = open_tab("/?topic=invite&plays=devil.golem")
+  expect tab.is_visible("Fresh children who came to The Golem in 2025/26.")
+  for district in District.all {
+    all = model.at_school(2025, district: district)
+    came = model.children(all, p => p.comes([:golem]))
+    expect tab.texts(css("#turnout-{district.name} .count"))
+      == ["{came} of {model.children(all, p => p.is_fresh([:golem]))}"]
+  }
+}
+
+test "before a play's premiere there's no turnout" {
+  tab = open_tab("/?topic=invite&plays=robots&season=2015")
+  expect tab.is_visible("No chosen play has been staged by 2015/16.")
+}
