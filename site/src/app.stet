@@ -5,6 +5,7 @@ import widgets/toasts
 import widgets/tooltips
 import ./rules/focus { Topic }
 import ./state
+import ./views/class_list { ClassList }
 import ./views/districts { Districts }
 import ./views/journey { Journey }
 import ./views/planner { Planner }
@@ -50,7 +51,10 @@ view Topics() {
       }
       :rivals => <Rivals/>
       :plan => <Planner/>
-      :invite => <Districts/>
+      :invite => {
+        <Districts/>
+        <ClassList/>
+      }
     }
   </tabs.Panel>
 }

@@ -46,6 +46,8 @@ pub fn follow(class_id: Str) { show(Focus { ..@current, class_id }) }
 
 pub fn follow_in(class_id: Str, season: Season) { show(Focus { ..@current, class_id, season }) }
 
+pub fn follow_on_grid(class_id: Str) { show(Focus { ..@current, class_id, topic: :audience }) }
+
 pub fn set_play(play: Play, is_chosen: Bool) {
   var next = copy @current
   next.set_play(play, is_chosen)

@@ -19,8 +19,10 @@ fn move_cursor(across: Int, up: Int) {
   same = group.first_where(class => class.school == from.school and class.letter == from.letter)
   class = same else group.first() else return
   state.follow_in(class.id(), season)
-  Window.focus("cell-{season}-{grade}")
+  focus_cursor()
 }
+
+pub fn focus_cursor() { Window.focus("cell-{state.season}-{@cursor_grade}") }
 
 pub view Grid() {
   <div

@@ -1,0 +1,57 @@
+// The list of classes that the box office should write to.
+import csv
+import fields
+import ./audience
+import ./calendar { Season }
+import ./classes { Class }
+import ./plays { Play }
+
+pub data Invitation {
+  id: Text,
+  school: Text,
+  class: Text,
+  district: Text,
+  children: Int,
+  fresh_for: Text,
+  last_visit: Text,
+}
+
+pub Invitation is fields.Fields
+
+// A class gets one invitation, however many of the plays it's fresh for.
+pub fn list(classes: [Class], plays: [Play], season: Season) -> List<Invitation> {
+  audience.pool(classes, plays, season).map(class => invite(class, plays, season))
+}
+
+fn invite(class: Class, plays: [Play], season: Season) -> Invitation {
+  grade = class.grade_in(season) else panic("a fresh class is at school")
+  fresh_for = plays.filter(play => class.is_fresh(play, season))
+  earlier = class.visits.map(visit => visit.season).filter(visited => visited < season)
+  Invitation {
+    id: class.id(),
+    school: class.school.title,
+    class: "{grade}.{class.letter}",
+    district: class.school.district.title,
+    children: class.children,
+    fresh_for: fresh_for.map(play => "{play.title}").join("; "),
+    last_visit: earlier.max().map(visited => calendar.label(visited)) else "never",
+  }
+}
+
+pub fn to_csv(invitations: [Invitation]) -> Text {
+  var out = csv.Writer.for_people(',')
+  out.write_row(["School", "Class", "District", "Children", "Fresh for", "Last visit"])
+  for row in invitations {
+    out.write_row([
+      row.school,
+      row.class,
+      row.district,
+      "{row.children}",
+      row.fresh_for,
+      row.last_visit,
+    ])
+  }
+
+  // Without a byte-order mark, Excel garbles the Czech letters.
+  "\u{feff}{out.take_text()}"
+}

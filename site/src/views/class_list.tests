@@ -1,0 +1,42 @@
+import csv
+import test_tabs { css, open_tab }
+import ../model
+import ../rules/plays { Play }
+
+with test_tabs
+
+test "the list names each fresh class once" {
+  plays: List<Play> = [:sharpsight, :golem]
+  tab = open_tab("/?topic=invite&plays=sharpsight.golem&district=woods")
+  fresh = model.at_school(2027, district: :woods).filter(p => p.is_fresh(plays))
+  expect tab.texts(css(".class-list h2")) == ["{fresh.size} fresh classes in 2027/28"]
+  column = [1, 2, 4].map(n => tab.texts(css("tbody tr > :nth-child({n})")))
+  shown = List.filled_by(column[0].size, i => "{column[0][i]} {column[1][i]} {column[2][i]}")
+  expect shown.sorted() == fresh.map(p => "{p.school} {p.grade}.{p.letter} {p.children}").sorted()
+}
+
+test "the download has every page of what the search finds" {
+  tab = open_tab("/?topic=invite")
+  fresh = model.at_school(2027).filter(p => p.is_fresh([:devil]))
+  tab.click("Download CSV")
+  tab.type("Search the classes", "lesni")
+  tab.click("Download CSV")
+  [whole, searched] = tab.downloads().map(file => file.text()) else panic("there are two files")
+  rows = csv.rows(whole, ',')[1..].list()
+  expect whole.starts_with("\u{feff}School,Class,")
+  expect rows.size == fresh.size
+  expect rows.sum(row => row[3].to_int() else 0) == fresh.sum(p => p.children)
+  expect csv.rows(searched, ',').size - 1 == fresh.count(p => p.school == "ZŠ Lesní")
+}
+
+test "a school's name leads to its class on the grid" {
+  tab = open_tab("/?topic=invite&district=woods")
+  tab.click("Follow 3.B of ZŠ Lesní")
+  expect tab.value("Class to follow") == "2025-lesni-B" and tab.is_focused(css("#cell-2027-3"))
+}
+
+test "with no play there's nobody to invite" {
+  tab = open_tab("/?topic=invite&plays=")
+  expect tab.is_visible("No class is fresh for the chosen plays.")
+    and tab.is_disabled("Download CSV")
+}
