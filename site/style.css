@@ -37,10 +37,12 @@ h1, h2, h3 { margin: 0; font-family: var(--font-heading); letter-spacing: 0; }
 [role="tablist"] { border-color: var(--rule); }
 [role="tabpanel"] { display: grid; grid-template-columns: minmax(0, 1fr); gap: 1rem; padding-top: 0.7rem; }
 
+.footnote { max-width: 52rem; margin: 1rem 0.3rem 0; color: var(--muted-foreground); font-size: 0.82rem; }
+
 /* Two sheets side by side, where there's room. */
 .pair { display: grid; grid-template-columns: minmax(0, 1fr); gap: 1rem; }
 
-@container main (width >= 56rem) {
+@container main (width >= 52rem) {
   .pair { grid-template-columns: minmax(0, 1.9fr) minmax(0, 1fr); }
 }
 
@@ -67,10 +69,6 @@ h1, h2, h3 { margin: 0; font-family: var(--font-heading); letter-spacing: 0; }
 .by-season .ahead { background: var(--ahead); }
 .by-season .now { background: var(--now); }
 
-/* It runs from right to left so that a narrow screen starts on the latest seasons. */
-.season-scroller { container-type: inline-size; direction: rtl; overflow: auto hidden; }
-.season-scroller > div { direction: ltr; min-width: 50rem; }
-
-@media (width < 62rem) {
+@media (width < 70rem) {
   .house { grid-template-columns: minmax(0, 1fr); gap: 0; padding-inline: 0.75rem; }
 }

@@ -4,6 +4,8 @@ import widgets/tabs
 import widgets/toasts
 import widgets/tooltips
 import ./rules/focus { Topic }
+import ./rules/calendar
+import ./rules/readiness
 import ./state
 import ./views/class_list { ClassList }
 import ./views/districts { Districts }
@@ -27,6 +29,7 @@ view Page() {
         <p class="alert danger" role="alert">"This browser couldn't save your plan."</p>
       }
       <Topics/>
+      <Footnote/>
     </main>
   </div>
   <toasts.ToastList/>
@@ -57,4 +60,17 @@ view Topics() {
       }
     }
   </tabs.Panel>
+}
+
+view Footnote() {
+  <footer class="footnote">
+    "A class is "
+    <strong>"fresh"</strong>
+    " if it's the right age for a play and hasn't seen it when the season opens. "
+    "A resting play is "
+    <strong>"ready"</strong>
+    " once {readiness.ready_percent}% of the children of its age are fresh. "
+    "The theater, the town and the bookings are invented, and every visit after "
+    "{calendar.label(calendar.last_recorded)} is a forecast from your plan."
+  </footer>
 }

@@ -1,4 +1,4 @@
-import test_tabs { BrowserTab, css, open_tab }
+import test_tabs { BrowserTab, css, open_blank_tab, open_tab }
 import ./model
 import ./rules/plays { Play }
 
@@ -14,6 +14,7 @@ test "the plays that are ready are those with four fifths of their audience fres
   expect group(tab, "ready").sorted() == ready.map(play => "{play.title}").sorted()
   expect group(tab, "ready").first() == "Kate and the Devil"
   expect group(tab, "resting").size == 12 - ready.size
+  expect group(tab, "resting")[..3] == ["R.U.R.", "Princess Goldenhair", "Budulínek and the Fox"]
   expect tab.texts(css("[data-play=golem] .note")) == ["grades 4–8 · until 2029/30"]
 }
 
@@ -56,4 +57,29 @@ test "a mangled address shows what it can" {
   tab = open_tab("/?plays=golem.hamlet.golem&district=atlantis&season=99999999999999999999")
   expect chosen(tab) == ["The Golem"] and tab.is_visible("The repertoire in 2027/28")
   expect tab.texts(css(".districts [aria-pressed=true]")) == ["Whole town"]
+}
+
+test "every topic fits a phone" {
+  tab = open_tab("/?plays=fox.sharpsight.golem.faust")
+  tab.resize(360, 740)
+  for topic in Topic.all {
+    tab.click(topic.title)
+    expect not tab.overflows_horizontally(css("html"))
+  }
+}
+
+test "a phone's grid scrolls to the chosen season" {
+  tab = open_blank_tab()
+  tab.resize(360, 740)
+  tab.visit("/")
+  for season in ["2027/28", "2013/14", "2032/33"] {
+    tab.type("Season", season)
+    heading = tab.bounding_box("Season {season}")
+    expect heading.x > 60.0 and heading.x + heading.width < 360.0
+  }
+}
+
+test "clicking about at random never breaks the page" {
+  set_time_limit(120s)
+  open_tab("/?topic={each(Topic.all).name}").run_random_steps(40)
 }

@@ -55,7 +55,7 @@ pub fn verdict(classes: [Class], plan: Plan, play: Play, season: Season) -> Verd
 // How one play stands in a season.
 pub data Outlook { key play: Play, audience: Audience, verdict: Verdict, last_run: Season? }
 
-// Every play's outlook, with the largest fresh audience first.
+// Every play's outlook, with the shortest wait first, and then the largest fresh audience.
 pub fn outlooks(classes: [Class], plan: Plan, season: Season) -> List<Outlook> {
   all = Play.all.map(play => Outlook {
     play,
@@ -64,7 +64,13 @@ pub fn outlooks(classes: [Class], plan: Plan, season: Season) -> List<Outlook> {
     last_run: plan.last_run([play], season - 1),
   })
 
-  all.sorted_by(outlook => -outlook.audience.fresh.children)
+  all.sorted_by(
+    outlook => (available_from(outlook.verdict, season), -outlook.audience.fresh.children)
+  )
+}
+
+fn available_from(verdict: Verdict, season: Season) -> Int {
+  if verdict is :resting(until) { until else calendar.last_season + 1 } else { season }
 }
 
 pub data Rival { key play: Play, shared_classes: Int }

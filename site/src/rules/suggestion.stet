@@ -28,7 +28,7 @@ fn choose(classes: [Class], plan: Plan, season: Season) -> List<Play> {
   var chosen = List<Play>()
   for _ in 0..plays_a_season {
     best = ready.find_max_by(play => {
-      pool = audience.count(classes, chosen + [play], season).fresh.children
+      pool = audience.count(classes, copy chosen + [play], season).fresh.children
       (pool, -(plan.last_run([play], season) else 0))
     })
 

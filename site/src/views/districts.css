@@ -3,7 +3,7 @@
 .plot { fill: color-mix(in srgb, var(--fresh) calc(var(--fresh-share) * 0.75), var(--wash)); stroke: var(--sheet); stroke-width: 5; stroke-linejoin: round; cursor: pointer; transition: fill 0.3s, opacity 0.3s; }
 .plot.dimmed { opacity: 0.35; }
 .plot:hover { opacity: 0.8; }
-.river { fill: none; stroke: light-dark(#a9d2ee, #35597a); stroke-width: 9; stroke-linecap: round; pointer-events: none; }
+.river { fill: none; stroke: light-dark(#a9d2ee, #35597a); stroke-width: 11; stroke-linecap: round; stroke-linejoin: round; pointer-events: none; }
 
 .place { position: absolute; display: grid; justify-items: center; gap: 0; width: max-content; padding: 0.25rem 0.6rem; translate: -50% -50%; border-radius: 0.5rem; background: var(--sheet); font-size: 0.84rem; line-height: 1.3; }
 .place[aria-pressed="true"] { background: var(--foreground); color: var(--sheet); }

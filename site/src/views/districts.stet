@@ -49,7 +49,9 @@ view TownMap() {
     <header>
       <hgroup>
         <h2>"Where the fresh audience lives"</h2>
-        <p>"Children in {calendar.label(state.season)}. Click a district to look at it alone."</p>
+        <p>
+          "Children as {calendar.label(state.season)} opens. Click a district to look at it alone."
+        </p>
       </hgroup>
     </header>
     <div class="map">
@@ -57,16 +59,14 @@ view TownMap() {
         for district in District.all {
           <path
             class="plot"
+            role="presentation"
             class.dimmed={state.district is some(chosen) and chosen != district}
             d={plot(district).outline}
             style.--fresh-share="{audience_in(district, state.chosen_plays, state.season).percent_fresh()}%"
             on.click={toggle(district)}
           />
         }
-        <path
-          class="river"
-          d="M4 134Q100 150 160 149T210 96Q260 112 300 116T396 106Q414 160 444 163T596 156"
-        />
+        <path class="river" d="M4 136L170 150L210 96L300 118L396 104L430 164L596 159"/>
       </svg>
       for district in District.all { <MapLabel district={district}/> }
     </div>
@@ -85,7 +85,7 @@ view MapLabel(district: District) {
     on.click={toggle(district)}
   >
     <strong><Icon name={landmark(district)}/>{district.title}</strong>
-    <span>"{@found.fresh.children.with_commas()} · {@found.percent_fresh()}%"</span>
+    <span>"{@found.fresh.children.with_commas()} fresh · {@found.percent_fresh()}%"</span>
   </button>
 }
 

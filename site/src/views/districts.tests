@@ -9,7 +9,7 @@ test "the map has every district's fresh children, whichever one is chosen" {
     all = model.at_school(2027, district: district)
     fresh = model.children(all, p => p.is_fresh([:golem]))
     expect tab.texts(css("#map-{district.name} > span"))
-      == ["{fresh} · {model.percent_fresh(all, [:golem])}%"]
+      == ["{fresh} fresh · {model.percent_fresh(all, [:golem])}%"]
   }
 }
 

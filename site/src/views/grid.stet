@@ -16,9 +16,8 @@ fn move_cursor(across: Int, up: Int) {
   grade = Grade.of(@cursor_grade + up) else return
   from = state.followed else return
   group = year_groups.in_grade(state.classes, grade, season)
-  same = group.first_where(class => class.school == from.school and class.letter == from.letter)
-  class = same else group.first() else return
-  state.follow_in(class.id(), season)
+  seat = group.find_where(class => class.school == from.school and class.letter == from.letter)
+  state.follow_in(group[seat else 0].id(), season)
   focus_cursor()
 }
 

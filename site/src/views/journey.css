@@ -12,7 +12,13 @@ small { display: block; color: var(--muted-foreground); font-size: 0.74rem; line
 [data-standing="untapped"] { color: var(--fresh-text); font-weight: 700; }
 [data-standing="seen"] { color: var(--foreground); }
 
-@container main (width < 56rem) {
+@container main (50rem <= width < 62rem) {
+  .visits { --emblem-size: 1.4rem; }
+  .visit { font-size: 0.68rem; }
+  .tread { padding-inline: 0.3rem; }
+}
+
+@container main (width < 50rem) {
   ol { grid-template-columns: minmax(0, 1fr); }
   li { display: grid; grid-template-columns: 7.5rem 1fr; gap: 0.6rem; align-items: center; }
   .tread { order: -1; align-self: stretch; height: auto; border-top: 0; border-left: 3px solid var(--gold); }

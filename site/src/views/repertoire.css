@@ -6,7 +6,7 @@ h3 { margin: 1rem 0.5rem 0.3rem; color: var(--tone); font: 700 0.72rem var(--fon
 section { --tone: var(--muted-foreground); }
 section[data-group="ready"] { --tone: var(--fresh-text); }
 section[data-group="on_stage"] { --tone: var(--primary-text); }
-ul { display: grid; gap: 2px; margin: 0; padding: 0; list-style: none; }
+ul { display: grid; gap: 4px; margin: 0; padding: 0; list-style: none; }
 
 li { display: flex; align-items: center; gap: 0.2rem; padding-right: 0.6rem; border-radius: 0.6rem; }
 li:hover { background: var(--wash); }
@@ -20,8 +20,8 @@ li :global(.emblem) { grid-area: head; }
 .meter span { display: block; height: 100%; background: var(--fresh); transition: width 0.3s; }
 
 /* On a narrow screen the plays are a strip that scrolls sideways, so the charts stay close. */
-@media (width < 62rem) {
+@media (width < 70rem) {
   .repertoire { position: static; padding-bottom: 0; }
   .groups { display: flex; gap: 1rem; padding: 0 2px 0.5rem; overflow-x: auto; }
-  ul { grid-auto-columns: 18.5rem; grid-auto-flow: column; grid-template-rows: auto auto; }
+  ul { grid-auto-columns: 19.5rem; grid-auto-flow: column; grid-template-rows: auto auto; }
 }

@@ -4,6 +4,9 @@ import ../rules/audience { Standing }
 pub const cell_width = 50.0
 pub const cell_height = 37.0
 
+// Any wider, and the dots of neighboring cells would run together.
+const widest_pitch = 12.0
+
 // `pitch` is the distance from one dot to the next.
 pub data Seating { columns: Int, rows: Int, pitch: F64 }
 
@@ -18,7 +21,8 @@ table columns_for(seats: Int) -> Int {
 pub fn Seating.new(seats: Int) -> Seating {
   columns = columns_for(seats)
   rows = max(1, seats.ceil_div(columns))
-  pitch = min((cell_width - 6.0) / F64(columns), (cell_height - 6.0) / F64(max(2, rows)))
+  fitted = min((cell_width - 6.0) / F64(columns), (cell_height - 6.0) / F64(rows))
+  pitch = min(fitted, widest_pitch)
   Seating { columns, rows, pitch }
 }
 
@@ -50,4 +54,4 @@ pub fn Seating.dots(self, seats: [Standing], wanted: Standing) -> Text {
   path
 }
 
-expect Seating(4).dots([:seen, :came, :came, :seen], :came) == "M32.8 10.8h0M17.3 26.3h0"
+expect Seating(4).dots([:seen, :came, :came, :seen], :came) == "M31.0 12.5h0M19.0 24.5h0"

@@ -35,8 +35,12 @@ dt { color: #d8d6ea; font-size: 0.8rem; white-space: nowrap; }
 dd { margin: 0; font: 700 1.5rem / 1.1 var(--font-heading); }
 .lead dd { color: #6fe0d0; font-size: 3.4rem; }
 
-@media (width < 62rem) {
-  .scene { grid-template-columns: minmax(5.5rem, 24%) minmax(0, 1fr); gap: 0 0.8rem; padding-inline: 5vw; }
+@media (width < 70rem) {
+  .scene { grid-template-columns: 14rem minmax(0, 1fr) auto; }
+}
+
+@media (width < 56rem) {
+  .scene { grid-template-columns: minmax(5.5rem, 24%) minmax(0, 1fr); gap: 0 0.8rem; padding-inline: 5vw 7vw; }
   .puppets { grid-row: span 2; }
   .puppets.crowded :global(.marionette) { margin-inline: -0.7rem; }
   .detail { font-size: 0.88rem; }

@@ -1,3 +1,4 @@
+#seasons { container-type: inline-size; overflow: auto hidden; scroll-padding-left: 3.7rem; }
 .legend { flex-basis: 100%; }
 .eras { color: var(--muted-foreground); font-size: 0.7rem; letter-spacing: 0.06em; text-transform: uppercase; }
 .eras span { padding: 0.15rem 0.5rem; white-space: nowrap; }

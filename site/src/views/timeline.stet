@@ -5,7 +5,17 @@ import ./charts { AttendanceChart, PoolChart }
 import ./grid { Grid }
 import ./words
 
+// In pixels. On a narrow screen the seasons scroll sideways rather than shrink below this.
+const narrowest_column = 36
+
 pub view Timeline() {
+  task keep_season_in_view {
+    restart on state.season
+
+    await next_draw()
+    Window.scroll("seasons", (state.season - calendar.first_season - 4) * narrowest_column, 0)
+  }
+
   <section class="sheet">
     <header>
       <hgroup>
@@ -14,8 +24,8 @@ pub view Timeline() {
       </hgroup>
       <Legend/>
     </header>
-    <div class="season-scroller">
-      <div>
+    <div id="seasons">
+      <div style.min-width="{(calendar.seasons.size + 2) * narrowest_column}px">
         <SeasonHeadings/>
         <Grid/>
         <PoolChart/>
@@ -28,7 +38,7 @@ pub view Timeline() {
 view Legend() {
   <ul class="legend">
     <li class="fresh">"Fresh"</li>
-    <li class="came">"Came that season"</li>
+    <li class="came">"Fresh, and came or is expected"</li>
     <li class="seen">"Seen it already"</li>
     <li class="wrong-age">"Wrong age"</li>
     if state.followed is some(class) {
@@ -42,7 +52,7 @@ view SeasonHeadings() {
   <div class="by-season eras">
     <span class="axis"></span>
     <span class="recorded">"On record"</span>
-    <span class="planned">"Ahead, with what's penciled in"</span>
+    <span class="planned">"Ahead, as penciled in"</span>
   </div>
   <div class="by-season headings">
     <span class="axis"></span>
