@@ -23,7 +23,7 @@ pub view Marionette(play: Play) {
   dress = costume(play)
 
   <svg class="marionette" viewBox="-48 -62 96 168" role="img" aria-label="Puppet for {play.title}">
-    <path class="string" d="M0 -10V-200"/>
+    <path class="string" d="M0 -10V-900"/>
     <g class="leg left"><Leg color={dress.limbs}/></g>
     <g transform="scale(-1 1)"><g class="leg right"><Leg color={dress.limbs}/></g></g>
     <g class="arm left"><Arm dress={dress}/></g>
@@ -36,7 +36,7 @@ pub view Marionette(play: Play) {
 }
 
 view Arm(dress: Costume) {
-  <path class="string" d="M-38 36L-26 -200"/>
+  <path class="string" d="M-38 36L-10 -900"/>
   <path class="limb" d="M-12 24l-13 19l-12 -6" stroke={dress.limbs}/>
   <circle cx="-38" cy="36" r="4.5" fill={dress.hands}/>
 }

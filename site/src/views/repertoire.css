@@ -24,4 +24,5 @@ li :global(.emblem) { grid-area: head; }
   .repertoire { position: static; padding-bottom: 0; }
   .groups { display: flex; gap: 1rem; padding: 0 2px 0.5rem; overflow-x: auto; }
   ul { grid-auto-columns: 19.5rem; grid-auto-flow: column; grid-template-rows: auto auto; }
+  .title { overflow: hidden; text-overflow: ellipsis; white-space: nowrap; }
 }

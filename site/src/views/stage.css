@@ -42,7 +42,9 @@ dd { margin: 0; font: 700 1.5rem / 1.1 var(--font-heading); }
 @media (width < 56rem) {
   .scene { grid-template-columns: minmax(5.5rem, 24%) minmax(0, 1fr); gap: 0 0.8rem; padding-inline: 5vw 7vw; }
   .puppets { grid-row: span 2; }
-  .puppets.crowded :global(.marionette) { margin-inline: -0.7rem; }
+  .puppets.crowded { padding: 0; }
+  .puppets.crowded :global(.marionette) { margin: 2.5rem -0.8rem 0; }
+  .puppets.crowded :global(.marionette:nth-child(even)) { margin-top: -3.5rem; }
   .detail { font-size: 0.88rem; }
   .figures { display: flex; gap: 0.9rem; margin: 0 0 0.8rem; }
   .figures .lead { padding: 0; border: 0; text-align: start; }
