@@ -1,5 +1,6 @@
 import test_tabs { BrowserTab, css, open_blank_tab, open_tab }
 import ./model
+import ./reading { styled_number }
 import ./rules/plays { Play }
 
 with test_tabs
@@ -25,7 +26,11 @@ test "each play's share follows the season and the district" {
   for play in Play.all {
     percent = model.percent_fresh(model.at_school(2019, district: :castle), [play])
     expect tab.texts(css("[data-play={play.name}] .share")) == ["{percent}%"]
+    expect styled_number(tab, "[data-play={play.name}] .meter span") == F64(percent)
   }
+
+  fresh = model.children(model.at_school(2019, district: :castle), p => p.is_fresh([:faust]))
+  expect tab.texts(css("[data-play=faust] .note")) == ["grades 7–9 · {fresh} fresh"]
 
   expect group(tab, "on_stage").sorted()
     == ["Doctor Faust", "Greedy Otesánek", "Princess Goldenhair", "The Fireflies"]

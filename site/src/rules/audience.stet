@@ -62,6 +62,8 @@ pub fn count(classes: [Class], plays: [Play], season: Season) -> Audience {
   claim result.fresh.children == classes.sum(c => children_if(is_in_pool(c, plays, season), c))
   claim result.came.classes == classes.count(c => attends(c, plays, season))
   claim result.came.children == classes.sum(c => children_if(attends(c, plays, season), c))
+  claim result.seen.classes
+    == classes.count(c => is_of_age(c, plays, season) and not is_in_pool(c, plays, season))
   claim result.fresh.children + result.seen.children
     == classes.sum(c => children_if(is_of_age(c, plays, season), c))
 
@@ -104,4 +106,13 @@ pub proof fn shared_classes_count_once(classes: [Class], one: Play, other: Play,
     == count(classes, [one], season).fresh.classes
       + count(classes, [other], season).fresh.classes
       - shared(classes, one, other, season)
+}
+
+// Ticking more plays never loses a child, and never gains more than those plays have of their own.
+pub proof fn pooling_is_bounded(classes: [Class], first: [Play], more: [Play], season: Season) {
+  spec before = count(classes, first, season).fresh.children
+  spec added = count(classes, more, season).fresh.children
+  claim before
+    <= classes.sum(c => children_if(is_in_pool(c, first + more, season), c))
+    <= before + added
 }

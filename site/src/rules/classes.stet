@@ -38,14 +38,18 @@ pub fn Class.grade_in(self, season: Season) -> Grade? {
 }
 
 pub fn Class.is_right_age(self, play: Play, season: Season) -> Bool {
+  claim result == (play.youngest <= season - @started + 1 <= play.oldest)
+
   @grade_in(season) is some(grade) and play.suits(grade)
 }
 
-pub fn Class.saw_before(self, play: Play, season: Season) -> Bool {
+fn Class.saw_before(self, play: Play, season: Season) -> Bool {
   @visits.any(visit => visit.play == play and visit.season < season)
 }
 
 pub fn Class.sees_in(self, play: Play, season: Season) -> Bool {
+  claim result == @visits.has(Visit { play, season })
+
   @visits.any(visit => visit.play == play and visit.season == season)
 }
 

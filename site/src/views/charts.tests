@@ -1,13 +1,13 @@
 import test_tabs { BrowserTab, css, open_tab }
 import ../model
+import ../reading { styled_number }
 
 with test_tabs
 
 // Reads a bar against its chart's axis, as a person would.
 fn bar(tab: BrowserTab, chart: Str, season: Int, kind: Str) -> Int? {
   top = try tab.texts(css("#{chart} .axis span"))[0].replace(",", "").to_int()
-  style = try tab.attribute(css("#{chart} [data-season='{season}'] [data-kind={kind}]"), "style")
-  share = try (try style.cut(':').1).replace(";", "").trim().to_float()
+  share = try styled_number(tab, "#{chart} [data-season='{season}'] [data-kind={kind}]")
   expect share <= 1.0
   (share * F64(top)).round().to_int()
 }

@@ -1,5 +1,6 @@
 import test_tabs { css, open_tab }
 import ../model
+import ../reading { styled_number }
 
 with test_tabs
 
@@ -10,6 +11,8 @@ test "the map has every district's fresh children, whichever one is chosen" {
     fresh = model.children(all, p => p.is_fresh([:golem]))
     expect tab.texts(css("#map-{district.name} > span"))
       == ["{fresh} fresh · {model.percent_fresh(all, [:golem])}%"]
+    expect styled_number(tab, ".plot:nth-child({Int(district) + 1})")
+      == F64(model.percent_fresh(all, [:golem]))
   }
 }
 
@@ -27,8 +30,9 @@ test "turnout is for the latest run, and leaves out a play that was resting then
   for district in District.all {
     all = model.at_school(2025, district: district)
     came = model.children(all, p => p.comes([:golem]))
-    expect tab.texts(css("#turnout-{district.name} .count"))
-      == ["{came} of {model.children(all, p => p.is_fresh([:golem]))}"]
+    fresh = model.children(all, p => p.is_fresh([:golem]))
+    expect tab.texts(css("#turnout-{district.name} .count")) == ["{came} of {fresh}"]
+    expect styled_number(tab, "#turnout-{district.name} .meter span") == F64(100 * came / fresh)
   }
 }
 

@@ -38,6 +38,12 @@ test "clicking a dot follows that very class" {
   tab.pointer_down()
   tab.pointer_up()
   expect tab.value("Class to follow") == "2014-radnice-A"
+
+  // It's the third of four classes, so it sits at the bottom left in every grade.
+  for cell in ["#cell-2016-3", "#cell-2021-8"] {
+    expect tab.attribute(css("{cell} .ring"), "cx") == "19"
+    expect tab.attribute(css("{cell} .ring"), "cy") == "24.5"
+  }
 }
 
 test "the arrow keys move through the grid, and stop at its edges" {

@@ -21,6 +21,8 @@ test "penciled plays use up their audience, and a class at both is totaled once"
     == ["{model.children(years[1], p => p.comes([:devil]))}"]
   expect tab.texts(css(".totals strong"))
     == years.map(all => "{model.children(all, p => p.sees_now.size > 0)}")
+  expect tab.count(css("#plan-devil .slot.ready"))
+    == years.count(all => model.percent_fresh(all, [:devil]) >= 80)
   expect years[1].any(p => p.sees_now.size == 2)
 }
 

@@ -1,5 +1,6 @@
 import test_tabs { css, open_tab }
 import ../model
+import ../reading { styled_number }
 
 with test_tabs
 
@@ -23,6 +24,8 @@ test "the rivals are ranked by how much of the pool they want" {
     == ranked.map(play => "{all.count(p => p.is_fresh([play]))}")
   expect tab.texts(css(".rival:has(.badge.success) .title"))
     == ["The Fireflies", "The Gingerbread Cottage", "Kate and the Devil"]
+  expect styled_number(tab, ".rival:last-child .meter span")
+    == F64(100 * all.count(p => p.is_fresh([:devil])) / all.size)
 }
 
 test "a square chooses its pair, and one on the diagonal chooses a single play" {
