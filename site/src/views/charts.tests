@@ -50,3 +50,16 @@ test "with no play, the pool is empty" {
   tab = open_tab("/?plays=")
   expect bar(tab, "pool", 2027, "fresh") == 0 and tab.count(css("#pool .figure")) == 0
 }
+
+test "a bar's tooltip gives its numbers for the chosen district" {
+  tab = open_tab("/?district=mills")
+  all = model.at_school(2023, district: :mills)
+  fresh = model.children(all, p => p.is_fresh([:devil]))
+  of_age = model.children(all, p => p.is_of_age([:devil]))
+  came = model.children(all, p => p.comes([:devil]))
+  everyone = model.children(all, p => p.sees_now.size > 0)
+  expect tab.attribute(css("#pool [data-season='2023']"), "data-tip")
+    == "2023/24: {fresh} of {of_age} children fresh"
+  expect tab.attribute(css("#attendance [data-season='2023']"), "data-tip")
+    == "2023/24: {came} of the {everyone} children who came"
+}

@@ -10,6 +10,7 @@ test "the list names each fresh class once" {
   tab = open_tab("/?topic=invite&plays=sharpsight.golem&district=woods")
   fresh = model.at_school(2027, district: :woods).filter(p => p.is_fresh(plays))
   expect tab.texts(css(".class-list h2")) == ["{fresh.size} fresh classes in 2027/28"]
+  expect tab.has_text(css(".class-list hgroup"), "That's {fresh.sum(p => p.children)} children.")
   column = [1, 2, 4].map(n => tab.texts(css("tbody tr > :nth-child({n})")))
   shown = List.filled_by(column[0].size, i => "{column[0][i]} {column[1][i]} {column[2][i]}")
   expect shown.sorted() == fresh.map(p => "{p.school} {p.grade}.{p.letter} {p.children}").sorted()

@@ -43,6 +43,10 @@ test "clicking a dot follows that very class" {
   for cell in ["#cell-2016-3", "#cell-2021-8"] {
     expect tab.attribute(css("{cell} .ring"), "cx") == "19"
     expect tab.attribute(css("{cell} .ring"), "cy") == "24.5"
+
+    // The thread goes on to the same seat, one cell to the right and one up.
+    expect tab.attribute(css("{cell} .thread"), "x2") == "69"
+    expect tab.attribute(css("{cell} .thread"), "y2") == "-12.5"
   }
 }
 

@@ -40,3 +40,12 @@ test "the whole repertoire has no rivals" {
   tab = open_tab("/?topic=rivals&plays={Play.all.map(play => "{play.name}").join(".")}")
   expect tab.is_visible("No other play wants these classes.")
 }
+
+test "a district's rivals for several plays share classes with any of them" {
+  tab = open_tab("/?topic=rivals&plays=goblin.faust&district=mills&season=2025")
+  pool = model.at_school(2025, district: :mills).filter(p => p.is_fresh([:goblin, :faust]))
+  expect tab.texts(css(".rival .title")).first() == "R.U.R."
+  expect tab.texts(css(".rival strong")).first() == "{pool.count(p => p.is_fresh([:robots]))}"
+  expect tab.texts(css(".rival:has(.badge.danger) .title")).sorted()
+    == ["Princess Goldenhair", "R.U.R.", "The Golem"]
+}

@@ -59,3 +59,15 @@ test "unticking the last play empties the stage" {
   tab.click("Include Kate and the Devil")
   expect said(tab)[0] == "The stage is empty" and tab.count(css(".marionette")) == 0
 }
+
+test "in a district, only its own classes are competed for" {
+  tab = open_tab("/?plays=devil.golem&district=mills")
+  both = model.at_school(2027, district: :mills)
+    .count(p => p.is_fresh([:devil]) and p.is_fresh([:golem]))
+  expect said(tab)[1].starts_with("They compete for {both} classes.")
+}
+
+test "while a play is on stage, its previous season is the one before" {
+  tab = open_tab("/?plays=robots&season=2021")
+  expect said(tab)[1].ends_with("Its previous season: 2016/17.")
+}
