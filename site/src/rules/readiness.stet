@@ -21,6 +21,10 @@ pub fn is_ready(found: Audience) -> Bool {
 }
 
 fn is_ready_in(classes: [Class], play: Play, season: Season) -> Bool {
+  spec fresh = classes.sum(c => if c.is_fresh(play, season) { Int(c.children) } else { 0 })
+  spec of_age = classes.sum(c => if c.is_right_age(play, season) { Int(c.children) } else { 0 })
+  claim result == (fresh > 0 and fresh * 100 >= ready_percent * of_age)
+
   is_ready(audience.count(classes, [play], season))
 }
 

@@ -70,7 +70,7 @@ view Matrix() {
         <h2>"Who wants the same classes?"</h2>
         <p>
           "Classes that are fresh for both plays in {calendar.label(state.season)}. The diagonal "
-          "has each play's own. Click a square to put the pair on the stage."
+          "has each play's own. Click a square to choose the pair."
         </p>
       </hgroup>
     </header>
