@@ -2,6 +2,7 @@ import test_tabs { BrowserTab, css, open_blank_tab, open_tab }
 import ./model
 import ./reading { styled_number }
 import ./rules/plays { Play }
+import ./scenes { scenes }
 
 with test_tabs
 
@@ -87,4 +88,26 @@ test "a phone's grid scrolls to the chosen season" {
 test "clicking about at random never breaks the page" {
   set_time_limit(120s)
   open_tab("/?topic={each(Topic.all).name}").run_random_steps(40)
+}
+
+test "with a plan, each play has the share and the verdict that the plan would leave it" {
+  scene = each(scenes)
+  tab = scene.open("plan")
+  for play in Play.all {
+    percents = calendar.seasons.map(
+      season => (
+        season,
+        model.percent_fresh(model.as_planned(season, district: scene.district), [play]),
+      )
+    )
+
+    percent = model.percent_fresh(scene.classes(), [play])
+    is_staged = model.sample_plan.revivals.any(it => it.play == play and it.season == scene.season)
+    verdict = if is_staged { "on_stage" } else if percent >= 80 { "ready" } else { "resting" }
+    expect tab.texts(css("[data-group={verdict}] [data-play={play.name}] .share")) == ["{percent}%"]
+    if verdict != "resting" { continue }
+    until = percents.first_where(((season, share)) => season > scene.season and share >= 80)
+    wait = until.map(((season, _)) => "until {season}/{season - 1999}") else "past 2032/33"
+    expect tab.texts(css("[data-play={play.name}] .note"))[0].ends_with(" · {wait}")
+  }
 }

@@ -3,7 +3,7 @@
 // has seen.
 import ./rules/bookings
 import ./rules/plays { Play }
-import ./rules/program { Plan }
+import ./rules/program { Plan, Revival }
 import ./rules/town { District }
 
 // One class in one season.
@@ -43,10 +43,33 @@ pub fn roll(plan: Plan) -> List<Pupils> {
   found
 }
 
-const recorded = roll(Plan {})
+// A plan with rivals in one season, a play that stays on for a second, and one that comes back.
+pub const sample_plan = Plan {
+  revivals: [
+    Revival { play: :devil, season: 2027 },
+    Revival { play: :otesanek, season: 2027 },
+    Revival { play: :golem, season: 2027 },
+    Revival { play: :devil, season: 2028 },
+    Revival { play: :fireflies, season: 2028 },
+    Revival { play: :golem, season: 2030 },
+  ],
+}
 
+const recorded = roll(Plan {})
+const planned = roll(sample_plan)
+
+// The classes of a season, if nothing is penciled in.
 pub fn at_school(season: Int, district: District? = none) -> List<Pupils> {
-  recorded.filter(p => p.season == season and (district is none or district == p.district))
+  recorded.filter(p => p.is_in(season, district))
+}
+
+// The classes of a season, if the sample plan goes ahead.
+pub fn as_planned(season: Int, district: District? = none) -> List<Pupils> {
+  planned.filter(p => p.is_in(season, district))
+}
+
+fn Pupils.is_in(self, season: Int, district: District?) -> Bool {
+  @season == season and (district is none or district == @district)
 }
 
 pub fn Pupils.is_of_age(self, plays: [Play]) -> Bool {

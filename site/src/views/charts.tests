@@ -1,6 +1,7 @@
 import test_tabs { BrowserTab, css, open_tab }
 import ../model
 import ../reading { styled_number }
+import ../scenes { scenes }
 
 with test_tabs
 
@@ -62,4 +63,20 @@ test "a bar's tooltip gives its numbers for the chosen district" {
     == "2023/24: {fresh} of {of_age} children fresh"
   expect tab.attribute(css("#attendance [data-season='2023']"), "data-tip")
     == "2023/24: {came} of the {everyone} children who came"
+}
+
+test "with a plan, both charts show the audiences that it would leave and draw" {
+  scene = each(scenes)
+  tab = scene.open("audience")
+  for season in 2026..=2032 {
+    all = model.as_planned(season, district: scene.district)
+    expect bar(tab, "pool", season, "fresh") == model.children(all, p => p.is_fresh(scene.plays))
+    expect bar(tab, "pool", season, "seen") == model.children(all, p => p.is_of_age(scene.plays))
+    expect tab.texts(css("#pool [data-season='{season}'] .figure"))
+      == ["{model.percent_fresh(all, scene.plays)}%"]
+    expect bar(tab, "attendance", season, "came") == model.children(all, p => p.comes(scene.plays))
+    expect bar(tab, "attendance", season, "everyone") == model.children(all, p => p.comes(Play.all))
+  }
+
+  expect tab.name_of(css("#attendance [data-season='2027']")).ends_with("who are expected")
 }

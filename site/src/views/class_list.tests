@@ -2,6 +2,7 @@ import csv
 import test_tabs { css, open_tab }
 import ../model
 import ../rules/plays { Play }
+import ../scenes { open_with_plan }
 
 with test_tabs
 
@@ -40,4 +41,19 @@ test "with no play there's nobody to invite" {
   tab = open_tab("/?topic=invite&plays=")
   expect tab.is_visible("No class is fresh for the chosen plays.")
     and tab.is_disabled("Download CSV")
+}
+
+test "a class that's expected at a play isn't invited to it the next season" {
+  tab = open_with_plan("/?topic=invite&plays=golem&season=2028&district=estate")
+  of_age = model.as_planned(2028, district: :estate).filter(p => p.is_of_age([:golem]))
+  last_season = model.as_planned(2027, district: :estate)
+  expected = last_season.filter(p => p.comes([:golem]) and p.grade < 8)
+  expect expected.size > 0
+  for p in expected {
+    expect tab.count("Follow {p.grade + 1}.{p.letter} of {p.school}") == 0
+  }
+
+  for p in of_age.filter(p => not p.has_seen.has(:golem)) {
+    expect tab.count("Follow {p.grade}.{p.letter} of {p.school}") == 1
+  }
 }

@@ -1,6 +1,7 @@
 import test_tabs { css, open_tab }
 import ../model
 import ../reading { styled_number }
+import ../scenes { open_with_plan, scenes }
 
 with test_tabs
 
@@ -39,4 +40,27 @@ test "turnout is for the latest run, and leaves out a play that was resting then
 test "before a play's premiere there's no turnout" {
   tab = open_tab("/?topic=invite&plays=robots&season=2015")
   expect tab.is_visible("No chosen play has been staged by 2015/16.")
+}
+
+test "with a plan, the map has the children who will still be fresh" {
+  scene = each(scenes)
+  tab = scene.open("invite")
+  for district in District.all {
+    all = model.as_planned(scene.season, district: district)
+    fresh = model.children(all, p => p.is_fresh(scene.plays)).with_commas()
+    percent = model.percent_fresh(all, scene.plays)
+    expect tab.texts(css("#map-{district.name} > span")) == ["{fresh} fresh · {percent}%"]
+    expect styled_number(tab, ".plot:nth-child({Int(district) + 1})") == F64(percent)
+  }
+}
+
+test "turnout is for the latest run that's penciled in, and not for one that's still to come" {
+  tab = open_with_plan("/?topic=invite&plays=devil.golem&season=2029&district=ponds")
+  expect tab.is_visible("Fresh children who are expected to Kate and the Devil in 2028/29.")
+  for district in District.all {
+    all = model.as_planned(2028, district: district)
+    came = model.children(all, p => p.comes([:devil]))
+    fresh = model.children(all, p => p.is_fresh([:devil]))
+    expect tab.texts(css("#turnout-{district.name} .count")) == ["{came} of {fresh}"]
+  }
 }

@@ -1,6 +1,7 @@
 import test_tabs { BrowserTab, css, open_tab }
 import ../model { Pupils }
 import ../rules/plays { Play }
+import ../scenes { scenes }
 
 with test_tabs
 
@@ -48,4 +49,18 @@ test "a cell or a heading chooses its season, and the play's runs are marked" {
   tab.click("Season 2030/31")
   expect tab.value("Season") == "2030"
   expect tab.texts(css(".headings .staged")) == ["14/15", "15/16", "18/19", "22/23", "23/24"]
+}
+
+test "with a plan, the dots ahead show who is expected, and who has then seen the plays" {
+  scene = each(scenes)
+  tab = scene.open("audience")
+  for season in 2027..=2031 {
+    all = model.as_planned(season, district: scene.district)
+    for grade in 1..=9 {
+      seats = all.filter(p => p.grade == grade).map(p => expected_standing(p, scene.plays))
+      for standing in Standing.all {
+        expect drawn(tab, season, grade, standing) == Seating(seats.size).dots(seats, standing)
+      }
+    }
+  }
 }

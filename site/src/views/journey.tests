@@ -1,5 +1,6 @@
 import test_tabs { BrowserTab, css, open_tab }
 import ../model
+import ../scenes { open_with_plan }
 
 with test_tabs
 
@@ -66,4 +67,17 @@ test "changing district keeps to the same year group" {
   tab.click("Rybníky")
   expect tab.value("Class to follow") == "2006-hrazi-A"
   expect tab.count(css(".journey small", text: "no theater yet")) == 7
+}
+
+test "a class's story goes on into the plan, where its visits are only expected" {
+  tab = open_with_plan("/?plays=devil&class=2024-radnice-A")
+  years = [2027, 2028].flat_map(season => model.as_planned(season))
+  its_own =
+    years.filter(p => p.school == "ZŠ U Radnice" and p.letter == 'A' and p.season - p.grade == 2023)
+
+  expect its_own[1].comes([:devil])
+  expect tab.texts(css(".visit.expected"))
+    == its_own.flat_map(p => p.sees_now.map(play => "{play.title}"))
+  expect tab.texts(css(".journey small"))[3..7]
+    == ["fresh", "expected", "seen it already", "wrong age"]
 }

@@ -1,6 +1,7 @@
 import test_tabs { css, open_tab }
 import ../model
 import ../reading { styled_number }
+import ../scenes { open_with_plan, scenes }
 
 with test_tabs
 
@@ -48,4 +49,32 @@ test "a district's rivals for several plays share classes with any of them" {
   expect tab.texts(css(".rival strong")).first() == "{pool.count(p => p.is_fresh([:robots]))}"
   expect tab.texts(css(".rival:has(.badge.danger) .title")).sorted()
     == ["Princess Goldenhair", "R.U.R.", "The Golem"]
+}
+
+test "with a plan, no square counts a class that will have seen either play" {
+  scene = each(scenes)
+  (tab, all) = (scene.open("rivals"), scene.classes())
+  for one in Play.all {
+    shared = Play.all.map(other => all.count(p => p.is_fresh([one]) and p.is_fresh([other])))
+    expect tab.texts(css("[id^=pair-{one.name}-]"))
+      == shared.map(n => if n > 0 { "{n}" } else { "" })
+  }
+}
+
+test "with a plan, the rivals compete for what's left of the pool" {
+  scene = each(scenes)
+  (tab, pool) = (scene.open("rivals"), scene.pool())
+  others = Play.all.filter(play => not scene.plays.has(play))
+  wanted = others.map(play => (play, pool.count(p => p.is_fresh([play]))))
+  ranked = wanted.filter(((_, shared)) => shared > 0).sorted_by(((_, shared)) => -shared)
+  expect tab.texts(css(".rival .title")) == ranked.map(((play, _)) => "{play.title}")
+  expect tab.texts(css(".rival strong")) == ranked.map(((_, shared)) => "{shared}")
+  expect styled_number(tab, ".rival:first-child .meter span") == F64(100 * ranked[0].1 / pool.size)
+  expect tab.has_text(css("hgroup", showing: "Closest rivals"), "Of the {pool.size} classes fresh")
+}
+
+test "a rival that's penciled in for the season is marked as on stage" {
+  tab = open_with_plan("/?topic=rivals&plays=kasparek&season=2028")
+  expect tab.texts(css(".rival:has(.badge.danger) .title")).sorted()
+    == ["Kate and the Devil", "The Fireflies"]
 }

@@ -1,6 +1,7 @@
 import test_tabs { BrowserTab, css, open_tab, role }
 import ../model
 import ../rules/plays { Play }
+import ../scenes { open_with_plan, scenes }
 
 with test_tabs
 
@@ -70,4 +71,37 @@ test "in a district, only its own classes are competed for" {
 test "while a play is on stage, its previous season is the one before" {
   tab = open_tab("/?plays=robots&season=2021")
   expect said(tab)[1].ends_with("Its previous season: 2016/17.")
+}
+
+test "with a plan, the figures leave out the classes that will have seen the plays" {
+  scene = each(scenes)
+  (tab, all, pool) = (scene.open("plan"), scene.classes(), scene.pool())
+  expected = all.count(p => p.comes(scene.plays))
+  seen = all.count(p => p.is_of_age(scene.plays)) - pool.size
+  expect tab.texts(css(".figures dt, .figures dd")) == [
+    "fresh",
+    "{model.percent_fresh(all, scene.plays)}%",
+    "fresh classes",
+    "{pool.size}",
+    if expected > 0 { "of them are expected" } else { "seen it already" },
+    "{if expected > 0 { expected } else { seen }}",
+  ]
+}
+
+test "with a plan, plays compete only for the classes that will still be fresh for them" {
+  scene = each(scenes.filter(scene => scene.plays.size > 1))
+  (tab, all, plays) = (scene.open("plan"), scene.classes(), scene.plays)
+  pool = model.children(all, p => p.is_fresh(plays)).with_commas()
+  added_up = plays.sum(play => model.children(all, p => p.is_fresh([play]))).with_commas()
+  contested = all.count(p => plays.count(play => p.is_fresh([play])) > 1)
+  expect said(tab) == [
+    "{plays.size} plays are fresh to {pool} children between them",
+    "They compete for {contested} classes. Each of those is counted once here, where adding up the plays would promise {added_up} children.",
+  ]
+}
+
+test "a play's previous season may be one that's penciled in" {
+  tab = open_with_plan("/?topic=plan&plays=golem&season=2030")
+  expect said(tab)[0] == "The Golem is penciled in"
+  expect said(tab)[1].ends_with("Its previous season: 2027/28.")
 }
