@@ -16,12 +16,14 @@ pub data Pupils {
   children: Int,
   has_seen: List<Play>,
   sees_now: List<Play>,
+  last_came: Int?,
 }
 
 pub fn roll(plan: Plan) -> List<Pupils> {
   var found = List<Pupils>()
   for class in bookings.forecast(bookings.invent_record(), plan) {
     var has_seen = List<Play>()
+    var last_came: Int? = none
     for grade in 1..=9 {
       season = Int(class.started) + grade - 1
       sees_now = class.visits.filter(visit => visit.season == season).map(visit => visit.play)
@@ -34,9 +36,11 @@ pub fn roll(plan: Plan) -> List<Pupils> {
         children: class.children,
         has_seen,
         sees_now,
+        last_came,
       })
 
       has_seen.extend(sees_now)
+      if not sees_now.is_empty() { last_came = season }
     }
   }
 

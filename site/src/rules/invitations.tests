@@ -1,4 +1,4 @@
-import ./examples { six_classes }
+import ./examples { class_of, six_classes }
 
 test "each fresh class is invited once, to just the plays that are new to it" {
   found = list(six_classes(), [:otesanek, :golem], 2025)
@@ -7,5 +7,20 @@ test "each fresh class is invited once, to just the plays that are new to it" {
     "4.A, 4: Greedy Otesánek; The Golem (never)",
     "5.A, 8: The Golem (2023/24)",
     "5.A, 16: Greedy Otesánek; The Golem (never)",
+  ]
+}
+
+test "the last visit is the latest one to any play, before the season opens" {
+  class = class_of(2020, 20, [(:devil, 2023), (:fox, 2020), (:otesanek, 2024), (:golem, 2025)])
+  expect [2023, 2024, 2025].map(season => list([class], [:golem], season)[0].last_visit)
+    == ["2020/21", "2023/24", "2024/25"]
+}
+
+test "the file has each fact under its own heading, even a title that has a comma" {
+  classes = [class_of(2021, 8, [(:otesanek, 2023)]), Class(:zamecka, 'B', 2023, 27)]
+  expect csv.rows(to_csv(list(classes, [:sharpsight, :golem], 2025)), ',') == [
+    ["School", "Class", "District", "Children", "Fresh for", "Last visit"],
+    ["ZŠ Lesní", "5.A", "Zálesí", "8", "Long, Broad and Sharpsight; The Golem", "2023/24"],
+    ["ZŠ Zámecká", "3.B", "Podhradí", "27", "Long, Broad and Sharpsight", "never"],
   ]
 }

@@ -1,10 +1,39 @@
 import csv
-import test_tabs { css, open_tab }
-import ../model
+import test_tabs { BrowserTab, css, open_tab }
+import ../model { Pupils }
 import ../rules/plays { Play }
-import ../scenes { open_with_plan }
+import ../scenes { open_with_plan, scenes }
 
 with test_tabs
+
+const headings: List<Text> = ["School", "Class", "District", "Children", "Fresh for", "Last visit"]
+
+fn expected_row(pupils: Pupils, plays: [Play]) -> List<Text> {
+  [
+    pupils.school,
+    "{pupils.grade}.{pupils.letter}",
+    "{pupils.district.title}",
+    "{pupils.children}",
+    plays.filter(play => pupils.is_fresh([play])).map(play => "{play.title}").join("; "),
+    pupils.last_came.map(season => "{season}/{season - 1999}") else "never",
+  ]
+}
+
+// The rows of the table, from each of its pages in turn.
+fn listed(tab: BrowserTab) -> List<List<Text>> {
+  var rows = List<List<Text>>()
+  loop {
+    for cells in tab.texts(css("tbody tr > *")).chunks(headings.size) { rows.push(cells.list()) }
+    if tab.count("Next page") == 0 or tab.is_disabled("Next page") { return rows }
+    tab.click("Next page")
+  }
+}
+
+fn download(tab: BrowserTab) -> List<List<Text>> {
+  tab.click("Download CSV")
+  file = tab.downloads().last() else panic("a file was downloaded")
+  csv.rows(file.text(), ',')
+}
 
 test "the list names each fresh class once" {
   plays: List<Play> = [:sharpsight, :golem]
@@ -56,4 +85,23 @@ test "a class that's expected at a play isn't invited to it the next season" {
   for p in of_age.filter(p => not p.has_seen.has(:golem)) {
     expect tab.count("Follow {p.grade}.{p.letter} of {p.school}") == 1
   }
+}
+
+test "with a plan, every cell of the list is right, and the download says the same" {
+  scene = each(scenes)
+  tab = scene.open("invite")
+  rows = listed(tab)
+  expect tab.texts(css("thead th")) == headings
+  expect rows.sorted() == scene.pool().map(p => expected_row(p, scene.plays)).sorted()
+  expect download(tab) == [headings] + rows
+  expect tab.downloads()[0].name == "invitations-{scene.season}.csv"
+}
+
+test "the download is in the order that the list is sorted in" {
+  tab = open_tab("/?topic=invite&district=mills")
+  by_class = listed(tab)
+  tab.click("Children")
+  by_size = listed(tab)
+  expect by_size != by_class and by_size.sorted() == by_class.sorted()
+  expect download(tab) == [headings] + by_size
 }
