@@ -15,6 +15,8 @@ const second_trip_percent = 65
 
 // Every class, with its visits up to the end of the record.
 pub fn invent_record() -> List<Class> {
+  claim result.all_distinct(class => class.identity())
+
   var all = enrollment.invent(seed)
   for season in calendar.seasons { run_season(edit all, Plan {}.on_stage(season), season) }
 

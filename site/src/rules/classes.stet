@@ -27,6 +27,10 @@ pub fn Class.new(school: School, letter: Char, started: u16, children: u8) -> Cl
   Class { school, letter, started, children, visits: [] }
 }
 
+// What tells a class from every other, all through its time at school.
+pub spec fn Class.identity(self) -> (Int, School, Char) { (Int(@started), @school, @letter) }
+
+// Following a class and the rows of the list to invite go by this, and links have it in them.
 pub fn Class.id(self) -> Text { "{@started}-{@school.name}-{@letter}" }
 
 // This is none before the class starts school, and after it leaves.
@@ -85,4 +89,9 @@ pub proof fn history_is_kept(class: Class, play: Play, seen: Season, later: Seas
 pub proof fn only_fresh_classes_come(class: Class, play: Play, season: Season) {
   require class.sees_in(play, season)
   claim class.is_fresh(play, season)
+}
+
+// Two classes never share an id, and a class keeps its id whatever it goes to see.
+pub proof fn id_tells_classes_apart(one: Class, other: Class) {
+  claim (one.id() == other.id()) == (one.identity() == other.identity())
 }

@@ -20,12 +20,39 @@ table intake_percent(year: Int) -> Int {
   else        => 78
 }
 
+spec fn has_class(classes: [Class], school: School, started: Int) -> Bool {
+  any class in classes { class.school == school and class.started == started }
+}
+
 // The classes are in order of the year that they started, and then of school and letter.
 pub fn invent(seed: Int) -> List<Class> {
+  claim result.all_distinct(class => class.identity())
+  claim every class in result { class.visits.is_empty() }
+  claim every year in earliest_start..=calendar.last_season {
+    every school: School { has_class(result, school, year) }
+  }
+
   var rng = random.new(seed)
   var all = List<Class>()
   for year in earliest_start..=calendar.last_season {
-    for school in School.all {
+    invariant all.all_distinct(class => class.identity())
+    invariant every class in all { class.started < year }
+    invariant every done in earliest_start..year {
+      every s: School { has_class(all, s, done) }
+    }
+
+    for position, school in School.all {
+      invariant all.all_distinct(class => class.identity())
+      invariant every class in all {
+        class.started < year or (class.started == year and Int(class.school) < position)
+      }
+
+      invariant every done in earliest_start..year {
+        every s: School { has_class(all, s, done) }
+      }
+
+      invariant every s: School { Int(s) >= position or has_class(all, s, year) }
+
       children = school.intake * intake_percent(year) * rng.between(92, 108) / 10_000
       all.append(divide(school, u16(year), children))
     }
@@ -36,6 +63,12 @@ pub fn invent(seed: Int) -> List<Class> {
 
 // Splits a school's first graders as evenly as it can, into as few classes as will hold them.
 fn divide(school: School, started: u16, children: Int) -> List<Class> {
+  claim result.all_distinct(class => class.letter)
+  claim if children > 0 { has_class(result, school, started) }
+  claim every class in result {
+    class.school == school and class.started == started and class.visits.is_empty()
+  }
+
   count = children.ceil_div(largest_class)
   List.filled_by(count, i => Class(school, letters[i], started, u8((children + i) / count)))
 }

@@ -7,6 +7,9 @@ const usual_year = 2022
 
 // If the class isn't among these, as when the district changes, another of its year stands in.
 pub fn find(classes: [Class], id: Str) -> Class? {
+  claim if result is some(found) { classes.has(found) }
+  claim if any class in classes { class.id() == id } { result is some(found) and found.id() == id }
+
   year = id.cut('-').0.to_int() else usual_year
   classes.first_where(class => class.id() == id)
     else classes.first_where(class => class.started == year)

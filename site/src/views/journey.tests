@@ -81,3 +81,13 @@ test "a class's story goes on into the plan, where its visits are only expected"
   expect tab.texts(css(".journey small"))[3..7]
     == ["fresh", "expected", "seen it already", "wrong age"]
 }
+
+test "each of a school's classes in one grade is followed by its own row of the list" {
+  tab = open_tab("/?topic=invite&plays=fox&district=estate")
+  letter = each('A', 'B', 'C')
+  tab.click("Follow 1.{letter} of ZŠ Kosmonautů")
+  tab.reload()
+  expect tab.value("Class to follow") == "2027-kosmonautu-{letter}"
+  expect tab.texts(css(".journey .when")).first() == "1.{letter} 2027/28"
+  expect tab.texts(css(".legend .followed")) == ["ZŠ Kosmonautů, class {letter}"]
+}
