@@ -13,25 +13,101 @@ const seed = 1920
 // A class that comes once in a season has this chance, in percent, of affording a second trip.
 const second_trip_percent = 65
 
+// `after` is the same class as `before`, with all of its visits and perhaps some more.
+pub spec fn carries_on(before: Class, after: Class) -> Bool {
+  after.identity() == before.identity()
+    and after.children == before.children
+    and before.visits.is_prefix_of(after.visits)
+}
+
+pub spec fn trips(class: Class, season: Season) -> Int {
+  class.visits.count(visit => visit.season == season)
+}
+
+// The most trips that a class can gain in `season` when the seasons in `from..until` are run.
+spec fn most_trips(season: Season, from: Int, until: Int) -> Int {
+  if from <= season < until { 2 } else { 0 }
+}
+
 // Every class, with its visits up to the end of the record.
 pub fn invent_record() -> List<Class> {
+  spec enrolled = enrollment.invent(seed)
+  claim result.size == enrolled.size and every i, class in result { carries_on(enrolled[i], class) }
   claim result.all_distinct(class => class.identity())
+  claim every class in result {
+    every visit in class.visits {
+      visit.season <= calendar.last_recorded and Plan {}.stages(visit.play, visit.season)
+    }
+  }
+
+  claim every class in result {
+    every season: Season { trips(class, season) <= 2 }
+  }
 
   var all = enrollment.invent(seed)
-  for season in calendar.seasons { run_season(edit all, Plan {}.on_stage(season), season) }
+  for at, season in calendar.seasons {
+    invariant every class in all {
+      every other: Season {
+        trips(class, other) <= most_trips(other, calendar.first_season, calendar.first_season + at)
+      }
+    }
+
+    run_season(edit all, Plan {}.on_stage(season), season)
+  }
 
   all
 }
 
 // The same classes, with the visits that they're expected to make if the plan goes ahead.
 pub fn forecast(record: [Class], plan: Plan) -> List<Class> {
+  claim result.size == record.size
+  claim every i, class in result { carries_on(record[i], class) }
+  claim every i, class in result {
+    every visit in class.visits {
+      record[i].visits.has(visit)
+        or (visit.season > calendar.last_recorded and plan.has(visit.play, visit.season))
+    }
+  }
+
+  claim every i, class in result {
+    every season: Season {
+      trips(class, season)
+        <= trips(record[i], season) + if season > calendar.last_recorded { 2 } else { 0 }
+    }
+  }
+
   var all = record.list()
-  for season in calendar.seasons_ahead { run_season(edit all, plan.on_stage(season), season) }
+  for at, season in calendar.seasons_ahead {
+    invariant every i, class in all {
+      every other: Season {
+        trips(class, other)
+          <= trips(record[i], other)
+            + most_trips(other, calendar.next_season, calendar.next_season + at)
+      }
+    }
+
+    run_season(edit all, plan.on_stage(season), season)
+  }
 
   all
 }
 
+// All that a season does to a class is to add up to two visits, to plays that are on stage in it.
+spec fn is_after_season(before: Class, after: Class, on_stage: [Play], season: Season) -> Bool {
+  carries_on(before, after)
+    and trips(after, season) <= trips(before, season) + 2
+    and (every other: Season {
+      other == season or trips(after, other) == trips(before, other)
+    })
+    and every visit in after.visits[before.visits.size..] {
+      visit.season == season and on_stage.has(visit.play)
+    }
+}
+
 fn run_season(edit all: List<Class>, on_stage: [Play], season: Season) {
+  claim all.size == (old all).size
+  claim every i, class in all { is_after_season((old all)[i], class, on_stage, season) }
+
   if on_stage.is_empty() { return }
   for index in 0..all.size {
     if all[index].grade_in(season) is none { continue }
@@ -44,6 +120,8 @@ fn run_season(edit all: List<Class>, on_stage: [Play], season: Season) {
 }
 
 fn book_trips(edit class: Class, on_stage: [Play], season: Season, edit rng: Rng) {
+  claim is_after_season(old class, class, on_stage, season)
+
   var trips_left = trips_allowed(class, edit rng)
   for play in wish_list(edit rng) {
     if trips_left > 0 and on_stage.has(play) and class.book(play, season) { trips_left -= 1 }

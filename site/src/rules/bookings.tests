@@ -40,3 +40,21 @@ test "a play loses classes to a rival for the same grades, and none to a play fo
   expect came(with_rival, :fireflies, 2027) < alone
   expect came(with_other, :fireflies, 2027) == alone
 }
+
+// The claims on `forecast` would all hold if it booked nobody.
+test "a play that's penciled in draws an audience" (plays: List<Play>) {
+  plan = plan_of(calendar.seasons_ahead.flat_map(season => plays.map(play => (play, season))))
+  expected = forecast(record, plan)
+  for season in calendar.seasons_ahead {
+    expect Play.all.all(play => (came(expected, play, season) > 0) == plays.has(play))
+  }
+}
+
+// The suggestion counts on this, since it settles one season before it looks at the next.
+test "what's penciled in for later never changes who is expected sooner" (plan: Plan) {
+  until = each(2027, 2029, 2031)
+  sooner = forecast(record, Plan { revivals: plan.revivals.filter(it => it.season <= until) })
+  for index, class in forecast(record, plan) {
+    expect class.visits.filter(visit => visit.season <= until) == sooner[index].visits
+  }
+}
