@@ -18,12 +18,29 @@ pub data Invitation {
 
 pub Invitation is fields.Fields
 
+// The row is about this class, and offers it just those of the plays that it's fresh for.
+pub spec fn is_for(row: Invitation, class: Class, plays: [Play], season: Season) -> Bool {
+  row.id == class.id()
+    and row.school == class.school.title
+    and row.class == "{season - class.started + 1}.{class.letter}"
+    and row.district == class.school.district.title
+    and row.children == class.children
+    and row.fresh_for == plays.filter(play => class.is_fresh(play, season)).map(play => "{play.title}").join("; ")
+}
+
 // A class gets one invitation, however many of the plays it's fresh for.
 pub fn list(classes: [Class], plays: [Play], season: Season) -> List<Invitation> {
+  spec fresh = classes.filter(class => any play in plays { class.is_fresh(play, season) })
+  claim result.size == fresh.size
+  claim every i, row in result { is_for(row, fresh[i], plays, season) }
+
   audience.pool(classes, plays, season).map(class => invite(class, plays, season))
 }
 
 fn invite(class: Class, plays: [Play], season: Season) -> Invitation {
+  proved require any play in plays { class.is_fresh(play, season) }
+  claim is_for(result, class, plays, season)
+
   grade = class.grade_in(season) else panic("a fresh class is at school")
   fresh_for = plays.filter(play => class.is_fresh(play, season))
   earlier = class.visits.map(visit => visit.season).filter(visited => visited < season)
