@@ -35,12 +35,20 @@ pub fn Plan.has(self, play: Play, season: Season) -> Bool {
 }
 
 pub fn Plan.set(edit self, play: Play, season: Season, is_penciled: Bool) {
+  claim every revival: Revival {
+    @revivals.has(revival) == if revival == Revival { play, season } { is_penciled } else { (old @revivals).has(revival) }
+  }
+
   @revivals.retain(revival => revival != Revival { play, season })
   if is_penciled { @revivals.push(Revival { play, season }) }
 }
 
 // Takes back the step from `before` to `after`, and keeps any other change that's been made since.
 pub fn Plan.undo(edit self, before: Plan, after: Plan) {
+  claim every revival: Revival {
+    @revivals.has(revival) == if before.revivals.has(revival) == after.revivals.has(revival) { (old @revivals).has(revival) } else { before.revivals.has(revival) }
+  }
+
   @revivals.retain(revival => before.revivals.has(revival) or not after.revivals.has(revival))
   for revival in before.revivals {
     if not after.revivals.has(revival) { @set(revival.play, revival.season, true) }
@@ -48,6 +56,8 @@ pub fn Plan.undo(edit self, before: Plan, after: Plan) {
 }
 
 pub fn Plan.stages(self, play: Play, season: Season) -> Bool {
+  claim result == if season <= calendar.last_recorded { recorded(season).has(play) } else { @revivals.has(Revival { play, season }) }
+
   if calendar.is_ahead(season) { @has(play, season) } else { recorded(season).has(play) }
 }
 
@@ -57,6 +67,11 @@ pub fn Plan.on_stage(self, season: Season) -> List<Play> {
 
 // The latest season in which any of the plays is staged, up to and including `until`.
 pub fn Plan.last_run(self, plays: [Play], until: Int) -> Season? {
+  claim if result is some(run) { run <= until and any play in plays { @stages(play, run) } }
+  claim every season: Season {
+    if season <= until and any play in plays { @stages(play, season) } { result is some(run) and season <= run }
+  }
+
   calendar.seasons.last_where(season => season <= until and plays.any(p => @stages(p, season)))
 }
 

@@ -23,7 +23,7 @@ pub fn is_ready(found: Audience) -> Bool {
 fn is_ready_in(classes: [Class], play: Play, season: Season) -> Bool {
   spec fresh = classes.sum(c => if c.is_fresh(play, season) { Int(c.children) } else { 0 })
   spec of_age = classes.sum(c => if c.is_right_age(play, season) { Int(c.children) } else { 0 })
-  claim result == (fresh > 0 and fresh * 100 >= ready_percent * of_age)
+  claim result == (fresh > 0 and fresh * 100 >= 80 * of_age)
 
   is_ready(audience.count(classes, [play], season))
 }
@@ -45,7 +45,9 @@ fn next_ready(classes: [Class], play: Play, season: Season) -> Season? {
 pub type Verdict = on_stage | ready | resting(until: Season?) | before_premiere
 
 pub fn verdict(classes: [Class], plan: Plan, play: Play, season: Season) -> Verdict {
-  spec is_resting = not plan.stages(play, season) and plan.last_run([play], season) is not none
+  spec has_run = any earlier: Season { earlier < season and plan.stages(play, earlier) }
+  spec is_resting = has_run and not plan.stages(play, season)
+  claim (result == :on_stage) == plan.stages(play, season)
   claim (result == :ready) == (is_resting and is_ready_in(classes, play, season))
   claim (result is :resting(_)) == (is_resting and not is_ready_in(classes, play, season))
   claim if result is :resting(until) { until == next_ready(classes, play, season) }
@@ -61,6 +63,12 @@ pub data Outlook { key play: Play, audience: Audience, verdict: Verdict, last_ru
 
 // Every play's outlook, with the shortest wait first, and then the largest fresh audience.
 pub fn outlooks(classes: [Class], plan: Plan, season: Season) -> List<Outlook> {
+  claim is_permutation(result.map(outlook => outlook.play), Play.all)
+  claim every outlook in result {
+    outlook.audience == audience.count(classes, [outlook.play], season)
+      and outlook.verdict == verdict(classes, plan, outlook.play, season)
+  }
+
   all = Play.all.map(play => Outlook {
     play,
     audience: audience.count(classes, [play], season),

@@ -24,9 +24,16 @@ pub fn suggest(record: [Class]) -> Plan {
 // Takes, one at a time, the ready play that adds the most children to the pool. As no class counts
 // twice, that spreads the plays over the ages. In a tie, the play that has rested longest wins.
 fn choose(classes: [Class], plan: Plan, season: Season) -> List<Play> {
+  claim result.size <= plays_a_season
+  claim every play in result { readiness.verdict(classes, plan, play, season) == :ready }
+
   var ready = Play.all.filter(play => readiness.verdict(classes, plan, play, season) == :ready)
   var chosen = List<Play>()
   for _ in 0..plays_a_season {
+    invariant every play in ready + chosen {
+      readiness.verdict(classes, plan, play, season) == :ready
+    }
+
     best = ready.find_max_by(play => {
       pool = audience.count(classes, copy chosen + [play], season).fresh.children
       (pool, -(plan.last_run([play], season) else 0))
