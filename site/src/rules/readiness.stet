@@ -87,14 +87,38 @@ fn available_from(verdict: Verdict, season: Season) -> Int {
 
 pub data Rival { key play: Play, shared_classes: Int }
 
+spec fn wanted_by(rival: Play, classes: [Class], plays: [Play], season: Season) -> Int {
+  classes.count(c => c.is_fresh(rival, season) and any play in plays { c.is_fresh(play, season) })
+}
+
 // The other plays that want classes from the pool of `plays`, with the closest rival first.
 pub fn rivals(classes: [Class], plays: [Play], season: Season) -> List<Rival> {
+  claim every rival in result {
+    rival.shared_classes == wanted_by(rival.play, classes, plays, season)
+  }
+
+  claim every play: Play {
+    (any rival in result { rival.play == play })
+      == (not plays.has(play) and wanted_by(play, classes, plays, season) > 0)
+  }
+
+  claim every i in 1..result.size { result[i - 1].shared_classes >= result[i].shared_classes }
+
   pool = audience.pool(classes, plays, season)
   others = Play.all.filter(play => not plays.has(play))
   all = others.map(play => Rival {
     play,
     shared_classes: pool.count(c => c.is_fresh(play, season)),
   })
+
+  prove every play: Play {
+    pool.count(c => c.is_fresh(play, season)) == wanted_by(play, classes, plays, season)
+  }
+
+  prove every play: Play {
+    plays.has(play)
+      or all.has(Rival { play, shared_classes: pool.count(c => c.is_fresh(play, season)) })
+  }
 
   all.filter(rival => rival.shared_classes > 0).sorted_by(rival => -rival.shared_classes)
 }

@@ -21,6 +21,10 @@ pub proof fn moves_up_whole(classes: [Class], grade: Grade, season: Season) {
 pub data Cell { grade: Grade, season: Season, seats: List<Standing>, audience: Audience }
 
 pub fn cell(classes: [Class], plays: [Play], grade: Grade, season: Season) -> Cell {
+  spec seated = in_grade(classes, grade, season)
+  claim result.seats == seated.map(class => audience.standing(class, plays, season))
+  claim result.audience == audience.count(seated, plays, season)
+
   group = in_grade(classes, grade, season)
   Cell {
     grade,
