@@ -37,7 +37,10 @@ pub fn Audience.right_age(self) -> Int { @fresh.children + @seen.children }
 // This is rounded down, so that a play never looks readier than it is.
 pub fn Audience.percent_fresh(self) -> Int {
   spec whole = @fresh.children + @seen.children
-  claim if whole > 0 and @fresh.children >= 0 { result * whole <= 100 * @fresh.children < (result + 1) * whole }
+  claim if whole > 0 and @fresh.children >= 0 {
+    result * whole <= 100 * @fresh.children < (result + 1) * whole
+  }
+
   claim if whole == 0 { result == 0 }
 
   percent(@fresh.children, @right_age())
@@ -98,7 +101,8 @@ pub fn pool(classes: [Class], plays: [Play], season: Season) -> List<Class> {
 
 // The classes that two plays compete for, since they're fresh for both.
 pub fn shared(classes: [Class], one: Play, other: Play, season: Season) -> Int {
-  claim result == classes.count(c => is_in_pool(c, [one], season) and is_in_pool(c, [other], season))
+  claim result
+    == classes.count(c => is_in_pool(c, [one], season) and is_in_pool(c, [other], season))
 
   classes.count(class => class.is_fresh(one, season) and class.is_fresh(other, season))
 }

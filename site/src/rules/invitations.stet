@@ -25,7 +25,8 @@ pub spec fn is_for(row: Invitation, class: Class, plays: [Play], season: Season)
     and row.class == "{season - class.started + 1}.{class.letter}"
     and row.district == class.school.district.title
     and row.children == class.children
-    and row.fresh_for == plays.filter(play => class.is_fresh(play, season)).map(play => "{play.title}").join("; ")
+    and row.fresh_for
+      == plays.filter(play => class.is_fresh(play, season)).map(play => "{play.title}").join("; ")
 }
 
 // A class gets one invitation, however many of the plays it's fresh for.

@@ -36,7 +36,12 @@ pub fn Plan.has(self, play: Play, season: Season) -> Bool {
 
 pub fn Plan.set(edit self, play: Play, season: Season, is_penciled: Bool) {
   claim every revival: Revival {
-    @revivals.has(revival) == if revival == Revival { play, season } { is_penciled } else { (old @revivals).has(revival) }
+    @revivals.has(revival)
+      == if revival == Revival { play, season } {
+        is_penciled
+      } else {
+        (old @revivals).has(revival)
+      }
   }
 
   @revivals.retain(revival => revival != Revival { play, season })
@@ -46,7 +51,12 @@ pub fn Plan.set(edit self, play: Play, season: Season, is_penciled: Bool) {
 // Takes back the step from `before` to `after`, and keeps any other change that's been made since.
 pub fn Plan.undo(edit self, before: Plan, after: Plan) {
   claim every revival: Revival {
-    @revivals.has(revival) == if before.revivals.has(revival) == after.revivals.has(revival) { (old @revivals).has(revival) } else { before.revivals.has(revival) }
+    @revivals.has(revival)
+      == if before.revivals.has(revival) == after.revivals.has(revival) {
+        (old @revivals).has(revival)
+      } else {
+        before.revivals.has(revival)
+      }
   }
 
   @revivals.retain(revival => before.revivals.has(revival) or not after.revivals.has(revival))
@@ -56,7 +66,12 @@ pub fn Plan.undo(edit self, before: Plan, after: Plan) {
 }
 
 pub fn Plan.stages(self, play: Play, season: Season) -> Bool {
-  claim result == if season <= calendar.last_recorded { recorded(season).has(play) } else { @revivals.has(Revival { play, season }) }
+  claim result
+    == if season <= calendar.last_recorded {
+      recorded(season).has(play)
+    } else {
+      @revivals.has(Revival { play, season })
+    }
 
   if calendar.is_ahead(season) { @has(play, season) } else { recorded(season).has(play) }
 }
@@ -67,9 +82,14 @@ pub fn Plan.on_stage(self, season: Season) -> List<Play> {
 
 // The latest season in which any of the plays is staged, up to and including `until`.
 pub fn Plan.last_run(self, plays: [Play], until: Int) -> Season? {
-  claim if result is some(run) { run <= until and any play in plays { @stages(play, run) } }
+  claim if result is some(run) {
+    run <= until and any play in plays { @stages(play, run) }
+  }
+
   claim every season: Season {
-    if season <= until and any play in plays { @stages(play, season) } { result is some(run) and season <= run }
+    if season <= until and any play in plays { @stages(play, season) } {
+      result is some(run) and season <= run
+    }
   }
 
   calendar.seasons.last_where(season => season <= until and plays.any(p => @stages(p, season)))
