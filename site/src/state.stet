@@ -34,7 +34,10 @@ fn show(next: Focus) {
   if next != @current { router.step(next.address()) }
 }
 
-pub fn choose_plays(plays: [Play]) { show(Focus { ..@current, plays: plays.list() }) }
+// The plays are put in the repertoire's order, so that the same choice always has the same address.
+pub fn choose_plays(plays: [Play]) {
+  show(Focus { ..@current, plays: Play.all.filter(play => plays.has(play)) })
+}
 
 pub fn choose_district(district: District?) { show(Focus { ..@current, district }) }
 

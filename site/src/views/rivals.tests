@@ -78,3 +78,12 @@ test "a rival that's penciled in for the season is marked as on stage" {
   expect tab.texts(css(".rival:has(.badge.danger) .title")).sorted()
     == ["Kate and the Devil", "The Fireflies"]
 }
+
+test "a square for the plays that are chosen already adds no step for Back" {
+  tab = open_tab("/?topic=rivals")
+  (first, second) = each(("faust-faust", "faust-faust"), ("golem-goblin", "goblin-golem"))
+  tab.click(css("#pair-{first}"))
+  tab.click(css("#pair-{second}"))
+  tab.back()
+  expect tab.texts(css(".repertoire .chosen .title")) == ["Kate and the Devil"]
+}
