@@ -1,7 +1,7 @@
 import test_tabs { BrowserTab, css, open_tab }
 import ../model { Pupils }
 import ../rules/plays { Play }
-import ../scenes { scenes }
+import ../scenes { open_with_plan, scenes }
 
 with test_tabs
 
@@ -63,4 +63,10 @@ test "with a plan, the dots ahead show who is expected, and who has then seen th
       }
     }
   }
+}
+
+test "the chosen plays' grades are marked, and so are their runs that are penciled in" {
+  tab = open_with_plan("/?plays=fox.golem")
+  expect tab.texts(css(".grid .suited")) == [8, 7, 6, 5, 4, 2, 1].map(grade => "Grade {grade}")
+  expect tab.texts(css(".headings .staged")).reversed()[..3] == ["30/31", "27/28", "26/27"]
 }

@@ -91,3 +91,10 @@ test "each of a school's classes in one grade is followed by its own row of the 
   expect tab.texts(css(".journey .when")).first() == "1.{letter} 2027/28"
   expect tab.texts(css(".legend .followed")) == ["ZŠ Kosmonautů, class {letter}"]
 }
+
+test "the story gives the class's size, and offers each of its year in the district once" {
+  tab = open_tab("/?district=estate&class=2027-kosmonautu-C")
+  year = model.at_school(2027, district: :estate).filter(p => p.grade == 1)
+  expect tab.texts(css(".journey option")) == year.map(p => "{p.school}, class {p.letter}")
+  expect tab.has_text(css(".journey hgroup"), "These {year[2].children} children from Sídliště")
+}

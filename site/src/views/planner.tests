@@ -1,6 +1,7 @@
 import test_tabs { BrowserTab, css, open_tab }
 import ../model
 import ../rules/program { Plan }
+import ../scenes { scenes }
 
 with test_tabs
 
@@ -87,4 +88,35 @@ test "undoing a clear keeps what has been penciled in since" {
   tab.click("R.U.R. in 2029/30")
   tab.click("Undo")
   expect penciled(tab) == 2
+}
+
+test "every play is marked ready in just the seasons that it's four fifths fresh" {
+  scene = each(scenes)
+  tab = scene.open("plan")
+  years = calendar.seasons.map(season => model.as_planned(season, district: scene.district))
+  for play in Play.all {
+    percents = years.map(all => model.percent_fresh(all, [play]))
+    for at, percent in percents {
+      season = 2013 + at
+      square = if season <= 2026 {
+        "#plan-{play.name} .past:nth-child({at + 1})"
+      } else {
+        "#plan-{play.name} .slot:nth-of-type({season - 2026})"
+      }
+
+      label = if season <= 2026 { "data-tip" } else { "aria-description" }
+      expect (tab.attribute(css(square), label) else "").words().list().has("{percent}%")
+      expect (tab.count(css("{square}.ready")) == 1) == (percent >= 80)
+    }
+  }
+}
+
+test "a suggested plan is for the whole town, whichever district is chosen" {
+  plans = ["all", "woods"].map(district => {
+    tab = open_tab("/?topic=plan&district={district}", browser: district)
+    tab.click("Suggest a plan")
+    tab.stored(:local, "plan")
+  })
+
+  expect plans[0] is not none and plans[0] == plans[1]
 }

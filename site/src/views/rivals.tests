@@ -87,3 +87,13 @@ test "a square for the plays that are chosen already adds no step for Back" {
   tab.back()
   expect tab.texts(css(".repertoire .chosen .title")) == ["Kate and the Devil"]
 }
+
+test "a square's shade is its share of the largest pool" {
+  tab = open_tab("/?topic=rivals")
+  all = model.at_school(2027)
+  largest = Play.all.map(play => all.count(p => p.is_fresh([play]))).max() else 0
+  for other in Play.all {
+    shared = all.count(p => p.is_fresh([:devil]) and p.is_fresh([other]))
+    expect styled_number(tab, "#pair-devil-{other.name}") == F64(100 * shared / largest)
+  }
+}

@@ -105,3 +105,9 @@ test "a play's previous season may be one that's penciled in" {
   expect said(tab)[0] == "The Golem is penciled in"
   expect said(tab)[1].ends_with("Its previous season: 2027/28.")
 }
+
+test "a play that won't be ready by the last season is told to rest past it" {
+  tab = open_with_plan("/?topic=plan&plays=golem&season=2031")
+  expect model.percent_fresh(model.as_planned(2032), [:golem]) < 80
+  expect said(tab)[0] == "The Golem should rest past 2032/33"
+}
