@@ -121,6 +121,12 @@ pub proof fn shared_classes_count_once(classes: [Class], one: Play, other: Play,
     == count(classes, [one], season).fresh.classes
       + count(classes, [other], season).fresh.classes
       - shared(classes, one, other, season)
+
+  // Without this, the prover has to try each pair of plays in turn.
+  prove every c in classes {
+    is_in_pool(c, [one, other], season)
+      == (is_in_pool(c, [one], season) or is_in_pool(c, [other], season))
+  }
 }
 
 // Ticking more plays never loses a child, and never gains more than those plays have of their own.
