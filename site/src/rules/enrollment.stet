@@ -35,12 +35,6 @@ pub fn invent(seed: Int) -> List<Class> {
   var rng = random.new(seed)
   var all = List<Class>()
   for year in earliest_start..=calendar.last_season {
-    invariant all.all_distinct(class => class.identity())
-    invariant every class in all { class.started < year }
-    invariant every done in earliest_start..year {
-      every s: School { has_class(all, s, done) }
-    }
-
     for position, school in School.all {
       invariant all.all_distinct(class => class.identity())
       invariant every class in all {

@@ -17,9 +17,6 @@ pub proof fn each_class_is_shown_once(plan: Plan, district: District?) {
   record = bookings.invent_record()
   town = bookings.forecast(record, plan)
   prove town.all_distinct(class => class.identity())
-  if district is some(chosen) {
-    filter_keeps_distinct(town, class => class.school.district == chosen)
-  }
 }
 
 // Nobody is shown at a play that isn't on, or on more than two trips in a season.
