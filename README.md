@@ -44,27 +44,66 @@ The brief leaves some things open, and they're decided like this.
   that unless it's penciled in. A suggested plan is always for the whole town.
 - A class stays together, at one size, for nine years. It makes at most two trips a season, which is
   why plays compete. A forecast is one run of the habits that made the past bookings.
+- In the list to invite, a class's last visit is its latest to any play before the season opens. In
+  the seasons ahead, that may be one that's only expected.
 
 ## What's proved, and what's tested
 
 These are proved for every input, in site/src/rules.
 
+**Of one class**
+
 - No class ever has two visits to one play, or a visit at the wrong age. A booking is refused for
   just those two reasons, and leaves the earlier visits as they were (classes.stet).
 - A class is fresh exactly when it's the right age and didn't see the play in an earlier season. So
   once it has seen a play, it's fresh for it in no later season (classes.stet).
-- Next season, the grade above holds the same classes with the same visits (year_groups.stet).
-- For any choice of plays, the counts of classes and of children that are fresh, that came, and
-  that have seen the plays take each class in the list at most once, and miss none. Two plays' pool
-  is the sum of their own, less the classes that they share (audience.stet).
-- A resting play is called ready exactly when it has some fresh children and they're at least 80% of
-  those of its age. Otherwise, the season that it's told to wait for is the first in which that's
-  true (readiness.stet). Working out whether it's resting, from the program, is only tested.
+- Two classes have the same id only if they have the same school, letter and first year. Asking to
+  follow a class that's in the list finds that class (classes.stet, following.stet).
 
-The rest is only tested: that the invented list has each class once, the bookings and the forecast,
-the district filter, the ranking of rivals, the suggestion, saving and Undo, and all that's drawn.
-The page tests read back the figures, dots and bars, and compare them with a separate plain model
-in site/src/model.tests. The rules are also tested on six classes that were counted by hand.
+**Of the town, whatever is penciled in**
+
+- The invented town has each class once, and each school has a class in every year
+  (enrollment.stet).
+- The bookings and the forecast lose no class, add none and change no class's size. The forecast
+  keeps every recorded visit, and adds only visits to what's penciled in for a season ahead
+  (bookings.stet). That anybody comes at all is only tested.
+- The whole town has every class, and each is in its own district and no other (focus.stet).
+- So from the record, through the forecast, to the chosen district, no class appears twice, visits a
+  play that isn't staged, or makes more than two trips in a season (promises.stet).
+- The list to invite has one row for each fresh class there, and no others. A row has that class's
+  school, grade, district and size, and names just the chosen plays that it's fresh for
+  (invitations.stet, promises.stet). Its last visit is only tested.
+
+**Of the figures and the verdicts**
+
+- Next season, the grade above holds the same classes with the same visits. A cell of the grid has
+  a seat for each class of its grade, with that class's standing (year_groups.stet).
+- For any choice of plays, the counts of classes and of children that are fresh, that came, and
+  that have seen the plays take each class in the list at most once, and miss none. The percentage
+  that's fresh is rounded down (audience.stet).
+- Two plays share, and compete for, the classes that are fresh for both. Their pool is the sum of
+  their own, less those (audience.stet). What three or more compete for is only tested.
+- The rivals are the other plays that want any class of the pool, each with the number that it
+  wants, and the closest first (readiness.stet).
+- A play is resting when it has been staged before and isn't in this season. It's then called ready
+  exactly when it has some fresh children and they're at least 80% of those of its age. Otherwise,
+  the season that it's told to wait for is the first in which that's true. The repertoire has each
+  play once, with its own verdict (readiness.stet). Its order is only tested.
+- No plan changes what was staged in the past. Penciling a play in or rubbing it out changes nothing
+  else in the plan, and Undo takes back just what its own step changed (program.stet).
+
+**Where the proofs stop.** No claim covers state.stet or the views. So it's only tested that each
+panel is given the forecast for the chosen plays, season and district, and draws it rightly. So are
+the download, the address, saving, the Undo button and the teachers' habits. The suggestion is
+proved to pick only plays that are ready in the forecast that it's handed, but handing it the right
+one is only tested. A claim says nothing of a call that panics: an index or a sum that isn't proved
+safe is checked as the page runs.
+
+The page tests read back the figures, dots, bars and rows, and compare them with a separate plain
+model in site/src/model.tests. They do that with nothing penciled in, and again with the plan and
+the choices in site/src/scenes.tests, which a new panel's tests should use too. The model takes its
+visits from the forecast, so it checks what's made of them and not the visits themselves. The rules
+are also tested on six classes that were counted by hand.
 
 ## The code
 
