@@ -1,4 +1,4 @@
-import test_tabs { BrowserTab, css, open_tab }
+import test_tabs { BrowserTab, css, open_tab, wait }
 import ../model
 import ../rules/program { Plan }
 import ../scenes { scenes }
@@ -88,6 +88,30 @@ test "undoing a clear keeps what has been penciled in since" {
   tab.click("R.U.R. in 2029/30")
   tab.click("Undo")
   expect penciled(tab) == 2
+}
+
+// Presses Undo until none is offered, and takes the oldest offer if there are several.
+fn undo_everything(tab: BrowserTab) {
+  while tab.count("Undo") > 0 { tab.click(css(".toasts > :last-child button", text: "Undo")) }
+}
+
+test "the director's own plan can still be had back after a long look at the suggested one" {
+  tab = open_tab("/?topic=plan")
+  tab.click("The Golem in 2027/28")
+  tab.click("Suggest a plan")
+  wait(10m)
+  undo_everything(tab)
+  expect penciled(tab) == 1 and tab.attribute("The Golem in 2027/28", "aria-pressed") == "true"
+}
+
+test "undoing both a clear and a suggestion brings back a revival that was also suggested" {
+  tab = open_tab("/?topic=plan")
+  tab.click("Kate and the Devil in 2027/28")
+  tab.click("Clear the plan")
+  tab.click("Suggest a plan")
+  undo_everything(tab)
+  expect penciled(tab) == 1
+  expect tab.attribute("Kate and the Devil in 2027/28", "aria-pressed") == "true"
 }
 
 test "every play is marked ready in just the seasons that it's four fifths fresh" {
