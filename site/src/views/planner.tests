@@ -114,6 +114,48 @@ test "undoing both a clear and a suggestion brings back a revival that was also 
   expect tab.attribute("Kate and the Devil in 2027/28", "aria-pressed") == "true"
 }
 
+// The suggestion has the first two of these, and not the third.
+table Square | label: Str {
+  devil      | "Kate and the Devil in 2027/28"
+  faust      | "Doctor Faust in 2027/28"
+  golem      | "The Golem in 2027/28"
+}
+
+type Move = click(Square) | suggest | clear | look
+type Moves = List<Move> where it.size <= 8
+
+test "whatever was cleared or suggested, Undo leads back to just what was set by hand" (
+  moves: Moves,
+) {
+  set_time_limit(120s)
+  tab = open_tab("/?topic=plan")
+  var by_hand = Map<Square, Bool>()
+  for move in moves {
+    match move {
+      :click(square) => {
+        tab.click(square.label)
+        by_hand[square] = tab.attribute(square.label, "aria-pressed") == "true"
+      }
+      :suggest => tab.click("Suggest a plan")
+      :clear => if not tab.is_disabled("Clear the plan") { tab.click("Clear the plan") }
+      :look => wait(1m)
+    }
+  }
+
+  undo_everything(tab)
+  expect penciled(tab) == by_hand.count((_, is_penciled) => is_penciled)
+  for square, is_penciled in by_hand {
+    expect tab.attribute(square.label, "aria-pressed") == "{is_penciled}"
+  }
+}
+
+test "a revival that's penciled in by hand stays, though an earlier suggestion had it too" {
+  tab = open_tab("/?topic=plan")
+  for target in ["Suggest a plan", "Clear the plan", Square.devil.label] { tab.click(target) }
+  undo_everything(tab)
+  expect penciled(tab) == 1 and tab.attribute(Square.devil.label, "aria-pressed") == "true"
+}
+
 test "every play is marked ready in just the seasons that it's four fifths fresh" {
   scene = each(scenes)
   tab = scene.open("plan")
