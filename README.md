@@ -19,7 +19,9 @@ Click a play in the repertoire, or tick several. Then choose a season and a dist
   pool and of attendance. Click a dot, or use the arrow keys, to follow one class through school.
 - **Rivals** shows which plays want the same classes.
 - **Plan** lets you pencil in revivals for six seasons ahead, or ask for a suggestion. Everything
-  else then shows the audiences that you could expect.
+  else then shows the audiences that you could expect. Undo takes back each suggestion or clear,
+  the latest first, and keeps what you've set by hand since. It's offered until you dismiss it or
+  leave the page.
 - **Who to invite** has a map, attendance by district, and the fresh classes by name, to download.
 
 What you're looking at is in the address, so Back works and a link can be shared. The plan stays in

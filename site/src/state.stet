@@ -13,6 +13,11 @@ import ./rules/readiness
 import ./rules/suggestion
 import ./rules/town { District }
 
+// A step that replaced the whole plan.
+data Replacement { before: Plan, after: Plan, notice: Text }
+
+var undoable: List<Replacement> = []
+
 live record = bookings.invent_record()
 live current = Focus.read(name => router.query(name))
 live saved_plan = storage.slot("plan", Plan {}, shows_notice: false)
@@ -59,6 +64,12 @@ pub fn set_play(play: Play, is_chosen: Bool) {
 
 pub fn pencil(play: Play, season: Season, is_penciled: Bool) {
   @saved_plan.change(it => it.set(play, season, is_penciled))
+
+  // What's set by hand is no part of an earlier step, so Undo leaves it alone.
+  for edit step in @undoable {
+    step.before.set(play, season, is_penciled)
+    step.after.set(play, season, is_penciled)
+  }
 }
 
 pub fn suggest_plan() {
@@ -67,13 +78,23 @@ pub fn suggest_plan() {
 
 pub fn clear_plan() { replace_plan(Plan {}, "Cleared the plan.") }
 
-action replace_plan(after: Plan, notice: Str) {
-  overlap if running
-
-  before = copy @saved_plan.value
-  if before == after { return }
+fn replace_plan(after: Plan, notice: Str) {
+  if @plan == after { return }
+  @undoable.push(Replacement { before: @plan, after, notice })
   @saved_plan.set(after)
-  if await toasts.show_with_button(notice, "Undo") {
-    @saved_plan.change(it => it.undo(before, after))
+  offer_undo()
+}
+
+// Only the latest step is offered, since undoing an older one first could lose revivals. The offer
+// stays until it's taken or dismissed.
+action offer_undo() {
+  restart if running
+
+  while @undoable.last()?.notice is some(notice) {
+    if not await toasts.show_with_button(notice, "Undo", duration: 0s) { break }
+    step = @undoable.pop() else panic("the step that was offered is still the latest")
+    @saved_plan.change(it => it.undo(step.before, step.after))
   }
+
+  @undoable.clear()
 }

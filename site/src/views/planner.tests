@@ -114,6 +114,26 @@ test "undoing both a clear and a suggestion brings back a revival that was also 
   expect tab.attribute("Kate and the Devil in 2027/28", "aria-pressed") == "true"
 }
 
+test "Undo offers one step at a time, until the offer is dismissed" {
+  tab = open_tab("/?topic=plan")
+  for target in ["The Golem in 2027/28", "Clear the plan", "Suggest a plan"] { tab.click(target) }
+  expect tab.is_visible("Penciled in a suggested plan.") and not tab.is_visible("Cleared the plan.")
+  tab.click("Undo")
+  expect penciled(tab) == 0 and tab.is_visible("Cleared the plan.")
+  tab.click("Dismiss")
+  tab.click("Suggest a plan")
+  tab.click("Undo")
+  expect penciled(tab) == 0 and tab.count("Undo") == 0
+}
+
+test "Undo keeps what another tab has penciled in since" {
+  (tab, other) = (open_tab("/?topic=plan"), open_tab("/?topic=plan"))
+  tab.click("Suggest a plan")
+  other.click("The Golem in 2027/28")
+  tab.click("Undo")
+  expect penciled(tab) == 1 and penciled(other) == 1
+}
+
 // The suggestion has the first two of these, and not the third.
 table Square | label: Str {
   devil      | "Kate and the Devil in 2027/28"
