@@ -111,3 +111,17 @@ test "a play that won't be ready by the last season is told to rest past it" {
   expect model.percent_fresh(model.as_planned(2032), [:golem]) < 80
   expect said(tab)[0] == "The Golem should rest past 2032/33"
 }
+
+test "a play that's penciled in too soon is still told when a rest would make it ready" {
+  tab = open_tab("/?topic=plan&plays=golem")
+  expect said(tab)[0] == "The Golem should rest until 2029/30"
+  tab.click("The Golem in 2028/29")
+  expect said(tab)[0] == "The Golem should rest until 2029/30"
+}
+
+// It ran in 2018/19, and by 2022/23 only one of its five grades would have been there to see it.
+test "the rest that a play needed isn't lengthened by the runs that it had later" {
+  tab = open_tab("/?plays=golem&season=2019")
+  expect model.percent_fresh(model.at_school(2021), [:golem]) < 80
+  expect said(tab)[0] == "The Golem should rest until 2022/23"
+}
