@@ -42,6 +42,17 @@ fn next_ready(classes: [Class], play: Play, season: Season) -> Season? {
   none
 }
 
+// Whether the play would be ready in `until`, if nobody saw it from the opening of `from` onward.
+spec fn is_rested(classes: [Class], play: Play, from: Season, until: Season) -> Bool {
+  fresh = classes.sum(c => {
+    is_new_to_it = every visit in c.visits { visit.play != play or visit.season >= from }
+    if c.is_right_age(play, until) and is_new_to_it { Int(c.children) } else { 0 }
+  })
+
+  of_age = classes.sum(c => if c.is_right_age(play, until) { Int(c.children) } else { 0 })
+  fresh > 0 and fresh * 100 >= 80 * of_age
+}
+
 pub type Verdict = on_stage | ready | resting(until: Season?) | before_premiere
 
 pub fn verdict(classes: [Class], plan: Plan, play: Play, season: Season) -> Verdict {
@@ -50,7 +61,17 @@ pub fn verdict(classes: [Class], plan: Plan, play: Play, season: Season) -> Verd
   claim (result == :on_stage) == plan.stages(play, season)
   claim (result == :ready) == (is_resting and is_ready_in(classes, play, season))
   claim (result is :resting(_)) == (is_resting and not is_ready_in(classes, play, season))
-  claim if result is :resting(until) { until == next_ready(classes, play, season) }
+
+  // A play that rests as long as it's told to is then ready, and no shorter rest would do.
+  claim if result is :resting(some(until)) {
+    until > season and is_rested(classes, play, season, until)
+  }
+
+  claim if result is :resting(until) {
+    every sooner in season + 1..(until else calendar.last_season + 1) {
+      not is_rested(classes, play, season, sooner)
+    }
+  }
 
   if plan.stages(play, season) { return :on_stage }
   if plan.last_run([play], season) is none { return :before_premiere }
