@@ -42,6 +42,8 @@ The brief leaves some things open, and they're decided like this.
   a season, even if it came to two of them.
 - A resting play is ready when at least 80% of the children of its age, in the chosen district, are
   fresh. Percentages are rounded down.
+- "Should rest until" is the first season in which the play would be ready if it did rest. Its later
+  runs, whether on record or penciled in, don't count toward that. They do in the charts.
 - The bookings run from 2013/14 to 2026/27, and are the same for everyone. Nothing is staged after
   that unless it's penciled in. A suggested plan is always for the whole town.
 - A class stays together, at one size, for nine years. It makes at most two trips a season, which is
@@ -89,8 +91,8 @@ These are proved for every input, in site/src/rules.
   wants, and the closest first (readiness.stet).
 - A play is resting when it has been staged before and isn't in this season. It's then called ready
   exactly when it has some fresh children and they're at least 80% of those of its age. Otherwise,
-  the season that it's told to wait for is the first in which that's true. The repertoire has each
-  play once, with its own verdict (readiness.stet). Its order is only tested.
+  the season that it's told to wait for is the first in which that would be true if it rested. The
+  repertoire has each play once, with its own verdict (readiness.stet). Its order is only tested.
 - No plan changes what was staged in the past. Penciling a play in or rubbing it out changes nothing
   else in the plan, and Undo takes back just what its own step changed (program.stet).
 

@@ -2,6 +2,7 @@ import test_tabs { BrowserTab, css, open_blank_tab, open_tab }
 import ./model
 import ./reading { styled_number }
 import ./rules/plays { Play }
+import ./rules/program { Plan }
 import ./scenes { scenes }
 
 with test_tabs
@@ -93,12 +94,11 @@ test "clicking about at random never breaks the page" {
 test "with a plan, each play has the share and the verdict that the plan would leave it" {
   scene = each(scenes)
   tab = scene.open("plan")
+  so_far = Plan { revivals: model.sample_plan.revivals.filter(it => it.season < scene.season) }
+  rested = model.roll(so_far).filter(p => scene.district is none or scene.district == p.district)
   for play in Play.all {
     percents = calendar.seasons.map(
-      season => (
-        season,
-        model.percent_fresh(model.as_planned(season, district: scene.district), [play]),
-      )
+      season => (season, model.percent_fresh(rested.filter(p => p.season == season), [play]))
     )
 
     percent = model.percent_fresh(scene.classes(), [play])

@@ -79,6 +79,16 @@ pub fn Class.book(edit self, play: Play, season: Season) -> Bool {
   true
 }
 
+// The class as it is on the day that the season opens, with none of the visits still to come.
+pub fn Class.as_of(self, season: Season) -> Class {
+  claim result.identity() == @identity() and result.children == @children
+  claim every visit: Visit {
+    result.visits.has(visit) == (@visits.has(visit) and visit.season < season)
+  }
+
+  Class { ..self, visits: @visits.filter(visit => visit.season < season) }
+}
+
 // However many grades a class moves up, a play that it has seen is never fresh to it again.
 pub proof fn history_is_kept(class: Class, play: Play, seen: Season, later: Season) {
   require class.sees_in(play, seen) and later > seen

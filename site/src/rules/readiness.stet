@@ -28,29 +28,38 @@ fn is_ready_in(classes: [Class], play: Play, season: Season) -> Bool {
   is_ready(audience.count(classes, [play], season))
 }
 
-// The first season after this one in which the play has a fresh enough audience.
+// Whether the class would be fresh in `until`, if it didn't see the play from `from` onward.
+spec fn would_be_fresh(class: Class, play: Play, from: Season, until: Season) -> Bool {
+  class.is_right_age(play, until)
+    and every visit in class.visits { visit.play != play or visit.season >= from }
+}
+
+// Whether the play would be ready in `until`, if it rested from `from` onward.
+spec fn is_rested(classes: [Class], play: Play, from: Season, until: Season) -> Bool {
+  fresh = classes.sum(c => if would_be_fresh(c, play, from, until) { Int(c.children) } else { 0 })
+  of_age = classes.sum(c => if c.is_right_age(play, until) { Int(c.children) } else { 0 })
+  fresh > 0 and fresh * 100 >= 80 * of_age
+}
+
+// The first season in which the play would be ready, if it rested from this one on. Its later runs
+// are left out, or one that came too soon would lengthen the very rest that's to replace it.
 fn next_ready(classes: [Class], play: Play, season: Season) -> Season? {
-  claim if result is some(found) { found > season and is_ready_in(classes, play, found) }
+  claim if result is some(found) { found > season and is_rested(classes, play, season, found) }
   claim every skipped in season + 1..(result else calendar.last_season + 1) {
-    not is_ready_in(classes, play, skipped)
+    not is_rested(classes, play, season, skipped)
   }
 
+  so_far = classes.map(class => class.as_of(season))
   for later in season + 1..=calendar.last_season {
-    if is_ready_in(classes, play, later) { return later }
+    prove every c in classes {
+      c.as_of(season).is_fresh(play, later) == would_be_fresh(c, play, season, later)
+    }
+
+    prove is_ready_in(so_far, play, later) == is_rested(classes, play, season, later)
+    if is_ready_in(so_far, play, later) { return later }
   }
 
   none
-}
-
-// Whether the play would be ready in `until`, if nobody saw it from the opening of `from` onward.
-spec fn is_rested(classes: [Class], play: Play, from: Season, until: Season) -> Bool {
-  fresh = classes.sum(c => {
-    is_new_to_it = every visit in c.visits { visit.play != play or visit.season >= from }
-    if c.is_right_age(play, until) and is_new_to_it { Int(c.children) } else { 0 }
-  })
-
-  of_age = classes.sum(c => if c.is_right_age(play, until) { Int(c.children) } else { 0 })
-  fresh > 0 and fresh * 100 >= 80 * of_age
 }
 
 pub type Verdict = on_stage | ready | resting(until: Season?) | before_premiere
