@@ -16,6 +16,12 @@ test "the last visit is the latest one to any play, before the season opens" {
     == ["2020/21", "2023/24", "2024/25"]
 }
 
+test "a last visit that's only forecast says so" {
+  class = class_of(2022, 20, [(:devil, 2026), (:goblin, 2027)])
+  expect [2027, 2028].map(season => list([class], [:golem], season)[0].last_visit)
+    == ["2026/27", "2027/28 (expected)"]
+}
+
 test "the file has each fact under its own heading, even a title that has a comma" {
   classes = [class_of(2021, 8, [(:otesanek, 2023)]), Class(:zamecka, 'B', 2023, 27)]
   expect csv.rows(to_csv(list(classes, [:sharpsight, :golem], 2025)), ',') == [

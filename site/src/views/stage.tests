@@ -103,7 +103,7 @@ test "with a plan, plays compete only for the classes that will still be fresh f
 test "a play's previous season may be one that's penciled in" {
   tab = open_with_plan("/?topic=plan&plays=golem&season=2030")
   expect said(tab)[0] == "The Golem is penciled in"
-  expect said(tab)[1].ends_with("Its previous season: 2027/28.")
+  expect said(tab)[1].ends_with("Its previous season: 2027/28 (penciled in).")
 }
 
 test "a play that won't be ready by the last season is told to rest past it" {
