@@ -29,18 +29,28 @@ pub spec fn is_for(row: Invitation, class: Class, plays: [Play], season: Season)
       == plays.filter(play => class.is_fresh(play, season)).map(play => "{play.title}").join("; ")
 }
 
+// The row gives the class's latest visit before the season, and never a forecast as a fact.
+spec fn tells_last_visit(row: Invitation, class: Class, season: Season) -> Bool {
+  match class.visits.map(visit => visit.season).filter(visited => visited < season).max() {
+    none => row.last_visit == "never"
+    some(last) if last <= calendar.last_recorded => row.last_visit == calendar.label(last)
+    some(last) => row.last_visit == "{calendar.label(last)} (expected)"
+  }
+}
+
 // A class gets one invitation, however many of the plays it's fresh for.
 pub fn list(classes: [Class], plays: [Play], season: Season) -> List<Invitation> {
   spec fresh = classes.filter(class => any play in plays { class.is_fresh(play, season) })
   claim result.size == fresh.size
   claim every i, row in result { is_for(row, fresh[i], plays, season) }
+  claim every i, row in result { tells_last_visit(row, fresh[i], season) }
 
   audience.pool(classes, plays, season).map(class => invite(class, plays, season))
 }
 
 fn invite(class: Class, plays: [Play], season: Season) -> Invitation {
   proved require any play in plays { class.is_fresh(play, season) }
-  claim is_for(result, class, plays, season)
+  claim is_for(result, class, plays, season) and tells_last_visit(result, class, season)
 
   grade = class.grade_in(season) else panic("a fresh class is at school")
   fresh_for = plays.filter(play => class.is_fresh(play, season))
