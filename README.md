@@ -49,7 +49,7 @@ The brief leaves some things open, and they're decided like this.
 - A class stays together, at one size, for nine years. It makes at most two trips a season, which is
   why plays compete. A forecast is one run of the habits that made the past bookings.
 - In the list to invite, a class's last visit is its latest to any play before the season opens. In
-  the seasons ahead, that may be one that's only expected.
+  the seasons ahead, that may be one that's only expected, and is then marked so.
 
 ## What's proved, and what's tested
 
@@ -75,8 +75,8 @@ These are proved for every input, in site/src/rules.
 - So from the record, through the forecast, to the chosen district, no class appears twice, visits a
   play that isn't staged, or makes more than two trips in a season (promises.stet).
 - The list to invite has one row for each fresh class there, and no others. A row has that class's
-  school, grade, district and size, and names just the chosen plays that it's fresh for
-  (invitations.stet, promises.stet). Its last visit is only tested.
+  school, grade, district, size and last visit, and names just the chosen plays that it's fresh for
+  (invitations.stet, promises.stet).
 
 **Of the figures and the verdicts**
 

@@ -62,8 +62,13 @@ fn invite(class: Class, plays: [Play], season: Season) -> Invitation {
     district: class.school.district.title,
     children: class.children,
     fresh_for: fresh_for.map(play => "{play.title}").join("; "),
-    last_visit: earlier.max().map(visited => calendar.label(visited)) else "never",
+    last_visit: earlier.max().map(visited => describe_visit(visited)) else "never",
   }
+}
+
+fn describe_visit(season: Season) -> Text {
+  label = calendar.label(season)
+  if calendar.is_ahead(season) { "{label} (expected)" } else { label }
 }
 
 pub fn to_csv(invitations: [Invitation]) -> Text {

@@ -15,7 +15,10 @@ fn expected_row(pupils: Pupils, plays: [Play]) -> List<Text> {
     "{pupils.district.title}",
     "{pupils.children}",
     plays.filter(play => pupils.is_fresh([play])).map(play => "{play.title}").join("; "),
-    pupils.last_came.map(season => "{season}/{season - 1999}") else "never",
+    match pupils.last_came {
+      none => "never"
+      some(year) => "{year}/{year - 1999}{if year >= 2027 { " (expected)" } else { "" }}"
+    },
   ]
 }
 

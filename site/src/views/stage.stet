@@ -46,7 +46,10 @@ view OnePlay(outlook: Outlook) {
     "At the start of {calendar.label(state.season)}, it's new to "
     "{found.fresh.children.with_commas()} of the {words.children(found.right_age())} of its age in "
     "{words.place(state.district)}."
-    if outlook.last_run is some(season) { " Its previous season: {calendar.label(season)}." }
+    if outlook.last_run is some(season) {
+      mark = if calendar.is_ahead(season) { " (penciled in)" } else { "" }
+      " Its previous season: {calendar.label(season)}{mark}."
+    }
   </p>
   if calendar.is_ahead(state.season) { <PencilButton play={play} season={state.season}/> }
 }
