@@ -56,7 +56,7 @@ test "with a plan, the map has the children who will still be fresh" {
 
 test "turnout is for the latest run that's penciled in, and not for one that's still to come" {
   tab = open_with_plan("/?topic=invite&plays=devil.golem&season=2029&district=ponds")
-  expect tab.is_visible("Fresh children who are expected to Kate and the Devil in 2028/29.")
+  expect tab.is_visible("Fresh children who are expected at Kate and the Devil in 2028/29.")
   for district in District.all {
     all = model.as_planned(2028, district: district)
     came = model.children(all, p => p.comes([:devil]))
