@@ -96,8 +96,9 @@ view Turnout() {
       // A chosen play that was resting then had no seats to fill.
       staged = state.chosen_plays.filter(play => state.plan.stages(play, run))
       titles = staged.map(play => "{play.title}").join(" or ")
+      at = if calendar.is_ahead(run) { "at" } else { "to" }
       <p class="run">
-        "Fresh children {words.who_came(run)} to {titles} in {calendar.label(run)}."
+        "Fresh children {words.who_came(run)} {at} {titles} in {calendar.label(run)}."
       </p>
       <ul>
         for district in District.all {
