@@ -80,3 +80,10 @@ test "with a plan, both charts show the audiences that it would leave and draw" 
 
   expect tab.name_of(css("#attendance [data-season='2027']")).ends_with("who are expected")
 }
+
+test "two plays that both need rest aren't marked ready because their pool is large" {
+  tab = open_tab("/?plays=golem.robots")
+  expect tab.count(css("[data-group=resting] .chosen")) == 2
+  expect tab.texts(css("#pool [data-season='2027'] .figure")) == ["83%"]
+  expect tab.count(css("#pool [data-season='2027'] .ready")) == 0
+}
