@@ -22,7 +22,6 @@ test "the pool's bars are the fresh children and all those of the right age" {
     expect bar(tab, "pool", season, "seen") == model.children(all, p => p.is_of_age(plays))
     percent = model.percent_fresh(all, plays)
     expect tab.texts(css("#pool [data-season='{season}'] .figure")) == ["{percent}%"]
-    expect (tab.count(css("#pool [data-season='{season}'] .ready")) == 1) == (percent >= 80)
   }
 }
 
@@ -86,4 +85,17 @@ test "two plays that both need rest aren't marked ready because their pool is la
   expect tab.count(css("[data-group=resting] .chosen")) == 2
   expect tab.texts(css("#pool [data-season='2027'] .figure")) == ["83%"]
   expect tab.count(css("#pool [data-season='2027'] .ready")) == 0
+}
+
+test "a season is marked ready only if each chosen play is, and always if the one play is" {
+  // Neighbors in the repertoire are for much the same ages, so their pools overlap.
+  from = each(0..Play.all.size)
+  plays = Play.all[from..min(from + each(1, 2, 3), Play.all.size)]
+  tab = open_tab("/?plays={plays.map(play => "{play.name}").join(".")}")
+  for season in 2013..=2032 {
+    is_marked = tab.count(css("#pool [data-season='{season}'] .ready")) == 1
+    are_ready = plays.all(play => model.percent_fresh(model.at_school(season), [play]) >= 80)
+    if is_marked { expect are_ready }
+    if plays.size == 1 { expect is_marked == are_ready }
+  }
 }
