@@ -39,7 +39,8 @@ The brief leaves some things open, and they're decided like this.
 - Freshness is judged on the day that a season opens. A class that comes during a season is in that
   season's pool, and in no later one for that play.
 - With several plays, a class is fresh if it's fresh for at least one. Attendance counts it once in
-  a season, even if it came to two of them.
+  a season, even if it came to two of them. Their pool is never marked ready, since each play has a
+  verdict of its own.
 - A resting play is ready when at least 80% of the children of its age, in the chosen district, are
   fresh. Percentages are rounded down.
 - "Should rest until" is the first season in which the play would be ready if it did rest. Its later

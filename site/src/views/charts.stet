@@ -20,9 +20,12 @@ live visitors = by_season(state.classes, Play.all).map(((_, found)) => found.cam
 pub view PoolChart() {
   top = axis_top(@chosen_by_season.map(((_, found)) => found.right_age()))
 
+  // A pool of several plays can be mostly fresh when none of them is ready.
+  is_one_play = state.chosen_plays.size == 1
+
   <ChartTitle title="The fresh pool">
-    "Children of the right age as each season opens. A play is ready from "
-    "{readiness.ready_percent}% fresh."
+    "Children of the right age as each season opens."
+    if is_one_play { " A play is ready from {readiness.ready_percent}% fresh." }
   </ChartTitle>
   <div class="by-season chart" id="pool">
     <Axis top={top}/>
@@ -31,7 +34,7 @@ pub view PoolChart() {
         <Bar kind="seen" value={found.right_age()} top={top}/>
         <Bar kind="fresh" value={found.fresh.children} top={top}/>
         if found.right_age() > 0 {
-          <span class="figure" class.ready={readiness.is_ready(found)}>
+          <span class="figure" class.ready={is_one_play and readiness.is_ready(found)}>
             "{found.percent_fresh()}%"
           </span>
         }
