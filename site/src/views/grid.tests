@@ -70,3 +70,20 @@ test "the chosen plays' grades are marked, and so are their runs that are pencil
   expect tab.texts(css(".grid .suited")) == [8, 7, 6, 5, 4, 2, 1].map(grade => "Grade {grade}")
   expect tab.texts(css(".headings .staged")).reversed()[..3] == ["30/31", "27/28", "26/27"]
 }
+
+fn focused_cell(tab: BrowserTab) -> Text? { tab.attribute(css(".cell:focus"), "id") }
+
+test "Alt and the left arrow, which is the browser's Back, doesn't move through the grid" {
+  tab = open_tab("/")
+  tab.press_in(css("#cell-2027-6"), "alt+left")
+  expect tab.value("Season") == "2027" and focused_cell(tab) == "cell-2027-6"
+}
+
+test "after Back, an arrow key still moves from the cell that has the focus" {
+  tab = open_tab("/")
+  tab.press_in(css("#cell-2027-6"), "left")
+  tab.back()
+  expect focused_cell(tab) == "cell-2026-6"
+  tab.press("up")
+  expect focused_cell(tab) == "cell-2026-7"
+}
