@@ -87,3 +87,23 @@ test "after Back, an arrow key still moves from the cell that has the focus" {
   tab.press("up")
   expect focused_cell(tab) == "cell-2026-7"
 }
+
+table Arrow | across: Int | upward: Int {
+  left      | -1          | 0
+  right     | 1           | 0
+  up        | 0           | 1
+  down      | 0           | -1
+}
+
+test "a plain arrow moves one cell from the focus, wherever that is, and a shortcut doesn't" {
+  tab = open_tab("/?district=woods")
+  held = each("", "alt+", "ctrl+", "meta+")
+  arrow = each(Arrow.all)
+  for (season, grade) in [(2027, 6), (2013, 1), (2032, 9), (2020, 4)] {
+    tab.press_in(css("#cell-{season}-{grade}"), "{held}{arrow.name}")
+    steps = if held == "" { 1 } else { 0 }
+    to_season = (season + steps * arrow.across).clamp(2013, 2032)
+    to_grade = (grade + steps * arrow.upward).clamp(1, 9)
+    expect focused_cell(tab) == "cell-{to_season}-{to_grade}"
+  }
+}
