@@ -10,10 +10,19 @@ import ./words
 // Of the grid's cells, only the one at this grade in the chosen season is a stop for the Tab key.
 live cursor_grade = state.followed.map(class => following.nearest_grade(class, state.season)) else 1
 
-// Moves to a neighboring cell, and follows the class that has the same school and letter there.
-fn move_cursor(across: Int, up: Int) {
-  season = Season.of(state.season + across) else return
-  grade = Grade.of(@cursor_grade + up) else return
+// How far a key moves the cursor, in seasons and in grades.
+table step_for(key: Str) -> (Int, Int)? {
+  "ArrowLeft"  => (-1, 0)
+  "ArrowRight" => (1, 0)
+  "ArrowUp"    => (0, 1)
+  "ArrowDown"  => (0, -1)
+  else         => none
+}
+
+// Moves to a cell, and follows the class that has the same school and letter there.
+fn move_cursor(to_season: Int, to_grade: Int) {
+  season = Season.of(to_season) else return
+  grade = Grade.of(to_grade) else return
   from = state.followed else return
   group = year_groups.in_grade(state.classes, grade, season)
   seat = group.find_where(class => class.school == from.school and class.letter == from.letter)
@@ -24,15 +33,7 @@ fn move_cursor(across: Int, up: Int) {
 pub fn focus_cursor() { Window.focus("cell-{state.season}-{@cursor_grade}") }
 
 pub view Grid() {
-  <div
-    class="grid"
-    role="group"
-    aria-label="Grades by season. Use the arrow keys to move."
-    on.keydown.left.prevent={move_cursor(-1, 0)}
-    on.keydown.right.prevent={move_cursor(1, 0)}
-    on.keydown.up.prevent={move_cursor(0, 1)}
-    on.keydown.down.prevent={move_cursor(0, -1)}
-  >
+  <div class="grid" role="group" aria-label="Grades by season. Use the arrow keys to move.">
     for grade in reverse 1..=calendar.top_grade {
       <div class="by-season">
         <span class="axis" class.suited={state.chosen_plays.any(play => play.suits(grade))}>
@@ -59,6 +60,14 @@ view GridCell(grade: Grade, season: Season) {
     state.follow_in(@class_ids[seat], season)
   }
 
+  fn move(press: KeyEvent) {
+    // These are the browser's shortcuts, such as Alt and the left arrow for Back.
+    if press.alt or press.ctrl or press.meta or press.shift { return }
+    (across, up) = step_for(press.key) else return
+    press.prevent_default()
+    move_cursor(season + across, grade + up)
+  }
+
   <button
     id="cell-{season}-{grade}"
     class="plain cell"
@@ -68,6 +77,7 @@ view GridCell(grade: Grade, season: Season) {
     data-tip={describe(@cell)}
     tabindex={if season == state.season and grade == @cursor_grade { 0 } else { -1 }}
     on.click={pick(event)}
+    on.keydown={move(event)}
   >
     <svg viewBox="0 0 {cell_width} {cell_height}" aria-hidden="true">
       for standing in Standing.all if @cell.seats.has(standing) {
