@@ -1,4 +1,4 @@
-import test_tabs { BrowserTab, css, open_tab }
+import test_tabs { BrowserTab, css, open_tab, role, wait }
 import ../model
 import ../reading { styled_number }
 import ../scenes { scenes }
@@ -98,4 +98,14 @@ test "a season is marked ready only if each chosen play is, and always if the on
     if is_marked { expect are_ready }
     if plays.size == 1 { expect is_marked == are_ready }
   }
+}
+
+test "the keyboard can find out how many children are of the right age for several plays" {
+  tab = open_tab("/?plays=devil.golem")
+  all = model.at_school(2027)
+  fresh = model.children(all, p => p.is_fresh([:devil, :golem])).with_commas()
+  of_age = model.children(all, p => p.is_of_age([:devil, :golem])).with_commas()
+  tab.press_in(css(".cell[tabindex='0']"), "tab")
+  wait(1s)
+  expect tab.texts(role(:tooltip)) == ["2027/28: {fresh} of {of_age} children fresh"]
 }
