@@ -109,3 +109,16 @@ test "the keyboard can find out how many children are of the right age for sever
   wait(1s)
   expect tab.texts(role(:tooltip)) == ["2027/28: {fresh} of {of_age} children fresh"]
 }
+
+test "whatever a chart tells the pointer about a season, it tells the keyboard too" {
+  season = each(2013..=2032)
+  tab = open_tab("/?plays=devil.golem&district=woods&season={season}")
+  column = ".chart [data-season='{season}']"
+  tab.focus(css(".cell[tabindex='0']"))
+  for _ in 0..tab.count(css(column)) {
+    tab.press("tab")
+    wait(1s)
+    expect tab.count(css("{column}:focus")) == 1
+    expect tab.texts(role(:tooltip)) == [tab.attribute(css("{column}:focus"), "data-tip") else ""]
+  }
+}
