@@ -79,12 +79,12 @@ view Axis(top: Int) {
 view Column(season: Season, tip: Str, children: view()) {
   label = "{calendar.label(season)}: {tip}"
 
-  // The headings above the grid already let the keyboard choose a season.
+  // The keyboard chooses a season above, and stops only at that season's column, for its tooltip.
   <button
     class="plain column"
     class.now={season == state.season}
     class.ahead={calendar.is_ahead(season)}
-    tabindex="-1"
+    tabindex={if season == state.season { 0 } else { -1 }}
     data-season={season}
     aria-label={label}
     data-tip={label}
