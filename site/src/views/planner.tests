@@ -1,4 +1,4 @@
-import test_tabs { BrowserTab, css, open_tab, wait }
+import test_tabs { BrowserTab, css, open_blank_tab, open_tab, role, wait }
 import ../model
 import ../rules/program { Plan }
 import ../scenes { scenes }
@@ -65,6 +65,20 @@ test "the director is told when the plan can't be saved" {
   tab.set_storage_full(true)
   tab.click("The Golem in 2030/31")
   expect tab.is_visible("This browser couldn't save your plan.")
+}
+
+fn open_with_saved(text: Str) -> BrowserTab {
+  tab = open_blank_tab()
+  tab.store(:local, "plan", text)
+  tab.visit("/?topic=plan")
+  tab
+}
+
+test "the director is told when the saved plan can't be read, until there's a new one" {
+  tab = open_with_saved(`{"revivals":[{"play":"hamlet","season":2029}]}`)
+  expect tab.texts(role(:alert)) == ["Your saved plan couldn't be read, so nothing is penciled in."]
+  tab.click("The Golem in 2030/31")
+  expect tab.count(role(:alert)) == 0
 }
 
 test "a suggested plan replaces the one that was there, and Undo brings that back" {
