@@ -81,6 +81,21 @@ test "the director is told when the saved plan can't be read, until there's a ne
   expect tab.count(role(:alert)) == 0
 }
 
+test "a saved plan is either shown whole, or the director is told that it isn't" {
+  whole = `{"revivals":[{"play":"golem","season":2028},{"play":"fox","season":2029}]}`
+  text = each(
+    whole,
+    whole.first_bytes(44),
+    whole.replace("2029", "2033"),
+    whole.replace("season", "year"),
+    "",
+    "null",
+  )
+
+  tab = open_with_saved(text)
+  expect (penciled(tab), tab.count(role(:alert))) == if text == whole { (2, 0) } else { (0, 1) }
+}
+
 test "a suggested plan replaces the one that was there, and Undo brings that back" {
   tab = open_tab("/?topic=plan")
   expect tab.is_disabled("Clear the plan")
