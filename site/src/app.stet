@@ -28,6 +28,11 @@ view Page() {
       if state.has_save_failed {
         <p class="alert danger" role="alert">"This browser couldn't save your plan."</p>
       }
+      if state.is_plan_unreadable {
+        <p class="alert danger" role="alert">
+          "Your saved plan couldn't be read, so nothing is penciled in."
+        </p>
+      }
       <Topics/>
       <Footnote/>
     </main>

@@ -24,6 +24,7 @@ live saved_plan = storage.slot("plan", Plan {}, shows_notice: false)
 
 pub live plan = @saved_plan.value
 pub live has_save_failed = @saved_plan.has_failed
+pub live is_plan_unreadable = @saved_plan.is_unreadable
 pub live chosen_plays = @current.plays
 pub live district = @current.district
 pub live season = @current.season
