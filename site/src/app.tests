@@ -86,6 +86,19 @@ test "a phone's grid scrolls to the chosen season" {
   }
 }
 
+fn is_focus_below_toolbar(tab: BrowserTab) -> Bool {
+  toolbar = tab.bounding_box(css(".toolbar"))
+  tab.bounding_box(css(":focus")).y >= toolbar.y + toolbar.height
+}
+
+test "the arrow keys don't take the focus behind the toolbar" {
+  tab = open_tab("/")
+  tab.resize(1440, 800)
+  tab.press_in(css("#cell-2027-6"), "tab")
+  for key in ["shift+tab", "up", "up", "up"] { tab.press(key) }
+  expect tab.is_focused(css("#cell-2027-9")) and is_focus_below_toolbar(tab)
+}
+
 test "clicking about at random never breaks the page" {
   set_time_limit(120s)
   open_tab("/?topic={each(Topic.all).name}").run_random_steps(40)
