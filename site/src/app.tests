@@ -99,6 +99,27 @@ test "the arrow keys don't take the focus behind the toolbar" {
   expect tab.is_focused(css("#cell-2027-9")) and is_focus_below_toolbar(tab)
 }
 
+test "going back through any topic's controls, the focus is never behind the toolbar" {
+  set_time_limit(120s)
+  tab = open_tab("/?topic={each(Topic.all).name}")
+
+  // At the narrower width, the toolbar takes two rows.
+  tab.resize(each(1440, 700), 400)
+  tab.focus(css("[role=tab][aria-selected=true]"))
+  for _ in 0..2 { tab.press("tab") }
+  var stops = 0
+  while stops < 40 and tab.count(css("[role=tabpanel] :focus")) == 1 {
+    tab.press("tab")
+    stops += 1
+  }
+
+  expect stops > 10
+  for _ in 0..stops {
+    tab.press("shift+tab")
+    expect is_focus_below_toolbar(tab)
+  }
+}
+
 test "clicking about at random never breaks the page" {
   set_time_limit(120s)
   open_tab("/?topic={each(Topic.all).name}").run_random_steps(40)
