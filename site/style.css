@@ -37,6 +37,9 @@ h1, h2, h3 { margin: 0; font-family: var(--font-heading); letter-spacing: 0; }
 [role="tablist"] { border-color: var(--rule); }
 [role="tabpanel"] { display: grid; grid-template-columns: minmax(0, 1fr); gap: 1rem; padding-top: 0.7rem; }
 
+/* The toolbar sticks to the top, in one row or two, and mustn't hide what has the focus. */
+[role="tab"], [role="tabpanel"], [role="tabpanel"] * { scroll-margin-top: 7rem; }
+
 .footnote { max-width: 52rem; margin: 1rem 0.3rem 0; color: var(--muted-foreground); font-size: 0.82rem; }
 
 /* Two sheets side by side, where there's room. */
