@@ -11,6 +11,19 @@ been tried only in Chromium.
     stet prove          # proves the claims
     stet release        # writes the site to site/dist
 
+## Open questions for the owner
+
+- **Should a plan be harder to lose?** It's kept only in this browser, and one that's killed can
+  lose the last minute's changes. Each tab has its own Undo, which a reload ends, so a plan that was
+  replaced just before a reload is gone. The alternative is named plans that can be downloaded.
+- **Should a class that's only expected be left off the list to invite?** With a play penciled in
+  for 2027/28, the list for 2028/29 leaves out the classes that the forecast sends to it, though
+  they may not really come. The alternative is to list them, with a mark.
+- **Should a suggestion go by the chosen district?** It's for the whole town, so it pencils in Kate
+  and the Devil for 2027/28 even while Rybníky is chosen, where that's 78% fresh and not ready.
+- **Should the download use semicolons?** It uses commas, and Excel with Czech settings usually
+  expects semicolons. It hasn't been tried there.
+
 ## Using it
 
 Click a play in the repertoire, or tick several. Then choose a season and a district.
@@ -99,10 +112,10 @@ These are proved for every input, in site/src/rules.
 
 **Where the proofs stop.** No claim covers state.stet or the views. So it's only tested that each
 panel is given the forecast for the chosen plays, season and district, and draws it rightly. So are
-the download, the address, saving, the Undo button and the teachers' habits. The suggestion is
-proved to pick only plays that are ready in the forecast that it's handed, but handing it the right
-one is only tested. A claim says nothing of a call that panics: an index or a sum that isn't proved
-safe is checked as the page runs.
+the download, the address, saving, which step Undo offers, and the teachers' habits. The suggestion
+is proved to pick only plays that are ready in the forecast that it's handed. That it's handed the
+right one, and picks anything at all, is only tested. A claim says nothing of a call that panics: an
+index or a sum that isn't proved safe is checked as the page runs.
 
 The page tests read back the figures, dots, bars and rows, and compare them with a separate plain
 model in site/src/model.tests. They do that with nothing penciled in, and again with the plan and
