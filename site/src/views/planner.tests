@@ -235,3 +235,37 @@ test "a suggested plan is for the whole town, whichever district is chosen" {
 
   expect plans[0] is not none and plans[0] == plans[1]
 }
+
+// The squares that are penciled in, by play and then by season.
+fn revivals(tab: BrowserTab) -> List<Text> {
+  var found = List<Text>()
+  for play in Play.all {
+    squares = "#plan-{play.name} .slot[aria-pressed=true]"
+    if tab.count(css(squares)) == 0 { continue }
+    for column in 1..=6 {
+      square = css("{squares}:nth-of-type({column})")
+      if tab.count(square) == 1 { found.push(tab.name_of(square)) }
+    }
+  }
+
+  found
+}
+
+test "a plan that was cleared and then replaced can be had back, across reloads" {
+  tab = open_tab("/?topic=plan")
+  for target in [Square.devil.label, "The Golem in 2029/30", "Clear the plan", "Suggest a plan"] {
+    tab.click(target)
+  }
+
+  tab.reload()
+  tab.click("R.U.R. in 2027/28")
+  tab.reload()
+  tab.click("Undo")
+  expect revivals(tab) == ["R.U.R. in 2027/28"]
+  tab.reload()
+  tab.click("Undo")
+  all_three: List<Text> = [Square.devil.label, "The Golem in 2029/30", "R.U.R. in 2027/28"]
+  expect revivals(tab) == all_three
+  tab.reload()
+  expect revivals(tab) == all_three and tab.count("Undo") == 0
+}
