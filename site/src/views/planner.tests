@@ -269,3 +269,45 @@ test "a plan that was cleared and then replaced can be had back, across reloads"
   tab.reload()
   expect revivals(tab) == all_three and tab.count("Undo") == 0
 }
+
+table Press | label: Str {
+  devil     | "Kate and the Devil in 2027/28"
+  golem     | "The Golem in 2027/28"
+  suggest   | "Suggest a plan"
+  clear     | "Clear the plan"
+  undo      | "Undo"
+  dismiss   | "Dismiss"
+}
+
+data Turn { press: Press, then_reloads: Bool }
+type Turns = List<Turn> where it.size <= 6
+
+fn plan_and_offer(tab: BrowserTab) -> (Text?, Int, List<Text>) {
+  (tab.stored(:local, "plan"), penciled(tab), tab.texts(css(".toast")))
+}
+
+test "a reload never changes the plan, the offer, or what each Undo brings back" (turns: Turns) {
+  set_time_limit(120s)
+  steady = open_tab("/?topic=plan", browser: "steady")
+  reloaded = open_tab("/?topic=plan", browser: "reloaded")
+
+  // There's a step to lose from the start, and all that are left are taken back at the end.
+  for tab in [steady, reloaded] {
+    for target in ["The Golem in 2029/30", "Clear the plan"] { tab.click(target) }
+  }
+
+  for turn in turns {
+    target = turn.press.label
+    if steady.count(target) > 0 and steady.is_enabled(target) {
+      for tab in [steady, reloaded] { tab.click(target) }
+    }
+
+    if turn.then_reloads { reloaded.reload() }
+    expect plan_and_offer(reloaded) == plan_and_offer(steady)
+  }
+
+  while steady.count("Undo") > 0 {
+    for tab in [steady, reloaded] { tab.click("Undo") }
+    expect plan_and_offer(reloaded) == plan_and_offer(steady)
+  }
+}
