@@ -13,9 +13,6 @@ been tried only in Chromium.
 
 ## Open questions for the owner
 
-- **Should a plan be harder to lose?** It's kept only in this browser, and one that's killed can
-  lose the last minute's changes. Each tab has its own Undo, which a reload ends, so a plan that was
-  replaced just before a reload is gone. The alternative is named plans that can be downloaded.
 - **Should a class that's only expected be left off the list to invite?** With a play penciled in
   for 2027/28, the list for 2028/29 leaves out the classes that the forecast sends to it, though
   they may not really come. The alternative is to list them, with a mark.
@@ -34,7 +31,7 @@ Click a play in the repertoire, or tick several. Then choose a season and a dist
 - **Plan** lets you pencil in revivals for six seasons ahead, or ask for a suggestion. Everything
   else then shows the audiences that you could expect. Undo takes back each suggestion or clear,
   the latest first, and keeps what you've set by hand since. It's offered until you dismiss it or
-  leave the page.
+  close the tab.
 - **Who to invite** has a map, attendance by district, and the fresh classes by name, to download.
 
 What you're looking at is in the address, so Back works and a link can be shared. The plan stays in
@@ -64,6 +61,11 @@ The brief leaves some things open, and they're decided like this.
   why plays compete. A forecast is one run of the habits that made the past bookings.
 - In the list to invite, a class's last visit is its latest to any play before the season opens. In
   the seasons ahead, that may be one that's only expected, and is then marked so.
+- A reload never changes the plan, or what Undo would bring back. Each tab has its own steps, and
+  dismissing the offer drops them all. A step that was taken back or dismissed doesn't return. If
+  the steps can't be read, the plan still opens, with no Undo.
+- There's one plan, kept in this browser, and there are no named plans. Closing the tab may end
+  Undo, and a browser that's killed may lose its last changes.
 
 ## What's proved, and what's tested
 

@@ -28,6 +28,11 @@ view Page() {
       if state.has_save_failed {
         <p class="alert danger" role="alert">"This browser couldn't save your plan."</p>
       }
+      if state.is_undo_unsaved {
+        <p class="alert danger" role="alert">
+          "This browser couldn't save the steps for Undo, so a reload may lose them."
+        </p>
+      }
       if state.is_plan_unreadable {
         <p class="alert danger" role="alert">
           "Your saved plan couldn't be read, so nothing is penciled in."

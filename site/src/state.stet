@@ -1,4 +1,4 @@
-// What the page knows. It keeps the focus and the plan, and works out everything else from them.
+// What the page knows. It keeps the focus, the plan and Undo's steps, and works out the rest.
 import router
 import storage
 import widgets/toasts
@@ -12,18 +12,18 @@ import ./rules/program { Plan }
 import ./rules/readiness
 import ./rules/suggestion
 import ./rules/town { District }
-
-// A step that replaced the whole plan.
-data Replacement { before: Plan, after: Plan, notice: Text }
-
-var undoable: List<Replacement> = []
+import ./rules/undoing { Cause, Replacement, Undoable }
 
 live record = bookings.invent_record()
 live current = Focus.read(name => router.query(name))
 live saved_plan = storage.slot("plan", Plan {}, shows_notice: false)
 
+// Every tab has the same plan, and its own Undo.
+live undoable = storage.slot("undo", Undoable {}, area: :session, shows_notice: false)
+
 pub live plan = @saved_plan.value
 pub live has_save_failed = @saved_plan.has_failed
+pub live is_undo_unsaved = @undoable.has_failed
 pub live is_plan_unreadable = @saved_plan.is_unreadable
 pub live chosen_plays = @current.plays
 pub live district = @current.district
@@ -65,37 +65,36 @@ pub fn set_play(play: Play, is_chosen: Bool) {
 
 pub fn pencil(play: Play, season: Season, is_penciled: Bool) {
   @saved_plan.change(it => it.set(play, season, is_penciled))
-
-  // What's set by hand is no part of an earlier step, so Undo leaves it alone.
-  for edit step in @undoable {
-    step.before.set(play, season, is_penciled)
-    step.after.set(play, season, is_penciled)
-  }
+  if @undoable.value.steps.is_empty() { return }
+  @undoable.change(it => it.set_by_hand(play, season, is_penciled))
 }
 
-pub fn suggest_plan() {
-  replace_plan(suggestion.suggest(@record), "Penciled in a suggested plan.")
-}
+pub fn suggest_plan() { replace_plan(suggestion.suggest(@record), :suggested) }
 
-pub fn clear_plan() { replace_plan(Plan {}, "Cleared the plan.") }
+pub fn clear_plan() { replace_plan(Plan {}, :cleared) }
 
-fn replace_plan(after: Plan, notice: Str) {
+fn replace_plan(after: Plan, cause: Cause) {
   if @plan == after { return }
-  @undoable.push(Replacement { before: @plan, after, notice })
+  step = Replacement { cause, before: @plan, after }
+  @undoable.change(it => it.steps.push(step))
   @saved_plan.set(after)
-  offer_undo()
+}
+
+table notice(cause: Cause) -> Str {
+  :cleared   => "Cleared the plan."
+  :suggested => "Penciled in a suggested plan."
 }
 
 // Only the latest step is offered, since undoing an older one first could lose revivals. The offer
 // stays until it's taken or dismissed.
-action offer_undo() {
-  restart if running
+task offer_undo {
+  restart on @undoable.value.steps.map(step => step.cause)
 
-  while @undoable.last()?.notice is some(notice) {
-    if not await toasts.show_with_button(notice, "Undo", duration: 0s) { break }
-    step = @undoable.pop() else panic("the step that was offered is still the latest")
+  cause = @undoable.value.steps.last()?.cause else return
+  if await toasts.show_with_button(notice(cause), "Undo", duration: 0s) {
+    step = @undoable.change(it => it.steps.pop()) else panic("the offered step is still the latest")
     @saved_plan.change(it => it.undo(step.before, step.after))
+  } else {
+    @undoable.set(Undoable {})
   }
-
-  @undoable.clear()
 }

@@ -311,3 +311,56 @@ test "a reload never changes the plan, the offer, or what each Undo brings back"
     expect plan_and_offer(reloaded) == plan_and_offer(steady)
   }
 }
+
+test "steps that were dismissed don't return after a reload" {
+  tab = open_tab("/?topic=plan")
+  for target in ["Suggest a plan", "Clear the plan", "Dismiss"] { tab.click(target) }
+  tab.reload()
+  expect penciled(tab) == 0 and tab.count("Undo") == 0
+}
+
+test "after a reload, each tab offers just its own steps" {
+  (tab, other) = (open_tab("/?topic=plan"), open_tab("/?topic=plan"))
+  tab.click(Square.golem.label)
+  tab.click("Clear the plan")
+  other.click("Suggest a plan")
+  for either in [tab, other] { either.reload() }
+  other.click("Undo")
+  expect penciled(other) == 0 and other.count("Undo") == 0
+  tab.click("Undo")
+  expect revivals(other) == [Square.golem.label] and tab.count("Undo") == 0
+}
+
+test "if the steps can't be read, the plan opens with no Undo, and a new step can be undone" {
+  whole = `{"steps":[{"cause":"cleared","before":{"revivals":[{"play":"fox","season":2029}]},"after":{"revivals":[]}}]}`
+  text = each(
+    whole,
+    whole.first_bytes(44),
+    whole.replace("fox", "hamlet"),
+    whole.replace("2029", "2033"),
+    whole.replace("cleared", "burned"),
+    "",
+    "null",
+  )
+
+  tab = open_blank_tab()
+  tab.store(:local, "plan", `{"revivals":[{"play":"golem","season":2027}]}`)
+  tab.store(:session, "undo", text)
+  tab.visit("/?topic=plan")
+  expect revivals(tab) == [Square.golem.label] and tab.count(role(:alert)) == 0
+  expect (tab.count("Undo") == 1) == (text == whole)
+  tab.click("Clear the plan")
+  tab.reload()
+  tab.click("Undo")
+  expect revivals(tab) == [Square.golem.label]
+}
+
+test "when the steps can't be saved, the director is told, and Undo still works" {
+  tab = open_tab("/?topic=plan")
+  tab.click(Square.golem.label)
+  tab.set_storage_full(true)
+  tab.click("Suggest a plan")
+  expect tab.is_visible("This browser couldn't save the steps for Undo, so a reload may lose them.")
+  tab.click("Undo")
+  expect revivals(tab) == [Square.golem.label]
+}
