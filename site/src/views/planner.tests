@@ -170,7 +170,7 @@ table Square | label: Str {
   golem      | "The Golem in 2027/28"
 }
 
-type Move = click(Square) | suggest | clear | look
+type Move = click(Square) | suggest | clear | look | reload
 type Moves = List<Move> where it.size <= 8
 
 test "whatever was cleared or suggested, Undo leads back to just what was set by hand" (
@@ -188,6 +188,7 @@ test "whatever was cleared or suggested, Undo leads back to just what was set by
       :suggest => tab.click("Suggest a plan")
       :clear => if not tab.is_disabled("Clear the plan") { tab.click("Clear the plan") }
       :look => wait(1m)
+      :reload => tab.reload()
     }
   }
 
@@ -279,30 +280,24 @@ table Press | label: Str {
   dismiss   | "Dismiss"
 }
 
-data Turn { press: Press, then_reloads: Bool }
-type Turns = List<Turn> where it.size <= 6
-
 fn plan_and_offer(tab: BrowserTab) -> (Text?, Int, List<Text>) {
   (tab.stored(:local, "plan"), penciled(tab), tab.texts(css(".toast")))
 }
 
-test "a reload never changes the plan, the offer, or what each Undo brings back" (turns: Turns) {
+test "a reload never changes the plan, the offer, or what each Undo brings back" {
   set_time_limit(120s)
   steady = open_tab("/?topic=plan", browser: "steady")
   reloaded = open_tab("/?topic=plan", browser: "reloaded")
 
   // There's a step to lose from the start, and all that are left are taken back at the end.
   for tab in [steady, reloaded] {
-    for target in ["The Golem in 2029/30", "Clear the plan"] { tab.click(target) }
+    for target in [Press.golem.label, "Clear the plan"] { tab.click(target) }
   }
 
-  for turn in turns {
-    target = turn.press.label
-    if steady.count(target) > 0 and steady.is_enabled(target) {
-      for tab in [steady, reloaded] { tab.click(target) }
-    }
-
-    if turn.then_reloads { reloaded.reload() }
+  for press in [each(Press.all), each(Press.all)] {
+    if steady.count(press.label) == 0 or steady.is_disabled(press.label) { continue }
+    for tab in [steady, reloaded] { tab.click(press.label) }
+    reloaded.reload()
     expect plan_and_offer(reloaded) == plan_and_offer(steady)
   }
 
