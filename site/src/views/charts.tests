@@ -122,3 +122,15 @@ test "whatever a chart tells the pointer about a season, it tells the keyboard t
     expect tab.texts(role(:tooltip)) == [tab.attribute(css("{column}:focus"), "data-tip") else ""]
   }
 }
+
+test "the pool's numbers can be read when Tab has to scroll the page to reach them" {
+  tab = open_tab("/")
+  tab.resize(1280, 720)
+  tab.click("Include The Golem")
+  tab.press_in(css(".cell[tabindex='0']"), "tab")
+  wait(1s)
+  expect tab.bounding_box(css(".theater")).y < 0.0
+  expect tab.texts(role(:tooltip)) == ["2027/28: 2,764 of 3,645 children fresh"]
+  tip = tab.bounding_box(role(:tooltip))
+  expect tip.y >= 0.0 and tip.y + tip.height <= 720.0
+}
