@@ -27,6 +27,7 @@ Click a play in the repertoire, or tick several. Then choose a season and a dist
 
 - **Audience** has the grade-by-year grid, with a dot for each class, above charts of the fresh
   pool and of attendance. Click a dot, or use the arrow keys, to follow one class through school.
+  The cell or column that has the keyboard's focus gives its numbers in a tooltip.
 - **Rivals** shows which plays want the same classes.
 - **Plan** lets you pencil in revivals for six seasons ahead, or ask for a suggestion. Everything
   else then shows the audiences that you could expect. Undo takes back each suggestion or clear,
@@ -135,3 +136,7 @@ classes. The grid, the rivals' matrix and the planner don't use that table, sinc
 whose order carries meaning, with nothing to sort, search or page. The plays are ticked in a list
 rather than in combobox's MultiSelect, so that all twelve verdicts stay in sight. widgets/shortcuts
 is left out because the only keys are the grid's arrows.
+
+Stet's tooltip hides on any scroll, so views/tips.stet draws one with widgets/floating when the focus
+has scrolled the page. extra/undo is left out because it restores a whole copy, which would lose
+what's been set by hand since.

@@ -2,7 +2,6 @@
 import site
 import widgets/tabs
 import widgets/toasts
-import widgets/tooltips
 import ./rules/focus { Topic }
 import ./rules/calendar
 import ./rules/readiness
@@ -15,6 +14,7 @@ import ./views/repertoire { Repertoire }
 import ./views/rivals { Rivals }
 import ./views/stage { Stage }
 import ./views/timeline { Timeline }
+import ./views/tips { Tips }
 import ./views/toolbar { Toolbar }
 
 const config = site.Config { base: "./" }
@@ -43,7 +43,7 @@ view Page() {
     </main>
   </div>
   <toasts.ToastList/>
-  <tooltips.Tooltips/>
+  <Tips/>
 }
 
 view Topics() {
