@@ -125,3 +125,25 @@ test "the rest that a play needed isn't lengthened by the runs that it had later
   expect model.percent_fresh(model.at_school(2021), [:golem]) < 80
   expect said(tab)[0] == "The Golem should rest until 2022/23"
 }
+
+// On a phone that's 390 pixels wide, each side curtain takes a twentieth of that.
+const curtain_width = 19.5
+
+fn expect_whole_between_curtains(tab: BrowserTab, selector: Str) {
+  stage = tab.bounding_box(css(".scene"))
+  boxes = tab.bounding_boxes(css(selector))
+  expect not tab.overflows_horizontally(css(selector))
+  for at, box in boxes {
+    expect box.x >= curtain_width and box.x + box.width <= 390.0 - curtain_width
+    expect box.y >= stage.y and box.y + box.height <= stage.y + stage.height
+    expect not boxes[..at].any(other => other.overlaps(box))
+  }
+}
+
+test "on a phone, the classes that came in a past season are clear of the curtain" {
+  tab = open_tab("/")
+  tab.resize(390, 800)
+  tab.type("Season", "2014/15")
+  expect tab.texts(css(".figures > :last-child > *")) == ["of them came that season", "61"]
+  expect_whole_between_curtains(tab, ".figures > :last-child > *")
+}
