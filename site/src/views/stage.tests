@@ -1,6 +1,7 @@
 import test_tabs { BrowserTab, css, open_tab, role }
 import ../model
 import ../rules/plays { Play }
+import ../rules/town { District }
 import ../scenes { open_with_plan, scenes }
 
 with test_tabs
@@ -146,4 +147,22 @@ test "on a phone, the classes that came in a past season are clear of the curtai
   tab.type("Season", "2014/15")
   expect tab.texts(css(".figures > :last-child > *")) == ["of them came that season", "61"]
   expect_whole_between_curtains(tab, ".figures > :last-child > *")
+}
+
+test "on a phone, every figure and label on the stage is whole, whatever is chosen" {
+  set_time_limit(120s)
+  names = Play.all.map(play => "{play.name}")
+  plays = each(names + ["", "devil.golem", names.join(".")])
+  tab = open_with_plan("/?topic=rivals&plays={plays}")
+  tab.resize(390, 800)
+  for season in calendar.seasons {
+    tab.type("Season", calendar.label(season))
+    expect_whole_between_curtains(tab, ".verdict > *, .figures dt, .figures dd")
+  }
+
+  tab.type("Season", "2027/28")
+  for district in District.all {
+    tab.click(district.title)
+    expect_whole_between_curtains(tab, ".verdict > *, .figures dt, .figures dd")
+  }
 }
