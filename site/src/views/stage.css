@@ -46,8 +46,9 @@ dd { margin: 0; font: 700 1.5rem / 1.1 var(--font-heading); }
   .puppets.crowded :global(.marionette) { margin: 2.5rem -0.8rem 0; }
   .puppets.crowded :global(.marionette:nth-child(even)) { margin-top: -3.5rem; }
   .detail { font-size: 0.88rem; }
-  .figures { display: flex; gap: 0.9rem; margin: 0 0 0.8rem; }
+  .figures { display: flex; align-items: start; gap: 0.9rem; margin: 0 0 0.8rem; }
   .figures .lead { padding: 0; border: 0; text-align: start; }
   dt { font-size: 0.72rem; }
+  .figures > :last-child dt { white-space: normal; }
   dd, .lead dd { font-size: 1.3rem; }
 }
