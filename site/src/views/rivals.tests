@@ -97,3 +97,10 @@ test "a square's shade is its share of the largest pool" {
     expect styled_number(tab, "#pair-devil-{other.name}") == F64(100 * shared / largest)
   }
 }
+
+test "with no play, there's no question about its classes" {
+  tab = open_tab("/?topic=rivals")
+  tab.click("Include Kate and the Devil")
+  expect tab.is_visible("Choose a play to meet its rivals.")
+  expect not tab.has_text(css("main"), "Of the 0 classes")
+}
