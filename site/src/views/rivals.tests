@@ -104,3 +104,11 @@ test "with no play, there's no question about its classes" {
   expect tab.is_visible("Choose a play to meet its rivals.")
   expect not tab.has_text(css("main"), "Of the 0 classes")
 }
+
+test "the panel asks about the chosen plays' classes or asks for a play, and never both" {
+  plays = each("", "hamlet", "devil", "devil.golem")
+  tab = open_with_plan("/?topic=rivals&plays={plays}&season={each(2014, 2029)}")
+  has_play = tab.count(css(".repertoire .chosen")) > 0
+  expect tab.has_text(css("main"), "could go to another play instead?") == has_play
+  expect tab.is_visible("Choose a play to meet its rivals.") == not has_play
+}
