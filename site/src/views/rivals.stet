@@ -22,10 +22,12 @@ view ClosestRivals() {
     <header>
       <hgroup>
         <h2>"Closest rivals"</h2>
-        <p>
-          "Of the {words.classes(@pool)} fresh for {words.selection(state.chosen_plays)}, how many "
-          "could go to another play instead?"
-        </p>
+        if not state.chosen_plays.is_empty() {
+          <p>
+            "Of the {words.classes(@pool)} fresh for {words.selection(state.chosen_plays)}, how "
+            "many could go to another play instead?"
+          </p>
+        }
       </hgroup>
     </header>
     if state.chosen_plays.is_empty() {
