@@ -1,4 +1,4 @@
-import test_tabs { css, open_tab }
+import test_tabs { BrowserTab, css, open_tab }
 import ../model
 import ../reading { styled_number }
 import ../scenes { open_with_plan, scenes }
@@ -63,4 +63,17 @@ test "turnout is for the latest run that's penciled in, and not for one that's s
     fresh = model.children(all, p => p.is_fresh([:devil]))
     expect tab.texts(css("#turnout-{district.name} .count")) == ["{came} of {fresh}"]
   }
+}
+
+fn marked_short(tab: BrowserTab) -> List<District> {
+  District.all.filter(district => tab.count(css(".plot.short[d='{plot(district).outline}']")) == 1)
+}
+
+test "the map has a key, and Rybníky at 78% falls short where Staré Město at 80% doesn't" {
+  tab = open_tab("/?topic=invite")
+  expect tab.texts(css("#map-old_town > span, #map-ponds > span"))
+    == ["385 fresh · 80%", "258 fresh · 78%"]
+  expect marked_short(tab) == [:ponds]
+  expect tab.texts(css(".legend li")) == ["80% fresh or more", "Under 80% fresh"]
+  expect tab.texts(css(".legend .short")) == ["Under 80% fresh"]
 }
