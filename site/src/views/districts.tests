@@ -77,3 +77,17 @@ test "the map has a key, and Rybníky at 78% falls short where Staré Město at 
   expect tab.texts(css(".legend li")) == ["80% fresh or more", "Under 80% fresh"]
   expect tab.texts(css(".legend .short")) == ["Under 80% fresh"]
 }
+
+test "in every season, just the districts under 80% have that color, and none is called ready" {
+  scene = each(scenes)
+  tab = scene.open("invite")
+  for season in calendar.seasons {
+    tab.type("Season", calendar.label(season))
+    expect marked_short(tab) == District.all.filter(
+      district => model.percent_fresh(model.as_planned(season, district: district), scene.plays)
+        < 80
+    )
+
+    expect tab.texts(css(".legend li")) == ["80% fresh or more", "Under 80% fresh"]
+  }
+}
