@@ -54,6 +54,8 @@ The brief leaves some things open, and they're decided like this.
   verdict of its own.
 - A resting play is ready when at least 80% of the children of its age, in the chosen district, are
   fresh. Percentages are rounded down.
+- The map has one color for the districts that are under 80% fresh, and another for the rest. Its key
+  speaks of that share, and never says "ready".
 - "Should rest until" is the first season in which the play would be ready if it did rest. Its later
   runs, whether on record or penciled in, don't count toward that. They do in the charts.
 - The bookings run from 2013/14 to 2026/27, and are the same for everyone. Nothing is staged after

@@ -19,6 +19,7 @@
   --fresh: light-dark(#12897e, #3cc2b0);
   --came: light-dark(#d23c2e, #ff7a63);
   --seen: light-dark(#b5a07c, #8a7a70);
+  --short: light-dark(#f5a04a, #b85a14);
   --rivalry: light-dark(#e5a02b, #a86f14);
   --fresh-text: light-dark(#0a6b62, #5fd6c6);
 }

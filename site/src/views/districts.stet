@@ -4,6 +4,7 @@ import ../rules/audience { Audience }
 import ../rules/calendar { Season }
 import ../rules/focus { in_district }
 import ../rules/plays { Play }
+import ../rules/readiness { ready_percent }
 import ../rules/town { District }
 import ../state
 import ./words
@@ -57,12 +58,13 @@ view TownMap() {
     <div class="map">
       <svg viewBox="0 0 600 270" aria-hidden="true">
         for district in District.all {
+          percent = audience_in(district, state.chosen_plays, state.season).percent_fresh()
           <path
             class="plot"
             role="presentation"
+            class.short={percent < ready_percent}
             class.dimmed={state.district is some(chosen) and chosen != district}
             d={plot(district).outline}
-            style.--fresh-share="{audience_in(district, state.chosen_plays, state.season).percent_fresh()}%"
             on.click={toggle(district)}
           />
         }
@@ -70,6 +72,10 @@ view TownMap() {
       </svg>
       for district in District.all { <MapLabel district={district}/> }
     </div>
+    <ul class="legend" aria-label="Key to the map">
+      <li class="fresh">"{ready_percent}% fresh or more"</li>
+      <li class="short">"Under {ready_percent}% fresh"</li>
+    </ul>
   </section>
 }
 
@@ -100,7 +106,7 @@ view Turnout() {
       <p class="run">
         "Fresh children {words.who_came(run)} {at} {titles} in {calendar.label(run)}."
       </p>
-      <ul>
+      <ul class="turnout">
         for district in District.all {
           <TurnoutRow district={district} found={audience_in(district, staged, run)}/>
         }

@@ -12,8 +12,7 @@ test "the map has every district's fresh children, whichever one is chosen" {
     fresh = model.children(all, p => p.is_fresh([:golem]))
     expect tab.texts(css("#map-{district.name} > span"))
       == ["{fresh} fresh · {model.percent_fresh(all, [:golem])}%"]
-    expect styled_number(tab, ".plot:nth-child({Int(district) + 1})")
-      == F64(model.percent_fresh(all, [:golem]))
+    expect marked_short(tab).has(district) == (model.percent_fresh(all, [:golem]) < 80)
   }
 }
 
@@ -50,7 +49,7 @@ test "with a plan, the map has the children who will still be fresh" {
     fresh = model.children(all, p => p.is_fresh(scene.plays)).with_commas()
     percent = model.percent_fresh(all, scene.plays)
     expect tab.texts(css("#map-{district.name} > span")) == ["{fresh} fresh · {percent}%"]
-    expect styled_number(tab, ".plot:nth-child({Int(district) + 1})") == F64(percent)
+    expect marked_short(tab).has(district) == (percent < 80)
   }
 }
 
