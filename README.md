@@ -11,16 +11,6 @@ been tried only in Chromium.
     stet prove          # proves the claims
     stet release        # writes the site to site/dist
 
-## Open questions for the owner
-
-- **Should a class that's only expected be left off the list to invite?** With a play penciled in
-  for 2027/28, the list for 2028/29 leaves out the classes that the forecast sends to it, though
-  they may not really come. The alternative is to list them, with a mark.
-- **Should a suggestion go by the chosen district?** It's for the whole town, so it pencils in Kate
-  and the Devil for 2027/28 even while Rybníky is chosen, where that's 78% fresh and not ready.
-- **Should the download use semicolons?** It uses commas, and Excel with Czech settings usually
-  expects semicolons. It hasn't been tried there.
-
 ## Using it
 
 Click a play in the repertoire, or tick several. Then choose a season and a district.
@@ -59,11 +49,18 @@ The brief leaves some things open, and they're decided like this.
 - "Should rest until" is the first season in which the play would be ready if it did rest. Its later
   runs, whether on record or penciled in, don't count toward that. They do in the charts.
 - The bookings run from 2013/14 to 2026/27, and are the same for everyone. Nothing is staged after
-  that unless it's penciled in. A suggested plan is always for the whole town.
+  that unless it's penciled in.
+- A suggested plan is for the whole town, whichever district is chosen, and its notice says so.
 - A class stays together, at one size, for nine years. It makes at most two trips a season, which is
   why plays compete. A forecast is one run of the habits that made the past bookings.
 - In the list to invite, a class's last visit is its latest to any play before the season opens. In
   the seasons ahead, that may be one that's only expected, and is then marked so.
+- A class that's only expected to have seen the plays stays off the list to invite and the download,
+  so that both agree with the other figures. A sentence above the list counts those left out: the
+  classes in the chosen district that would be on it with nothing penciled in, and aren't now.
+  Searching doesn't change that count, and with none there's no sentence.
+- The download has semicolons between its columns, for Czech spreadsheets. Each row reads back as
+  the six cells that the list shows, so several plays in "Fresh for" stay in one cell.
 - A reload never changes the plan, or what Undo would bring back. Each tab has its own steps, and
   dismissing the offer drops them all. A step that was taken back or dismissed doesn't return. If
   the steps can't be read, the plan still opens, with no Undo.
