@@ -82,7 +82,7 @@ fn replace_plan(after: Plan, cause: Cause) {
 
 table notice(cause: Cause) -> Str {
   :cleared   => "Cleared the plan."
-  :suggested => "Penciled in a suggested plan."
+  :suggested => "Penciled in a suggested plan for the whole town."
 }
 
 // Only the latest step is offered, since undoing an older one first could lose revivals. The offer

@@ -146,7 +146,8 @@ test "undoing both a clear and a suggestion brings back a revival that was also 
 test "Undo offers one step at a time, until the offer is dismissed" {
   tab = open_tab("/?topic=plan")
   for target in ["The Golem in 2027/28", "Clear the plan", "Suggest a plan"] { tab.click(target) }
-  expect tab.is_visible("Penciled in a suggested plan.") and not tab.is_visible("Cleared the plan.")
+  expect tab.is_visible("Penciled in a suggested plan for the whole town.")
+    and not tab.is_visible("Cleared the plan.")
   tab.click("Undo")
   expect penciled(tab) == 0 and tab.is_visible("Cleared the plan.")
   tab.click("Dismiss")
@@ -358,4 +359,16 @@ test "when the steps can't be saved, the director is told, and Undo still works"
   expect tab.is_visible("This browser couldn't save the steps for Undo, so a reload may lose them.")
   tab.click("Undo")
   expect revivals(tab) == [Square.golem.label]
+}
+
+test "a suggestion says that it's for the whole town, and stays once its notice is dismissed" {
+  tab = open_tab("/?topic=plan")
+  for target in ["Rybníky", "Suggest a plan"] { tab.click(target) }
+  expect tab.is_visible("Penciled in a suggested plan for the whole town.")
+  suggested = revivals(tab)
+  expect suggested.filter_map(label => label.strip_suffix(" in 2027/28").map(title => "{title}"))
+    == ["The Fireflies", "Kate and the Devil", "Greedy Otesánek", "Doctor Faust"]
+  tab.click("Dismiss")
+  tab.reload()
+  expect revivals(tab) == suggested and tab.count("Undo") == 0
 }
