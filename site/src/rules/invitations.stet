@@ -72,7 +72,8 @@ fn describe_visit(season: Season) -> Text {
 }
 
 pub fn to_csv(invitations: [Invitation]) -> Text {
-  var out = csv.Writer.for_people(',')
+  // Czech spreadsheets expect semicolons, since the comma is their decimal mark.
+  var out = csv.Writer.for_people(';')
   out.write_row(["School", "Class", "District", "Children", "Fresh for", "Last visit"])
   for row in invitations {
     out.write_row([

@@ -1,4 +1,5 @@
 import ./examples { class_of, six_classes }
+import ./town { School }
 
 test "each fresh class is invited once, to just the plays that are new to it" {
   found = list(six_classes(), [:otesanek, :golem], 2025)
@@ -22,11 +23,33 @@ test "a last visit that's only forecast says so" {
     == ["2026/27", "2027/28 (expected)"]
 }
 
-test "the file has each fact under its own heading, even a title that has a comma" {
+test "the file has each fact under its own heading, even a cell with a comma or a semicolon" {
   classes = [class_of(2021, 8, [(:otesanek, 2023)]), Class(:zamecka, 'B', 2023, 27)]
-  expect csv.rows(to_csv(list(classes, [:sharpsight, :golem], 2025)), ',') == [
+  expect csv.rows(to_csv(list(classes, [:sharpsight, :golem], 2025)), ';') == [
     ["School", "Class", "District", "Children", "Fresh for", "Last visit"],
     ["ZŠ Lesní", "5.A", "Zálesí", "8", "Long, Broad and Sharpsight; The Golem", "2023/24"],
     ["ZŠ Zámecká", "3.B", "Podhradí", "27", "Long, Broad and Sharpsight", "never"],
   ]
+}
+
+test "every row of the file reads back as its six cells" (
+  school: School,
+  children: u8,
+  seen: List<Play>,
+  plays: List<Play>,
+  season: Season,
+) {
+  classes = List.filled_by(9, years => {
+    var class = Class(school, 'A', u16(season - years), children)
+    for play in seen { _ = class.book(play, max(season - 1, calendar.first_season)) }
+    class
+  })
+
+  rows = list(classes, plays, season)
+  read_back = csv.rows(to_csv(rows), ';')
+  expect read_back.size == rows.size + 1
+  for at, row in rows {
+    expect read_back[at + 1]
+      == [row.school, row.class, row.district, "{row.children}", row.fresh_for, row.last_visit]
+  }
 }

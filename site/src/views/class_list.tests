@@ -35,7 +35,7 @@ fn listed(tab: BrowserTab) -> List<List<Text>> {
 fn download(tab: BrowserTab) -> List<List<Text>> {
   tab.click("Download CSV")
   file = tab.downloads().last() else panic("a file was downloaded")
-  csv.rows(file.text(), ',')
+  csv.rows(file.text(), ';')
 }
 
 test "the list names each fresh class once" {
@@ -56,11 +56,11 @@ test "the download has every page of what the search finds" {
   tab.type("Search the classes", "lesni")
   tab.click("Download CSV")
   [whole, searched] = tab.downloads().map(file => file.text()) else panic("there are two files")
-  rows = csv.rows(whole, ',')[1..].list()
-  expect whole.starts_with("\u{feff}School,Class,")
+  rows = csv.rows(whole, ';')[1..].list()
+  expect whole.starts_with("\u{feff}School;Class;")
   expect rows.size == fresh.size
   expect rows.sum(row => row[3].to_int() else 0) == fresh.sum(p => p.children)
-  expect csv.rows(searched, ',').size - 1 == fresh.count(p => p.school == "ZŠ Lesní")
+  expect csv.rows(searched, ';').size - 1 == fresh.count(p => p.school == "ZŠ Lesní")
 }
 
 test "a school's name leads to its class on the grid" {
@@ -107,4 +107,14 @@ test "the download is in the order that the list is sorted in" {
   by_size = listed(tab)
   expect by_size != by_class and by_size.sorted() == by_class.sorted()
   expect download(tab) == [headings] + by_size
+}
+
+test "the download has semicolons between its columns, and keeps several plays in one cell" {
+  tab = open_tab("/?topic=invite")
+  tab.click("Include Long, Broad and Sharpsight")
+  rows = download(tab)
+  both = "Kate and the Devil; Long, Broad and Sharpsight"
+  expect rows.size == 1 + 107 and rows.all(row => row.size == 6)
+  expect rows.has(["ZŠ Komenského", "3.A", "Staré Město", "27", both, "2026/27"])
+  expect rows == [headings] + listed(tab)
 }
