@@ -71,6 +71,15 @@ fn describe_visit(season: Season) -> Text {
   if calendar.is_ahead(season) { "{label} (expected)" } else { label }
 }
 
+// The classes that would be on the list, but for visits that are only expected.
+pub fn left_out(classes: [Class], plays: [Play], season: Season) -> List<Class> {
+  classes.filter(class => {
+    on_record = class.as_of(calendar.next_season)
+    audience.standing(on_record, plays, season).is_fresh()
+      and not audience.standing(class, plays, season).is_fresh()
+  })
+}
+
 pub fn to_csv(invitations: [Invitation]) -> Text {
   // Czech spreadsheets expect semicolons, since the comma is their decimal mark.
   var out = csv.Writer.for_people(';')

@@ -44,6 +44,7 @@ pub view ClassList() {
         </button>
       </div>
     </header>
+    <LeftOut/>
     <data_table.Table
       table={@table}
       label="Fresh classes"
@@ -55,6 +56,19 @@ pub view ClassList() {
     </data_table.Table>
     <data_table.Footer table={@table}/>
   </section>
+}
+
+view LeftOut() {
+  live classes = invitations.left_out(state.classes, state.chosen_plays, state.season)
+
+  if @classes.is_empty() { return }
+
+  children = @classes.sum(class => Int(class.children))
+
+  <p class="left-out">
+    "Left out: {words.classes(@classes.size)} ({words.children(children)}) that would be fresh but "
+    "for visits expected under your plan."
+  </p>
 }
 
 view FollowButton(row: Invitation) {

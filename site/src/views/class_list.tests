@@ -2,7 +2,8 @@ import csv
 import test_tabs { BrowserTab, css, open_tab }
 import ../model { Pupils }
 import ../rules/plays { Play }
-import ../scenes { open_with_plan, scenes }
+import ../rules/town { District }
+import ../scenes { Scene, open_with_plan, scenes }
 
 with test_tabs
 
@@ -117,4 +118,71 @@ test "the download has semicolons between its columns, and keeps several plays i
   expect rows.size == 1 + 107 and rows.all(row => row.size == 6)
   expect rows.has(["ZŠ Komenského", "3.A", "Staré Město", "27", both, "2026/27"])
   expect rows == [headings] + listed(tab)
+}
+
+fn left_out(tab: BrowserTab) -> List<Text> { tab.texts(css(".left-out")) }
+
+fn sentence(count: Str) -> List<Text> {
+  ["Left out: {count} that would be fresh but for visits expected under your plan."]
+}
+
+test "the classes left out follow the season, the district and the plays, and not the search" {
+  tab = open_tab("/?topic=invite")
+  tab.click("Pencil in for 2027/28")
+  expect listed(tab).size == 101 and left_out(tab) == []
+  tab.click("Next season")
+  expect download(tab).size == 1 + 53 and left_out(tab) == sentence("62 classes (1,412 children)")
+  tab.click(css("#map-ponds"))
+  expect download(tab).size == 1 + 6 and left_out(tab) == sentence("9 classes (192 children)")
+  for target in ["Whole town", "Include The Golem"] { tab.click(target) }
+  expect download(tab).size == 1 + 118 and left_out(tab) == sentence("16 classes (359 children)")
+  for search in ["lesni", "no such school"] {
+    tab.type("Search the classes", search)
+    expect left_out(tab) == sentence("16 classes (359 children)")
+  }
+}
+
+test "a class that really saw the play is neither on the list nor left out" {
+  tab = open_tab("/?topic=invite")
+  for target in ["Show The Golem", "Pencil in for 2027/28", "Next season"] { tab.click(target) }
+  of_age = model.at_school(2028).filter(p => p.is_of_age([:golem]))
+  expect of_age.size == 115 and of_age.count(p => p.has_seen.has(:golem)) == 27
+  expect listed(tab).size == 43 and left_out(tab) == sentence("45 classes (1,023 children)")
+}
+
+test "in every season, the list and those left out add up to the list with nothing penciled in" {
+  scene = each(scenes)
+  (tab, plays, district) = (scene.open("invite"), scene.plays, scene.district)
+  for season in calendar.seasons {
+    tab.type("Season", calendar.label(season))
+    unplanned = model.at_school(season, district: district).filter(p => p.is_fresh(plays))
+    planned = model.as_planned(season, district: district).filter(p => p.is_fresh(plays))
+    missing = unplanned.size - planned.size
+    children = (unplanned.sum(p => p.children) - planned.sum(p => p.children)).with_commas()
+    expect tab.texts(css(".class-list h2"))[0].starts_with("{planned.size} fresh class")
+    expect left_out(tab) == match missing {
+      0 => []
+      1 => sentence("1 class ({children} children)")
+      else => sentence("{missing} classes ({children} children)")
+    }
+  }
+}
+
+test "one class that's left out is \"1 class\"" {
+  var found = 0
+  for district in District.all {
+    for season in calendar.seasons_ahead {
+      fresh = [
+        model.at_school(season, district: district),
+        model.as_planned(season, district: district),
+      ].map(all => all.filter(p => p.is_fresh([:otesanek])))
+      if fresh[0].size - fresh[1].size != 1 { continue }
+      children = fresh[0].sum(p => p.children) - fresh[1].sum(p => p.children)
+      tab = Scene { plays: [:otesanek], district, season }.open("invite")
+      expect left_out(tab) == sentence("1 class ({children} children)")
+      found += 1
+    }
+  }
+
+  expect found > 0
 }
