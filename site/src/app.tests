@@ -181,3 +181,12 @@ test "with a plan, each play has the share and the verdict that the plan would l
     expect tab.texts(css("[data-play={play.name}] .note"))[0].ends_with(" · {wait}")
   }
 }
+
+test "a play that must rest past the last season comes after one that has a season to return in" {
+  tab = open_tab("/?topic=plan")
+  for play in [Play.devil, Play.fox] { tab.click("{play.title} in 2030/31") }
+  tab.type("Season", "2031/32")
+  expect group(tab, "resting") == ["Budulínek and the Fox", "Kate and the Devil"]
+  expect tab.texts(css("[data-group=resting] .note"))
+    == ["grades 1–2 · until 2032/33", "grades 2–6 · past 2032/33"]
+}
