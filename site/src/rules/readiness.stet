@@ -91,12 +91,28 @@ pub fn verdict(classes: [Class], plan: Plan, play: Play, season: Season) -> Verd
 // How one play stands in a season.
 pub data Outlook { key play: Play, audience: Audience, verdict: Verdict, last_run: Season? }
 
+// Of two plays that need more rest, the shorter wait is first, and then the larger fresh audience.
+// One with no season to return in is after any that has one.
+spec fn may_precede(first: Outlook, second: Outlook) -> Bool {
+  is_no_smaller = first.audience.fresh.children >= second.audience.fresh.children
+  match (first.verdict, second.verdict) {
+    (:resting(some(one)), :resting(some(other))) => one < other or (one == other and is_no_smaller)
+    (:resting(none), :resting(some(_))) => false
+    (:resting(none), :resting(none)) => is_no_smaller
+    else => true
+  }
+}
+
 // Every play's outlook, with the shortest wait first, and then the largest fresh audience.
 pub fn outlooks(classes: [Class], plan: Plan, season: Season) -> List<Outlook> {
   claim is_permutation(result.map(outlook => outlook.play), Play.all)
   claim every outlook in result {
     outlook.audience == audience.count(classes, [outlook.play], season)
       and outlook.verdict == verdict(classes, plan, outlook.play, season)
+  }
+
+  claim every later in 0..result.size {
+    every earlier in 0..later { may_precede(result[earlier], result[later]) }
   }
 
   all = Play.all.map(play => Outlook {
