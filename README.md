@@ -93,6 +93,8 @@ These are proved for every input, in site/src/rules.
 - The list to invite has one row for each fresh class there, and no others. A row has that class's
   school, grade, district, size and last visit, and names just the chosen plays that it's fresh for
   (invitations.stet, promises.stet).
+- That list and the classes left out add up to the list with nothing penciled in. No class is in
+  both, or left out twice (promises.stet). The number of children left out is only tested.
 
 **Of the figures and the verdicts**
 

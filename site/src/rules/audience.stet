@@ -50,7 +50,7 @@ pub fn percent(part: Int, whole: Int) -> Int {
   if whole > 0 { part * 100 / whole } else { 0 }
 }
 
-spec fn is_in_pool(class: Class, plays: [Play], season: Season) -> Bool {
+pub spec fn is_in_pool(class: Class, plays: [Play], season: Season) -> Bool {
   any play in plays { class.is_fresh(play, season) }
 }
 

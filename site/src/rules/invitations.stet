@@ -73,11 +73,13 @@ fn describe_visit(season: Season) -> Text {
 
 // The classes that would be on the list, but for visits that are only expected.
 pub fn left_out(classes: [Class], plays: [Play], season: Season) -> List<Class> {
-  classes.filter(class => {
-    on_record = class.as_of(calendar.next_season)
-    audience.standing(on_record, plays, season).is_fresh()
-      and not audience.standing(class, plays, season).is_fresh()
-  })
+  classes.filter(class => is_left_out(class, plays, season))
+}
+
+pub fn is_left_out(class: Class, plays: [Play], season: Season) -> Bool {
+  on_record = class.as_of(calendar.next_season)
+  audience.standing(on_record, plays, season).is_fresh()
+    and not audience.standing(class, plays, season).is_fresh()
 }
 
 pub fn to_csv(invitations: [Invitation]) -> Text {

@@ -1,10 +1,11 @@
 // The brief's rules, for the very classes that the page shows. These follow the way that
 // state.stet takes, from the invented record through the forecast to the chosen district.
+import ./audience { is_in_pool }
 import ./bookings
 import ./calendar { Season }
-import ./classes { Class, id_tells_classes_apart }
+import ./classes { Class, Visit, id_tells_classes_apart }
 import ./focus { in_district }
-import ./invitations { Invitation }
+import ./invitations { Invitation, is_left_out }
 import ./plays { Play }
 import ./program { Plan }
 import ./town { District }
@@ -47,6 +48,156 @@ pub proof fn no_invitation_is_wasted(
 
   each_class_is_shown_once(plan, district)
   rows_stand_for_classes(rows, shown, class => any play in plays { class.is_fresh(play, season) })
+}
+
+// The list and the classes left out add up to the list with nothing penciled in.
+pub proof fn left_out_classes_add_up(
+  plan: Plan,
+  district: District?,
+  plays: [Play],
+  season: Season,
+) {
+  spec shown = in_district(bookings.forecast(bookings.invent_record(), plan), district)
+  spec unplanned = in_district(bookings.forecast(bookings.invent_record(), Plan {}), district)
+  spec rows = invitations.list(shown, plays, season)
+  spec left = invitations.left_out(shown, plays, season)
+  spec whole = invitations.list(unplanned, plays, season)
+  claim rows.size + left.size == whole.size
+
+  record = bookings.invent_record()
+  town = bookings.forecast(record, plan)
+  real = bookings.forecast(record, Plan {})
+  plan_only_adds_expected_visits(record, plan)
+  lists_add_up(real, town, district, plays, season)
+}
+
+// No class is left out twice, or left out and invited too.
+pub proof fn left_out_classes_count_once(
+  plan: Plan,
+  district: District?,
+  plays: [Play],
+  season: Season,
+) {
+  spec shown = in_district(bookings.forecast(bookings.invent_record(), plan), district)
+  spec rows = invitations.list(shown, plays, season)
+  spec left = invitations.left_out(shown, plays, season)
+  claim left.all_distinct(class => class.identity())
+  claim every class in left {
+    every row in rows { row.id != class.id() }
+  }
+
+  each_class_is_shown_once(plan, district)
+  no_invitation_is_wasted(plan, district, plays, season)
+  filter_keeps_distinct(shown, class => is_left_out(class, plays, season))
+}
+
+// `class` is the same as `real`, but for any visits in the seasons ahead.
+spec fn is_forecast_of(real: Class, class: Class) -> Bool {
+  real.identity() == class.identity() and real.children == class.children and every visit: Visit {
+    real.visits.has(visit) == (class.visits.has(visit) and visit.season <= calendar.last_recorded)
+  }
+}
+
+proof fn plan_only_adds_expected_visits(record: [Class], plan: Plan) {
+  require every class in record {
+    every visit in class.visits { visit.season <= calendar.last_recorded }
+  }
+
+  spec real = bookings.forecast(record, Plan {})
+  spec town = bookings.forecast(record, plan)
+  claim real.size == town.size and every i, class in town { is_forecast_of(real[i], class) }
+
+  prove every i, class in town { is_forecast_of(record[i], class) }
+  prove every i, class in real { is_forecast_of(record[i], class) }
+}
+
+// The class is invited or left out, and not both, just if it would be invited with no plan.
+spec fn is_accounted_for(real: Class, class: Class, plays: [Play], season: Season) -> Bool {
+  is_on = is_in_pool(class, plays, season)
+  is_off = is_left_out(class, plays, season)
+  real.school == class.school
+    and is_in_pool(real, plays, season) == (is_on or is_off)
+    and not (is_on and is_off)
+}
+
+proof fn class_is_accounted_for(real: Class, class: Class, plays: [Play], season: Season) {
+  require is_forecast_of(real, class)
+  claim is_accounted_for(real, class, plays, season)
+
+  prove every play: Play {
+    class.as_of(calendar.next_season).is_fresh(play, season) == real.is_fresh(play, season)
+  }
+
+  prove every play: Play {
+    if class.is_fresh(play, season) { real.is_fresh(play, season) }
+  }
+}
+
+spec fn is_in(class: Class, district: District?) -> Bool {
+  district is none or class.school.district == district
+}
+
+proof fn parts_add_up(
+  real: [Class],
+  town: [Class],
+  is_whole: fn(Class) -> Bool,
+  is_on: fn(Class) -> Bool,
+  is_off: fn(Class) -> Bool,
+) {
+  require real.size == town.size
+  require every i, class in town {
+    is_whole(real[i]) == (is_on(class) or is_off(class)) and not (is_on(class) and is_off(class))
+  }
+
+  claim town.count(is_on) + town.count(is_off) == real.count(is_whole)
+
+  if town.size > 0 { parts_add_up(real[1..], town[1..], is_whole, is_on, is_off) }
+}
+
+proof fn list_totals(town: [Class], district: District?, plays: [Play], season: Season) {
+  spec rows = invitations.list(in_district(town, district), plays, season)
+  claim rows.size == town.count(c => is_in(c, district) and is_in_pool(c, plays, season))
+
+  shown = in_district(town, district)
+  pool = shown.filter(class => any play in plays { class.is_fresh(play, season) })
+  prove shown == town.filter(c => is_in(c, district))
+  prove pool == shown.filter(c => is_in_pool(c, plays, season))
+  prove rows.size == pool.size
+}
+
+proof fn left_out_totals(town: [Class], district: District?, plays: [Play], season: Season) {
+  spec left = invitations.left_out(in_district(town, district), plays, season)
+  claim left.size == town.count(c => is_in(c, district) and is_left_out(c, plays, season))
+}
+
+proof fn lists_add_up(
+  real: [Class],
+  town: [Class],
+  district: District?,
+  plays: [Play],
+  season: Season,
+) {
+  require real.size == town.size and every i, class in town { is_forecast_of(real[i], class) }
+
+  spec rows = invitations.list(in_district(town, district), plays, season)
+  spec left = invitations.left_out(in_district(town, district), plays, season)
+  spec whole = invitations.list(in_district(real, district), plays, season)
+  claim rows.size + left.size == whole.size
+
+  prove every i, class in town { is_accounted_for(real[i], class, plays, season) } by {
+    class_is_accounted_for(real[i], class, plays, season)
+  }
+
+  list_totals(town, district, plays, season)
+  list_totals(real, district, plays, season)
+  left_out_totals(town, district, plays, season)
+  parts_add_up(
+    real,
+    town,
+    c => is_in(c, district) and is_in_pool(c, plays, season),
+    c => is_in(c, district) and is_in_pool(c, plays, season),
+    c => is_in(c, district) and is_left_out(c, plays, season),
+  )
 }
 
 proof fn filter_keeps_distinct(classes: [Class], is_kept: fn(Class) -> Bool) {
