@@ -63,7 +63,8 @@ The brief leaves some things open, and they're decided like this.
   the six cells that the list shows, so several plays in "Fresh for" stay in one cell.
 - A reload never changes the plan, or what Undo would bring back. Each tab has its own steps, and
   dismissing the offer drops them all. A step that was taken back or dismissed doesn't return. If
-  the steps can't be read, the plan still opens, with no Undo.
+  the steps can't be read, the plan still opens, with no Undo. A square that's set in another tab
+  is kept by Undo only if the step didn't change that square.
 - There's one plan, kept in this browser, and there are no named plans. Closing the tab may end
   Undo, and a browser that's killed may lose its last changes.
 
@@ -110,16 +111,21 @@ These are proved for every input, in site/src/rules.
 - A play is resting when it has been staged before and isn't in this season. It's then called ready
   exactly when it has some fresh children and they're at least 80% of those of its age. Otherwise,
   the season that it's told to wait for is the first in which that would be true if it rested. The
-  repertoire has each play once, with its own verdict (readiness.stet). Its order is only tested.
+  repertoire has each play once, with its own verdict (readiness.stet).
+- Among the plays that need more rest, the shortest wait comes first, and then the largest fresh
+  audience. One that must rest past 2032/33 comes after all that have a season to return in
+  (readiness.stet). The order of the other plays is only tested.
 - No plan changes what was staged in the past. Penciling a play in or rubbing it out changes nothing
   else in the plan, and Undo takes back just what its own step changed (program.stet).
+- Setting a square by hand takes it out of each of that tab's steps, loses none of them, and leaves
+  the rest of what they'd bring back (undoing.stet).
 
 **Where the proofs stop.** No claim covers state.stet or the views. So it's only tested that each
 panel is given the forecast for the chosen plays, season and district, and draws it rightly. So are
-the download, the address, saving, which step Undo offers, and the teachers' habits. The suggestion
-is proved to pick only plays that are ready in the forecast that it's handed. That it's handed the
-right one, and picks anything at all, is only tested. A claim says nothing of a call that panics: an
-index or a sum that isn't proved safe is checked as the page runs.
+the download, the address, saving, what a reload keeps, which step Undo offers, and the teachers'
+habits. The suggestion is proved to pick only plays that are ready in the forecast that it's handed.
+That it's handed the right one, and picks anything at all, is only tested. A claim says nothing of a
+call that panics: an index or a sum that isn't proved safe is checked as the page runs.
 
 The page tests read back the figures, dots, bars and rows, and compare them with a separate plain
 model in site/src/model.tests. They do that with nothing penciled in, and again with the plan and
