@@ -67,7 +67,6 @@ pub proof fn left_out_classes_add_up(
   record = bookings.invent_record()
   town = bookings.forecast(record, plan)
   real = bookings.forecast(record, Plan {})
-  plan_only_adds_expected_visits(record, plan)
   lists_add_up(real, town, district, plays, season)
 }
 
@@ -98,19 +97,6 @@ spec fn is_forecast_of(real: Class, class: Class) -> Bool {
   }
 }
 
-proof fn plan_only_adds_expected_visits(record: [Class], plan: Plan) {
-  require every class in record {
-    every visit in class.visits { visit.season <= calendar.last_recorded }
-  }
-
-  spec real = bookings.forecast(record, Plan {})
-  spec town = bookings.forecast(record, plan)
-  claim real.size == town.size and every i, class in town { is_forecast_of(real[i], class) }
-
-  prove every i, class in town { is_forecast_of(record[i], class) }
-  prove every i, class in real { is_forecast_of(record[i], class) }
-}
-
 // The class is invited or left out, and not both, just if it would be invited with no plan.
 spec fn is_accounted_for(real: Class, class: Class, plays: [Play], season: Season) -> Bool {
   is_on = is_in_pool(class, plays, season)
@@ -126,10 +112,6 @@ proof fn class_is_accounted_for(real: Class, class: Class, plays: [Play], season
 
   prove every play: Play {
     class.as_of(calendar.next_season).is_fresh(play, season) == real.is_fresh(play, season)
-  }
-
-  prove every play: Play {
-    if class.is_fresh(play, season) { real.is_fresh(play, season) }
   }
 }
 
@@ -189,7 +171,6 @@ proof fn lists_add_up(
   }
 
   list_totals(town, district, plays, season)
-  list_totals(real, district, plays, season)
   left_out_totals(town, district, plays, season)
   parts_add_up(
     real,
