@@ -34,6 +34,9 @@ your browser, and isn't part of a link.
 2. A class is a fresh audience only if it's the right age and hasn't seen the play.
 3. Selecting several plays never counts a class twice.
 4. A teacher never brings a class to the same play twice.
+5. A booking lasts, with its play on stage in its season, until you change that answer yourself.
+6. Whatever is answered or penciled in, in any order or tab, no class sees a play twice or at the
+   wrong age, or makes over two trips in a season.
 
 The brief leaves some things open, and they're decided like this.
 
@@ -48,25 +51,56 @@ The brief leaves some things open, and they're decided like this.
   speaks of that share, and never says "ready".
 - "Should rest until" is the first season in which the play would be ready if it did rest. Its later
   runs, whether on record or penciled in, don't count toward that. They do in the charts.
-- The bookings run from 2013/14 to 2026/27, and are the same for everyone. Nothing is staged after
+- The visits on record run from 2013/14 to 2026/27, and are the same for everyone. Nothing is staged after
   that unless it's penciled in.
 - A suggested plan is for the whole town, whichever district is chosen, and its notice says so.
 - A class stays together, at one size, for nine years. It makes at most two trips a season, which is
   why plays compete. A forecast is one run of the habits that made the past bookings.
 - In the list to invite, a class's last visit is its latest to any play before the season opens. In
-  the seasons ahead, that may be one that's only expected, and is then marked so.
+  the seasons ahead, that's marked "(booked)" if the class has a booking in that visit's season, and
+  otherwise "(expected)".
 - A class that's only expected to have seen the plays stays off the list to invite and the download,
   so that both agree with the other figures. A sentence above the list counts those left out: the
-  classes in the chosen district that would be on it with nothing penciled in, and aren't now.
-  Searching doesn't change that count, and with none there's no sentence.
+  classes in the chosen district that would be on it but for visits that are merely expected. A
+  booked visit counts there like one on record. Searching doesn't change that count, and with none
+  there's no sentence.
 - The download has semicolons between its columns, for Czech spreadsheets. Each row reads back as
-  the six cells that the list shows, so several plays in "Fresh for" stay in one cell.
+  the seven cells that the list shows, so several plays in "Fresh for" stay in one cell.
 - A reload never changes the plan, or what Undo would bring back. Each tab has its own steps, and
   dismissing the offer drops them all. A step that was taken back or dismissed doesn't return. If
   the steps can't be read, the plan still opens, with no Undo. A square that's set in another tab
   is kept by Undo only if the step didn't change that square.
 - There's one plan, kept in this browser, and there are no named plans. Closing the tab may end
   Undo, and a browser that's killed may lose its last changes.
+- Undo's notice has a place of its own above the tabs, and covers nothing.
+
+**The teachers' answers**
+
+- A class can be booked, declined or left with no answer, for each chosen play that's penciled in
+  for the season and that it's fresh for. The list can't be sorted or searched by its answers, so
+  that giving one doesn't move the row.
+- A booking is refused if the class is booked for that play in another season, or has two bookings
+  in this one. Nothing changes, and its row says which season or plays are in the way. If both are,
+  it names the season.
+- A booking is a certain visit, and counts wherever an expected one does. The class is still fresh
+  that season, and is never expected at that play sooner. Bookings use up its trips first, and it
+  spends any left by its usual habits.
+- A class that declined isn't expected at that play that season, may go to another, and is no less
+  fresh for it. An answer changes no other class's visits.
+- A revival with a booking can't be rubbed out, and clearing, suggesting and Undo all leave it. Its
+  square is marked, and the refusal counts the whole town's bookings, whichever district is chosen.
+  It stays on stage even if the saved plan can't be read.
+- A suggestion counts such revivals among their season's four plays, ready or not. If more than four
+  have bookings, it keeps them all and adds none.
+- When its last booking is taken back, a revival stays penciled in, and is like any other again. So
+  if a suggestion put it there, undoing that suggestion then takes it away.
+- Rubbing out a revival keeps its declines, which show again if it's penciled in again.
+- Box office follows the season and the district, whichever plays are chosen. It has every answer
+  for the plays that are penciled in, even a decline from a class that's since come to be expected
+  at the play sooner. Its total counts a class once, however many bookings it has.
+- Answers stay in this browser, are the same in every tab, and aren't part of a link. If they can't
+  be saved or read, the page says so, and the plan still opens. Saved answers that break a rule
+  count as unreadable, all together.
 
 ## What's proved, and what's tested
 
