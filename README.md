@@ -172,11 +172,12 @@ are also tested on six classes that were counted by hand.
 site/src/rules has plain functions, site/src/state.stet has what the page knows, and site/src/views
 has a file for each panel, with its styles and tests beside it.
 
-The page uses Stet's look, icons, tabs, tooltips and toasts, and extra/data_table for the list of
+The page uses Stet's look, icons, tabs and tooltips, and extra/data_table for the list of
 classes. The grid, the rivals' matrix and the planner don't use that table, since they're charts
 whose order carries meaning, with nothing to sort, search or page. The plays are ticked in a list
 rather than in combobox's MultiSelect, so that all twelve verdicts stay in sight. widgets/shortcuts
-is left out because the only keys are the grid's arrows.
+is left out because the only keys are the grid's arrows and F8, which goes to Undo. widgets/toasts is
+left out because a toast floats over the page, and a notice here has to cover nothing.
 
 Stet's tooltip hides on any scroll, so views/tips.stet draws one with widgets/floating when the focus
 has scrolled the page. extra/undo is left out because it restores a whole copy, which would lose

@@ -27,9 +27,6 @@
 body { background: var(--paper); }
 h1, h2, h3 { margin: 0; font-family: var(--font-heading); letter-spacing: 0; }
 
-/* In the usual corner, a toast would cover the plan that it speaks of. */
-.toasts { --toasts-inset: auto auto 1rem 1rem; }
-
 .emblem { flex: none; width: var(--emblem-size, 2.1rem); }
 
 .house { display: grid; grid-template-columns: 21.5rem minmax(0, 1fr); gap: 1.5rem; align-items: start; max-width: 96rem; margin: 0 auto; padding: 0 1.5rem 2rem 1rem; }
@@ -39,7 +36,7 @@ h1, h2, h3 { margin: 0; font-family: var(--font-heading); letter-spacing: 0; }
 [role="tabpanel"] { display: grid; grid-template-columns: minmax(0, 1fr); gap: 1rem; padding-top: 0.7rem; }
 
 /* The toolbar sticks to the top, in one row or two, and mustn't hide what has the focus. */
-[role="tab"], [role="tabpanel"], [role="tabpanel"] * { scroll-margin-top: 7rem; }
+[role="tab"], [role="tabpanel"], [role="tabpanel"] *, #undo, #undo * { scroll-margin-top: 7rem; }
 
 .footnote { max-width: 52rem; margin: 1rem 0.3rem 0; color: var(--muted-foreground); font-size: 0.82rem; }
 

@@ -1,7 +1,6 @@
 // A dashboard for a puppet theater, which shows when each play has a fresh audience again.
 import site
 import widgets/tabs
-import widgets/toasts
 import ./rules/focus { Topic }
 import ./rules/calendar
 import ./rules/readiness
@@ -16,6 +15,7 @@ import ./views/stage { Stage }
 import ./views/timeline { Timeline }
 import ./views/tips { Tips }
 import ./views/toolbar { Toolbar }
+import ./views/undo_notice { UndoNotice }
 
 const config = site.Config { base: "./" }
 
@@ -38,11 +38,11 @@ view Page() {
           "Your saved plan couldn't be read, so nothing is penciled in."
         </p>
       }
+      <UndoNotice/>
       <Topics/>
       <Footnote/>
     </main>
   </div>
-  <toasts.ToastList/>
   <Tips/>
 }
 

@@ -1,7 +1,6 @@
 // What the page knows. It keeps the focus, the plan and Undo's steps, and works out the rest.
 import router
 import storage
-import widgets/toasts
 import ./rules/audience
 import ./rules/bookings
 import ./rules/calendar { Season }
@@ -29,6 +28,10 @@ pub live chosen_plays = @current.plays
 pub live district = @current.district
 pub live season = @current.season
 pub live topic = @current.topic
+
+// Only the latest step is offered, since undoing an older one first could lose revivals. The offer
+// stays until it's taken or dismissed.
+pub live undo_offer = @undoable.value.steps.last()?.cause
 
 pub live town_classes = bookings.forecast(@record, @plan)
 pub live classes = in_district(@town_classes, @district)
@@ -80,21 +83,9 @@ fn replace_plan(after: Plan, cause: Cause) {
   @saved_plan.set(after)
 }
 
-table notice(cause: Cause) -> Str {
-  :cleared   => "Cleared the plan."
-  :suggested => "Penciled in a suggested plan for the whole town."
+pub fn undo() {
+  step = @undoable.change(it => it.steps.pop()) else panic("Undo is only offered for a step")
+  @saved_plan.change(it => it.undo(step.before, step.after))
 }
 
-// Only the latest step is offered, since undoing an older one first could lose revivals. The offer
-// stays until it's taken or dismissed.
-task offer_undo {
-  restart on @undoable.value.steps.map(step => step.cause)
-
-  cause = @undoable.value.steps.last()?.cause else return
-  if await toasts.show_with_button(notice(cause), "Undo", duration: 0s) {
-    step = @undoable.change(it => it.steps.pop()) else panic("the offered step is still the latest")
-    @saved_plan.change(it => it.undo(step.before, step.after))
-  } else {
-    @undoable.set(Undoable {})
-  }
-}
+pub fn dismiss_undo() { @undoable.set(Undoable {}) }

@@ -6,9 +6,20 @@ import ../rules/plays { Play }
 import ../rules/readiness
 import ../state
 import ./heads { Emblem }
+import ./undo_notice
 import ./words
 
 pub view Planner() {
+  fn clear() {
+    state.clear_plan()
+    undo_notice.bring_into_sight()
+  }
+
+  fn suggest() {
+    state.suggest_plan()
+    undo_notice.bring_into_sight()
+  }
+
   <section class="sheet">
     <header>
       <hgroup>
@@ -22,11 +33,11 @@ pub view Planner() {
         <button
           class="ghost"
           disabled={state.plan.revivals.is_empty()}
-          on.click={state.clear_plan()}
+          on.click={clear()}
         >
           "Clear the plan"
         </button>
-        <button class="primary" on.click={state.suggest_plan()}>
+        <button class="primary" on.click={suggest()}>
           <Icon name={icons.wand_sparkles}/>"Suggest a plan"
         </button>
       </div>

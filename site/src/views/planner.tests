@@ -119,9 +119,8 @@ test "undoing a clear keeps what has been penciled in since" {
   expect penciled(tab) == 2
 }
 
-// Presses Undo until none is offered, and takes the oldest offer if there are several.
 fn undo_everything(tab: BrowserTab) {
-  while tab.count("Undo") > 0 { tab.click(css(".toasts > :last-child button", text: "Undo")) }
+  while tab.count("Undo") > 0 { tab.click("Undo") }
 }
 
 test "the director's own plan can still be had back after a long look at the suggested one" {
@@ -282,7 +281,7 @@ table Press | label: Str {
 }
 
 fn plan_and_offer(tab: BrowserTab) -> (Text?, Int, List<Text>) {
-  (tab.stored(:local, "plan"), penciled(tab), tab.texts(css(".toast")))
+  (tab.stored(:local, "plan"), penciled(tab), tab.texts(css(".undo-notice")))
 }
 
 test "a reload never changes the plan, the offer, or what each Undo brings back" {
