@@ -1,0 +1,72 @@
+// What one class's teacher has answered, and which bookings can't go together.
+import json { Json }
+import ./calendar { Season }
+import ./plays { Play }
+
+pub type Reply = booked | declined
+Reply is Json
+
+pub data Answer { play: Play, season: Season, reply: Reply } where season > calendar.last_recorded
+Answer is Json
+
+pub fn Answer.is_about(self, play: Play, season: Season) -> Bool {
+  @play == play and @season == season
+}
+
+pub fn Answer.is_booking_in(self, season: Season) -> Bool {
+  @reply == :booked and @season == season
+}
+
+// With no answer, this is none.
+pub fn reply_to(answers: [Answer], play: Play, season: Season) -> Reply? {
+  answers.first_where(answer => answer.is_about(play, season))?.reply
+}
+
+pub type Obstacle = booked_in(Season) | two_bookings(Play, Play)
+
+// What's in the way of booking the class for the play, if anything is.
+pub fn obstacle(answers: [Answer], play: Play, season: Season) -> Obstacle? {
+  others = answers.filter(answer => not answer.is_about(play, season))
+  if others.first_where(answer => answer.reply == :booked and answer.play == play) is some(found) {
+    return :booked_in(found.season)
+  }
+
+  [one, other, ..] = others.filter(answer => answer.is_booking_in(season)) else return none
+  :two_bookings(one.play, other.play)
+}
+
+// One class's answers. Saved ones that break these claims can't be read.
+pub type Replies { pub readonly answers: List<Answer> }
+  // There's one answer to each invitation, and no play is booked twice.
+  // allow(slow-guard): a class can have only an answer for each of twelve plays in six seasons.
+  claim every later in 0..@answers.size {
+    every earlier in 0..later { can_both_stand(@answers[earlier], @answers[later]) }
+  }
+  // No season has more than two bookings.
+  claim every season in calendar.next_season..=calendar.last_season {
+    @answers.count(answer => answer.is_booking_in(season)) <= 2
+  }
+
+pub Replies is Json
+
+fn can_both_stand(one: Answer, other: Answer) -> Bool {
+  one.play != other.play
+    or (one.season != other.season and (one.reply == :declined or other.reply == :declined))
+}
+
+pub fn Replies.new() -> Replies { Replies { answers: [] } }
+
+// Puts this answer in place of any other to the same invitation. Returns false if it's refused.
+pub fn Replies.give(edit self, answer: Answer) -> Bool {
+  if answer.reply == :booked and obstacle(@answers, answer.play, answer.season) is not none {
+    return false
+  }
+
+  @take_back(answer.play, answer.season)
+  @answers.push(answer)
+  true
+}
+
+pub fn Replies.take_back(edit self, play: Play, season: Season) {
+  @answers.retain(answer => not answer.is_about(play, season))
+}
