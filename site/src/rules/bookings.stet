@@ -58,7 +58,8 @@ pub fn invent_record() -> List<Class> {
   all
 }
 
-// The same classes, with the visits that they're expected to make if the plan goes ahead.
+// The same classes, with the visits that they're expected to make if the plan goes ahead. What a
+// class has booked is among its visits from the start, so it's never expected at that play sooner.
 pub fn forecast(record: [Class], plan: Plan) -> List<Class> {
   claim result.size == record.size
   claim every i, class in result { carries_on(record[i], class) }
@@ -122,7 +123,8 @@ fn run_season(edit all: List<Class>, on_stage: [Play], season: Season) {
 fn book_trips(edit class: Class, on_stage: [Play], season: Season, edit rng: Rng) {
   claim is_after_season(old class, class, on_stage, season)
 
-  var trips_left = trips_allowed(class, edit rng)
+  booked = class.visits.count(visit => visit.season == season)
+  var trips_left = trips_allowed(class, edit rng) - booked
   for play in wish_list(edit rng) {
     if trips_left > 0 and on_stage.has(play) and class.book(play, season) { trips_left -= 1 }
   }

@@ -1,3 +1,5 @@
+import ./answer_book { AnswerBook }
+import ./answers { Reply }
 import ./audience
 import ./program { Revival }
 
@@ -56,5 +58,60 @@ test "what's penciled in for later never changes who is expected sooner" (plan: 
   sooner = forecast(record, Plan { revivals: plan.revivals.filter(it => it.season <= until) })
   for index, class in forecast(record, plan) {
     expect class.visits.filter(visit => visit.season <= until) == sooner[index].visits
+  }
+}
+
+// One class's plays in each season ahead, worked out from the ticket's words and the class's dice.
+fn plain_forecast(index: Int, plan: Plan, said: Map<(Play, Season), Reply>) -> List<List<Play>> {
+  class = record[index]
+  var has_seen = class.visits.map(visit => visit.play)
+  var years = List<List<Play>>()
+  for season in calendar.seasons_ahead {
+    var rng = random.stream(seed, index * 10_000 + season)
+    allowed = trips_allowed(class, edit rng)
+    var going = Play.all.filter(play => said.get((play, season)) == :booked)
+    for play in wish_list(edit rng) {
+      is_booked = calendar.seasons_ahead.any(other => said.get((play, other)) == :booked)
+      if is_booked or has_seen.has(play) or said.get((play, season)) == :declined { continue }
+      if not plan.has(play, season) or not play.suits(season - class.started + 1) { continue }
+      if going.size < allowed { going.push(play) }
+    }
+
+    has_seen.extend(going)
+    years.push(Play.all.filter(play => going.has(play)))
+  }
+
+  years
+}
+
+test "a class's answers change its visits as the ticket says, and no other class's" (
+  dice: u32,
+  share: u8,
+) {
+  var rng = random.new(dice)
+  squares = calendar.seasons_ahead.flat_map(season => Play.all.map(play => (play, season)))
+  plan = plan_of(squares.filter(_ => rng.below(256) >= share))
+  var book = AnswerBook()
+  var said = Map<Int, Map<(Play, Season), Reply>>()
+  for index, class in record {
+    if class.started < 2019 or rng.below(4) > 0 { continue }
+    for _ in 0..30 {
+      (play, season) = squares[rng.below(squares.size)]
+      reply = Reply.all[rng.below(2)]
+      if book.set(class, play, season, reply) {
+        said.get_or_insert(index, Map())[(play, season)] = reply
+      }
+    }
+  }
+
+  unanswered = forecast(record, plan)
+  expect said.size > 20
+  for index, class in forecast(book.add_to(record), plan) {
+    if said.get(index) is some(its_own) {
+      expect calendar.seasons_ahead.map(season => Play.all.filter(p => class.sees_in(p, season)))
+        == plain_forecast(index, plan, its_own)
+    } else {
+      expect class == unanswered[index]
+    }
   }
 }

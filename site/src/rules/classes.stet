@@ -1,4 +1,5 @@
 // A school class, which carries what it has seen from one grade to the next.
+import ./answers { Answer, Replies, Reply }
 import ./calendar { Grade, Season }
 import ./plays { Play }
 import ./town { School }
@@ -13,6 +14,7 @@ pub type Class {
   pub readonly started: u16,
   pub readonly children: u8,
   pub readonly visits: List<Visit>,
+  pub readonly answers: List<Answer>,
 }
   // No class is ever brought to the same play twice.
   claim every later in 0..@visits.size {
@@ -22,9 +24,13 @@ pub type Class {
   claim every visit in @visits {
     visit.play.youngest <= visit.season - @started + 1 <= visit.play.oldest
   }
+  // A class always comes when it has booked, and never when it has declined.
+  claim every answer in @answers {
+    @visits.has(Visit { play: answer.play, season: answer.season }) == (answer.reply == :booked)
+  }
 
 pub fn Class.new(school: School, letter: Char, started: u16, children: u8) -> Class {
-  Class { school, letter, started, children, visits: [] }
+  Class { school, letter, started, children, visits: [], answers: [] }
 }
 
 // What tells a class from every other, all through its time at school.
@@ -66,17 +72,49 @@ pub fn Class.is_fresh(self, play: Play, season: Season) -> Bool {
   @is_right_age(play, season) and not @saw_before(play, season)
 }
 
-// Books the class to see the play. Returns false if its teacher would refuse.
+// With no answer, this is none.
+pub fn Class.reply_to(self, play: Play, season: Season) -> Reply? {
+  answers.reply_to(@answers, play, season)
+}
+
+pub fn Class.is_booked(self, play: Play, season: Season) -> Bool {
+  @reply_to(play, season) == :booked
+}
+
+// Adds a visit to the play. Returns false if its teacher would refuse, or already has.
 pub fn Class.book(edit self, play: Play, season: Season) -> Bool {
   spec is_new_to_it = every visit in old @visits { visit.play != play }
-  claim result == (@is_right_age(play, season) and is_new_to_it)
+  spec has_declined = any answer in old @answers {
+    answer.play == play and answer.season == season and answer.reply == :declined
+  }
+
+  claim result == (@is_right_age(play, season) and is_new_to_it and not has_declined)
   claim @visits == if result { old @visits + [Visit { play, season }] } else { old @visits }
   claim @school == old @school and @letter == old @letter
-  claim @started == old @started and @children == old @children
+  claim @started == old @started and @children == old @children and @answers == old @answers
 
   if not @is_right_age(play, season) or @visits.any(visit => visit.play == play) { return false }
+  if @reply_to(play, season) == :declined { return false }
   @visits.push(Visit { play, season })
   true
+}
+
+// A class is only invited to what it's fresh for.
+pub fn Class.could_give(self, replies: Replies) -> Bool {
+  replies.answers.all(answer => @is_fresh(answer.play, answer.season))
+}
+
+// A class on record, with its teacher's answers and a visit for each booking.
+pub fn Class.with_answers(self, replies: Replies) -> Class {
+  require @could_give(replies) and @answers.is_empty()
+  require @visits.all(visit => not calendar.is_ahead(visit.season))
+
+  booked = replies.answers.filter(answer => answer.reply == :booked)
+  Class {
+    ..self,
+    visits: @visits + booked.map(answer => Visit { play: answer.play, season: answer.season }),
+    answers: replies.answers,
+  }
 }
 
 // The class as it is on the day that the season opens, with none of the visits still to come.
@@ -86,7 +124,11 @@ pub fn Class.as_of(self, season: Season) -> Class {
     result.visits.has(visit) == (@visits.has(visit) and visit.season < season)
   }
 
-  Class { ..self, visits: @visits.filter(visit => visit.season < season) }
+  Class {
+    ..self,
+    visits: @visits.filter(visit => visit.season < season),
+    answers: @answers.filter(answer => answer.season < season),
+  }
 }
 
 // However many grades a class moves up, a play that it has seen is never fresh to it again.

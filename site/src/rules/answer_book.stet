@@ -1,0 +1,42 @@
+// Every answer that the director has entered. This is what's saved.
+import json { Json }
+import ./answers { Answer, Replies, Reply }
+import ./calendar { Season }
+import ./classes { Class }
+import ./plays { Play }
+
+// The keys are the classes' ids.
+pub data AnswerBook { by_class: Map<Text, Replies> }
+pub AnswerBook is Json
+
+pub fn AnswerBook.new() -> AnswerBook { AnswerBook { by_class: Map() } }
+
+pub fn AnswerBook.of(self, class: Class) -> Replies { @by_class.get(class.id()) else Replies() }
+
+// Enters the answer of a class as it is on record, or with none takes it back. Returns false if
+// it's refused.
+pub fn AnswerBook.set(edit self, class: Class, play: Play, season: Season, reply: Reply?) -> Bool {
+  var replies = @of(class)
+  if reply is some(given) {
+    if not calendar.is_ahead(season) or not class.is_fresh(play, season) { return false }
+    if not replies.give(Answer { play, season, reply: given }) { return false }
+  } else {
+    replies.take_back(play, season)
+  }
+
+  @by_class[class.id()] = replies
+  true
+}
+
+// The classes on record, each with its answers and the visits that it has booked.
+pub fn AnswerBook.add_to(self, record: [Class]) -> List<Class> {
+  record.map(class => class.with_answers(@of(class)))
+}
+
+// Reads what was saved. An answer that no class could have given makes it all unreadable, since the
+// page could neither count that answer nor let it be taken back.
+pub fn AnswerBook.read(text: Str, record: [Class]) -> AnswerBook? {
+  book = try json.try_decode<AnswerBook>(text)
+  if record.count(class => book.by_class.has(class.id())) != book.by_class.size { return none }
+  if record.all(class => class.could_give(book.of(class))) { book } else { none }
+}
