@@ -19,6 +19,8 @@
   --fresh: light-dark(#12897e, #3cc2b0);
   --came: light-dark(#d23c2e, #ff7a63);
   --seen: light-dark(#b5a07c, #8a7a70);
+  --booked: light-dark(#8c1820, #ffb9a8);
+  --declined: light-dark(#5a6078, #9aa1bd);
   --short: light-dark(#f5a04a, #b85a14);
   --rivalry: light-dark(#e5a02b, #a86f14);
   --fresh-text: light-dark(#0a6b62, #5fd6c6);

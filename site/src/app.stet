@@ -38,6 +38,14 @@ view Page() {
           "Your saved plan couldn't be read, so nothing is penciled in."
         </p>
       }
+      if state.are_answers_unsaved {
+        <p class="alert danger" role="alert">"This browser couldn't save the teachers' answers."</p>
+      }
+      if state.are_answers_unreadable {
+        <p class="alert danger" role="alert">
+          "The teachers' saved answers couldn't be read, so none of them is counted."
+        </p>
+      }
       <UndoNotice/>
       <Topics/>
       <Footnote/>
@@ -81,6 +89,6 @@ view Footnote() {
     <strong>"ready"</strong>
     " once {readiness.ready_percent}% of the children of its age are fresh. "
     "The theater, the town and the bookings are invented, and every visit after "
-    "{calendar.label(calendar.last_recorded)} is a forecast from your plan."
+    "{calendar.label(calendar.last_recorded)} is a forecast from your plan and the teachers' answers."
   </footer>
 }

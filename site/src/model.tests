@@ -17,6 +17,7 @@ pub data Pupils {
   has_seen: List<Play>,
   sees_now: List<Play>,
   last_came: Int?,
+  on_offer: List<Play>,
 }
 
 pub fn roll(plan: Plan) -> List<Pupils> {
@@ -37,6 +38,7 @@ pub fn roll(plan: Plan) -> List<Pupils> {
         has_seen,
         sees_now,
         last_came,
+        on_offer: plan.revivals.filter(it => it.season == season).map(it => it.play),
       })
 
       has_seen.extend(sees_now)

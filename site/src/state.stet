@@ -1,9 +1,13 @@
-// What the page knows. It keeps the focus, the plan and Undo's steps, and works out the rest.
+// What the page knows. It keeps the focus, the plan, the answers and Undo's steps, and works out
+// the rest.
 import router
 import storage
+import ./rules/answer_book { AnswerBook }
+import ./rules/answers { Obstacle, Reply }
 import ./rules/audience
 import ./rules/bookings
 import ./rules/calendar { Season }
+import ./rules/classes { Class }
 import ./rules/focus { Focus, Topic, in_district }
 import ./rules/following
 import ./rules/plays { Play }
@@ -17,13 +21,25 @@ live record = bookings.invent_record()
 live current = Focus.read(name => router.query(name))
 live saved_plan = storage.slot("plan", Plan {}, shows_notice: false)
 
+live saved_answers = storage.slot(
+  "answers",
+  AnswerBook(),
+  from_text: text => AnswerBook.read(text, @record),
+  shows_notice: false,
+)
+
 // Every tab has the same plan, and its own Undo.
 live undoable = storage.slot("undo", Undoable {}, area: :session, shows_notice: false)
+
+// The classes with what's certain: their visits on record, their bookings and their declines.
+live known = @saved_answers.value.add_to(@record)
 
 pub live plan = @saved_plan.value
 pub live has_save_failed = @saved_plan.has_failed
 pub live is_undo_unsaved = @undoable.has_failed
 pub live is_plan_unreadable = @saved_plan.is_unreadable
+pub live are_answers_unsaved = @saved_answers.has_failed
+pub live are_answers_unreadable = @saved_answers.is_unreadable
 pub live chosen_plays = @current.plays
 pub live district = @current.district
 pub live season = @current.season
@@ -33,7 +49,7 @@ pub live topic = @current.topic
 // stays until it's taken or dismissed.
 pub live undo_offer = @undoable.value.steps.last()?.cause
 
-pub live town_classes = bookings.forecast(@record, @plan)
+pub live town_classes = bookings.forecast(@known, @plan)
 pub live classes = in_district(@town_classes, @district)
 pub live chosen_audience = audience.count(@classes, @chosen_plays, @season)
 pub live outlooks = readiness.outlooks(@classes, @plan, @season)
@@ -66,13 +82,27 @@ pub fn set_play(play: Play, is_chosen: Bool) {
   show(next)
 }
 
+fn class_among(among: [Class], id: Str) -> Class {
+  among.first_where(class => class.id() == id) else panic("a row is about a class of the town")
+}
+
+// With no reply, this takes the answer back. Returns false if it's refused.
+pub fn answer(class_id: Str, play: Play, season: Season, reply: Reply?) -> Bool {
+  class = class_among(@record, class_id)
+  @saved_answers.change(it => it.set(class, play, season, reply))
+}
+
+pub fn obstacle(class_id: Str, play: Play, season: Season) -> Obstacle? {
+  answers.obstacle(class_among(@known, class_id).answers, play, season)
+}
+
 pub fn pencil(play: Play, season: Season, is_penciled: Bool) {
   @saved_plan.change(it => it.set(play, season, is_penciled))
   if @undoable.value.steps.is_empty() { return }
   @undoable.change(it => it.set_by_hand(play, season, is_penciled))
 }
 
-pub fn suggest_plan() { replace_plan(suggestion.suggest(@record), :suggested) }
+pub fn suggest_plan() { replace_plan(suggestion.suggest(@known), :suggested) }
 
 pub fn clear_plan() { replace_plan(Plan {}, :cleared) }
 

@@ -1,10 +1,12 @@
 // What one class's teacher has answered, and which bookings can't go together.
+import fields
 import json { Json }
 import ./calendar { Season }
 import ./plays { Play }
 
 pub type Reply = booked | declined
 Reply is Json
+pub Reply is fields.Fields
 
 pub data Answer { play: Play, season: Season, reply: Reply } where season > calendar.last_recorded
 Answer is Json

@@ -1,10 +1,16 @@
 // The list of classes that the box office should write to.
 import csv
 import fields
+import ./answers { Reply }
 import ./audience
 import ./calendar { Season }
 import ./classes { Class }
 import ./plays { Play }
+import ./program { Plan }
+
+// A play that a class can answer for, and its answer if it has given one.
+pub data Question { key play: Play, reply: Reply? }
+pub Question is fields.Fields
 
 pub data Invitation {
   id: Text,
@@ -14,6 +20,7 @@ pub data Invitation {
   children: Int,
   fresh_for: Text,
   last_visit: Text,
+  questions: List<Question>,
 }
 
 pub Invitation is fields.Fields
@@ -39,21 +46,22 @@ spec fn tells_last_visit(row: Invitation, class: Class, season: Season) -> Bool 
 }
 
 // A class gets one invitation, however many of the plays it's fresh for.
-pub fn list(classes: [Class], plays: [Play], season: Season) -> List<Invitation> {
+pub fn list(classes: [Class], plan: Plan, plays: [Play], season: Season) -> List<Invitation> {
   spec fresh = classes.filter(class => any play in plays { class.is_fresh(play, season) })
   claim result.size == fresh.size
   claim every i, row in result { is_for(row, fresh[i], plays, season) }
   claim every i, row in result { tells_last_visit(row, fresh[i], season) }
 
-  audience.pool(classes, plays, season).map(class => invite(class, plays, season))
+  audience.pool(classes, plays, season).map(class => invite(class, plan, plays, season))
 }
 
-fn invite(class: Class, plays: [Play], season: Season) -> Invitation {
+fn invite(class: Class, plan: Plan, plays: [Play], season: Season) -> Invitation {
   proved require any play in plays { class.is_fresh(play, season) }
   claim is_for(result, class, plays, season) and tells_last_visit(result, class, season)
 
   grade = class.grade_in(season) else panic("a fresh class is at school")
   fresh_for = plays.filter(play => class.is_fresh(play, season))
+  penciled = fresh_for.filter(play => calendar.is_ahead(season) and plan.has(play, season))
   earlier = class.visits.map(visit => visit.season).filter(visited => visited < season)
   Invitation {
     id: class.id(),
@@ -63,6 +71,7 @@ fn invite(class: Class, plays: [Play], season: Season) -> Invitation {
     children: class.children,
     fresh_for: fresh_for.map(play => "{play.title}").join("; "),
     last_visit: earlier.max().map(visited => describe_visit(visited)) else "never",
+    questions: penciled.map(play => Question { play, reply: class.reply_to(play, season) }),
   }
 }
 
@@ -85,7 +94,7 @@ pub fn is_left_out(class: Class, plays: [Play], season: Season) -> Bool {
 pub fn to_csv(invitations: [Invitation]) -> Text {
   // Czech spreadsheets expect semicolons, since the comma is their decimal mark.
   var out = csv.Writer.for_people(';')
-  out.write_row(["School", "Class", "District", "Children", "Fresh for", "Last visit"])
+  out.write_row(["School", "Class", "District", "Children", "Fresh for", "Last visit", "Answer"])
   for row in invitations {
     out.write_row([
       row.school,
@@ -94,6 +103,7 @@ pub fn to_csv(invitations: [Invitation]) -> Text {
       "{row.children}",
       row.fresh_for,
       row.last_visit,
+      row.questions.map(it => "{it.play.title}: {it.reply?.name else "no answer"}").join("; "),
     ])
   }
 

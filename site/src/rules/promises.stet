@@ -40,7 +40,7 @@ pub proof fn no_invitation_is_wasted(
   season: Season,
 ) {
   spec shown = in_district(bookings.forecast(bookings.invent_record(), plan), district)
-  spec rows = invitations.list(shown, plays, season)
+  spec rows = invitations.list(shown, plan, plays, season)
   claim rows.all_distinct(row => row.id)
   claim every class in shown {
     (any row in rows { row.id == class.id() }) == any play in plays { class.is_fresh(play, season) }
@@ -59,9 +59,9 @@ pub proof fn left_out_classes_add_up(
 ) {
   spec shown = in_district(bookings.forecast(bookings.invent_record(), plan), district)
   spec unplanned = in_district(bookings.forecast(bookings.invent_record(), Plan {}), district)
-  spec rows = invitations.list(shown, plays, season)
+  spec rows = invitations.list(shown, plan, plays, season)
   spec left = invitations.left_out(shown, plays, season)
-  spec whole = invitations.list(unplanned, plays, season)
+  spec whole = invitations.list(unplanned, Plan {}, plays, season)
   claim rows.size + left.size == whole.size
 
   record = bookings.invent_record()
@@ -78,7 +78,7 @@ pub proof fn left_out_classes_count_once(
   season: Season,
 ) {
   spec shown = in_district(bookings.forecast(bookings.invent_record(), plan), district)
-  spec rows = invitations.list(shown, plays, season)
+  spec rows = invitations.list(shown, plan, plays, season)
   spec left = invitations.left_out(shown, plays, season)
   claim left.all_distinct(class => class.identity())
   claim every class in left {
@@ -137,7 +137,7 @@ proof fn parts_add_up(
 }
 
 proof fn list_totals(town: [Class], district: District?, plays: [Play], season: Season) {
-  spec rows = invitations.list(in_district(town, district), plays, season)
+  spec rows = invitations.list(in_district(town, district), Plan {}, plays, season)
   claim rows.size == town.count(c => is_in(c, district) and is_in_pool(c, plays, season))
 
   shown = in_district(town, district)
@@ -161,9 +161,9 @@ proof fn lists_add_up(
 ) {
   require real.size == town.size and every i, class in town { is_forecast_of(real[i], class) }
 
-  spec rows = invitations.list(in_district(town, district), plays, season)
+  spec rows = invitations.list(in_district(town, district), Plan {}, plays, season)
   spec left = invitations.left_out(in_district(town, district), plays, season)
-  spec whole = invitations.list(in_district(real, district), plays, season)
+  spec whole = invitations.list(in_district(real, district), Plan {}, plays, season)
   claim rows.size + left.size == whole.size
 
   prove every i, class in town { is_accounted_for(real[i], class, plays, season) } by {

@@ -5,11 +5,12 @@ import extra/data_table
 import ../rules/calendar
 import ../rules/invitations { Invitation }
 import ../state
+import ./answering { Answers }
 import ./grid
 import ./words
 
 pub view ClassList() {
-  live rows = invitations.list(state.classes, state.chosen_plays, state.season)
+  live rows = invitations.list(state.classes, state.plan, state.chosen_plays, state.season)
   live columns = [
     data_table.column("school", "School"),
     data_table.column("class", "Class"),
@@ -17,6 +18,8 @@ pub view ClassList() {
     data_table.column("children", "Children", numeric: true),
     data_table.column("fresh_for", "Fresh for"),
     data_table.column("last_visit", "Last visit"),
+    // If the list were sorted or searched by this, a row would move as it was answered.
+    data_table.column("answer", "Answer", searchable: false, has_data: false),
   ]
   live table = data_table.table(@rows, row => row.id, @columns, default_sort: "class")
 
@@ -51,7 +54,13 @@ pub view ClassList() {
       empty="No class is fresh for the chosen plays."
     >
       view cell(row, field) {
-        if field == "school" { <FollowButton row={row}/> } else { "{@table.cell_text(row, field)}" }
+        match field {
+          "school" => <FollowButton row={row}/>
+          "answer" => if not row.questions.is_empty() {
+            <Answers key={state.season} row={row} season={state.season}/>
+          }
+          else => "{@table.cell_text(row, field)}"
+        }
       }
     </data_table.Table>
     <data_table.Footer table={@table}/>

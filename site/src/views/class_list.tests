@@ -1,5 +1,6 @@
 import csv
 import test_tabs { BrowserTab, css, open_tab }
+import ../entering { click_squares, enter }
 import ../model { Pupils }
 import ../rules/plays { Play }
 import ../rules/town { District }
@@ -7,7 +8,9 @@ import ../scenes { Scene, open_with_plan, scenes }
 
 with test_tabs
 
-const headings: List<Text> = ["School", "Class", "District", "Children", "Fresh for", "Last visit"]
+const headings: List<Text> = [
+  "School", "Class", "District", "Children", "Fresh for", "Last visit", "Answer",
+]
 
 fn expected_row(pupils: Pupils, plays: [Play]) -> List<Text> {
   [
@@ -20,14 +23,34 @@ fn expected_row(pupils: Pupils, plays: [Play]) -> List<Text> {
       none => "never"
       some(year) => "{year}/{year - 1999}{if year >= 2027 { " (expected)" } else { "" }}"
     },
+    plays
+      .filter(play => pupils.is_fresh([play]) and pupils.on_offer.has(play))
+      .map(play => "{play.title}: no answer")
+      .join("; "),
   ]
+}
+
+// The buttons that are pressed in a row, in the words of the download.
+fn pressed_in(tab: BrowserTab, row: Int) -> Text {
+  plays = "tbody tr:nth-child({row + 1}) .answers > div"
+  List
+    .filled_by(tab.count(css(plays)), at => {
+      label = tab.name_of(css("{plays}:nth-child({at + 1}) [aria-pressed=true]"))
+      (caption, about) = label.cut_text(": ")
+      "{(about else "").cut_text(" for ").0}: {caption.lower_ascii()}"
+    })
+    .join("; ")
 }
 
 // The rows of the table, from each of its pages in turn.
 fn listed(tab: BrowserTab) -> List<List<Text>> {
   var rows = List<List<Text>>()
   loop {
-    for cells in tab.texts(css("tbody tr > *")).chunks(headings.size) { rows.push(cells.list()) }
+    for at, cells in tab.texts(css("tbody tr > *")).chunks(headings.size) {
+      answer = if cells[6].is_empty() { "" } else { pressed_in(tab, at) }
+      rows.push(cells[..6].list() + [answer])
+    }
+
     if tab.count("Next page") == 0 or tab.is_disabled("Next page") { return rows }
     tab.click("Next page")
   }
@@ -115,8 +138,29 @@ test "the download has semicolons between its columns, and keeps several plays i
   tab.click("Include Long, Broad and Sharpsight")
   rows = download(tab)
   both = "Kate and the Devil; Long, Broad and Sharpsight"
-  expect rows.size == 1 + 107 and rows.all(row => row.size == 6)
-  expect rows.has(["ZŠ Komenského", "3.A", "Staré Město", "27", both, "2026/27"])
+  expect rows.size == 1 + 107 and rows.all(row => row.size == 7)
+  expect rows.has(["ZŠ Komenského", "3.A", "Staré Město", "27", both, "2026/27", ""])
+  expect rows == [headings] + listed(tab)
+}
+
+test "the download has an answer for each chosen play that's penciled in and fresh" {
+  tab = open_tab("/?plays=devil.otesanek.golem")
+  click_squares(tab, [:devil, :golem])
+  enter(tab, "Booked", :devil, "4.A of ZŠ Komenského")
+  enter(tab, "Declined", :devil, "3.A of ZŠ Komenského")
+  tab.type("Search the classes", "")
+  rows = download(tab)
+  expect rows.size == 1 + 122 and rows.all(row => row.size == 7)
+  expect rows.has([
+    "ZŠ Komenského",
+    "4.A",
+    "Staré Město",
+    "25",
+    "Kate and the Devil; Greedy Otesánek; The Golem",
+    "2026/27",
+    "Kate and the Devil: booked; The Golem: no answer",
+  ])
+  expect rows.count(row => row[6] == "Kate and the Devil: declined") == 1
   expect rows == [headings] + listed(tab)
 }
 

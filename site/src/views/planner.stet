@@ -30,11 +30,7 @@ pub view Planner() {
         </p>
       </hgroup>
       <div class="row">
-        <button
-          class="ghost"
-          disabled={state.plan.revivals.is_empty()}
-          on.click={clear()}
-        >
+        <button class="ghost" disabled={state.plan.revivals.is_empty()} on.click={clear()}>
           "Clear the plan"
         </button>
         <button class="primary" on.click={suggest()}>
