@@ -35,7 +35,8 @@ view Page() {
       }
       if state.is_plan_unreadable {
         <p class="alert danger" role="alert">
-          "Your saved plan couldn't be read, so nothing is penciled in."
+          left = if state.plan.revivals.is_empty() { "nothing" } else { "only what has a booking" }
+          "Your saved plan couldn't be read, so {left} is penciled in."
         </p>
       }
       if state.are_answers_unsaved {

@@ -1,5 +1,6 @@
 // Enters the teachers' answers, as the director would.
 import test_tabs { BrowserTab, css }
+import ./rules/calendar { Season }
 import ./rules/plays { Play }
 
 // `caption` is a button's, and `class` is written as in "4.A of ZŠ Lesní".
@@ -28,4 +29,10 @@ pub fn click_squares(tab: BrowserTab, plays: [Play], season: Str = "2027/28") {
 pub fn on_squares(tab: BrowserTab, play: Play) -> List<Text> {
   tab.click("Plan")
   tab.texts(css("#plan-{play.name} strong"))
+}
+
+pub fn penciled_for(tab: BrowserTab, season: Season) -> List<Play> {
+  tab.click("Plan")
+  label = calendar.label(season)
+  Play.all.filter(play => tab.attribute("{play.title} in {label}", "aria-pressed") == "true")
 }

@@ -6,6 +6,7 @@ import ./rules/answer_book { AnswerBook }
 import ./rules/answers { Obstacle, Reply }
 import ./rules/audience
 import ./rules/bookings
+import ./rules/box_office
 import ./rules/calendar { Season }
 import ./rules/classes { Class }
 import ./rules/focus { Focus, Topic, in_district }
@@ -34,7 +35,12 @@ live undoable = storage.slot("undo", Undoable {}, area: :session, shows_notice: 
 // The classes with what's certain: their visits on record, their bookings and their declines.
 live known = @saved_answers.value.add_to(@record)
 
-pub live plan = @saved_plan.value
+pub live booked_revivals = box_office.booked_revivals(@known)
+
+// The plan and the answers are saved apart, so a booking keeps its play on stage by itself, even if
+// the saved plan has lost it.
+pub live plan = @saved_plan.value.including(@booked_revivals)
+pub live can_clear = not @plan.matches(@booked_revivals)
 pub live has_save_failed = @saved_plan.has_failed
 pub live is_undo_unsaved = @undoable.has_failed
 pub live is_plan_unreadable = @saved_plan.is_unreadable
@@ -86,8 +92,21 @@ fn class_among(among: [Class], id: Str) -> Class {
   among.first_where(class => class.id() == id) else panic("a row is about a class of the town")
 }
 
+// A tab that the browser has frozen may have missed another's saves.
+fn catch_up() {
+  @saved_answers.read_again()
+  @saved_plan.read_again()
+}
+
 // With no reply, this takes the answer back. Returns false if it's refused.
 pub fn answer(class_id: Str, play: Play, season: Season, reply: Reply?) -> Bool {
+  catch_up()
+
+  // If only bookings hold the revival on stage, it mustn't go with the last of them.
+  if @booked_revivals.has(play, season) and not @saved_plan.value.has(play, season) {
+    @saved_plan.change(it => it.set(play, season, true))
+  }
+
   class = class_among(@record, class_id)
   @saved_answers.change(it => it.set(class, play, season, reply))
 }
@@ -96,26 +115,41 @@ pub fn obstacle(class_id: Str, play: Play, season: Season) -> Obstacle? {
   answers.obstacle(class_among(@known, class_id).answers, play, season)
 }
 
-pub fn pencil(play: Play, season: Season, is_penciled: Bool) {
+// Returns false if the revival has a booking, and so can't be rubbed out.
+pub fn pencil(play: Play, season: Season, is_penciled: Bool) -> Bool {
+  catch_up()
+  if not is_penciled and @booked_revivals.has(play, season) { return false }
   @saved_plan.change(it => it.set(play, season, is_penciled))
-  if @undoable.value.steps.is_empty() { return }
+  if @undoable.value.steps.is_empty() { return true }
   @undoable.change(it => it.set_by_hand(play, season, is_penciled))
+  true
 }
 
-pub fn suggest_plan() { replace_plan(suggestion.suggest(@known), :suggested) }
+pub fn suggest_plan() {
+  catch_up()
+  replace_plan(suggestion.suggest(@known), :suggested)
+}
 
-pub fn clear_plan() { replace_plan(Plan {}, :cleared) }
+pub fn clear_plan() {
+  catch_up()
+  replace_plan(@booked_revivals, :cleared)
+}
 
 fn replace_plan(after: Plan, cause: Cause) {
-  if @plan == after { return }
+  if @plan.matches(after) { return }
   step = Replacement { cause, before: @plan, after }
   @undoable.change(it => it.steps.push(step))
   @saved_plan.set(after)
 }
 
 pub fn undo() {
+  catch_up()
   step = @undoable.change(it => it.steps.pop()) else panic("Undo is only offered for a step")
-  @saved_plan.change(it => it.undo(step.before, step.after))
+  booked = @booked_revivals
+  @saved_plan.change(it => {
+    it.undo(step.before, step.after)
+    it = it.including(booked)
+  })
 }
 
 pub fn dismiss_undo() { @undoable.set(Undoable {}) }

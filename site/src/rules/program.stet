@@ -48,6 +48,16 @@ pub fn Plan.set(edit self, play: Play, season: Season, is_penciled: Bool) {
   if is_penciled { @revivals.push(Revival { play, season }) }
 }
 
+// This plan, and any of the other's revivals that it lacks.
+pub fn Plan.including(self, other: Plan) -> Plan {
+  Plan { revivals: @revivals + other.revivals.filter(revival => not @revivals.has(revival)) }
+}
+
+// Whether the two have the same revivals, in any order.
+pub fn Plan.matches(self, other: Plan) -> Bool {
+  @revivals.all(it => other.revivals.has(it)) and other.revivals.all(it => @revivals.has(it))
+}
+
 // Takes back the step from `before` to `after`, and keeps any other change that's been made since.
 pub fn Plan.undo(edit self, before: Plan, after: Plan) {
   claim every revival: Revival {

@@ -1,6 +1,7 @@
 // Suggests a plan for the seasons ahead. It's a sensible first draft, and not the best possible.
 import ./audience
 import ./bookings
+import ./box_office
 import ./calendar { Season }
 import ./classes { Class }
 import ./plays { Play }
@@ -10,10 +11,11 @@ import ./readiness
 // The company has kept this many plays going in every season that it was open.
 pub const plays_a_season = 4
 
-pub fn suggest(record: [Class]) -> Plan {
-  var plan = Plan {}
+// `known` is the record with the teachers' answers. The revivals that they've booked are kept.
+pub fn suggest(known: [Class]) -> Plan {
+  var plan = box_office.booked_revivals(known)
   for season in calendar.seasons_ahead {
-    for play in choose(bookings.forecast(record, plan), plan, season) {
+    for play in choose(bookings.forecast(known, plan), plan, season) {
       plan.set(play, season, true)
     }
   }
@@ -23,19 +25,21 @@ pub fn suggest(record: [Class]) -> Plan {
 
 // Takes, one at a time, the ready play that adds the most children to the pool. As no class counts
 // twice, that spreads the plays over the ages. In a tie, the play that has rested longest wins.
+// The plays that are on stage already have taken their places, and count in the pool.
 fn choose(classes: [Class], plan: Plan, season: Season) -> List<Play> {
-  claim result.size <= plays_a_season
+  claim result.size <= max(0, plays_a_season - plan.on_stage(season).size)
   claim every play in result { readiness.verdict(classes, plan, play, season) == :ready }
 
   var ready = Play.all.filter(play => readiness.verdict(classes, plan, play, season) == :ready)
+  kept = plan.on_stage(season)
   var chosen = List<Play>()
-  for _ in 0..plays_a_season {
+  for _ in kept.size..plays_a_season {
     invariant every play in ready + chosen {
       readiness.verdict(classes, plan, play, season) == :ready
     }
 
     best = ready.find_max_by(play => {
-      pool = audience.count(classes, copy chosen + [play], season).fresh.children
+      pool = audience.count(classes, copy kept + copy chosen + [play], season).fresh.children
       (pool, -(plan.last_run([play], season) else 0))
     })
 
@@ -60,4 +64,16 @@ test "a suggestion stages only plays that are ready, and fills next season" {
 test "a play for other ages comes first, and then the one that has rested longest" {
   classes = [Class(:lesni, 'A', 2027, 30), Class(:lesni, 'A', 2019, 10)]
   expect choose(classes, Plan {}, 2027) == [:fireflies, :faust, :gingerbread, :robots]
+}
+
+test "plays that are on stage already take up places, even more than there are" {
+  classes = [Class(:lesni, 'A', 2027, 30), Class(:lesni, 'A', 2019, 10)]
+  var plan = Plan {}
+  var found = List<List<Play>>()
+  for play in [Play.fox, Play.golem, Play.goblin, Play.devil, Play.otesanek] {
+    plan.set(play, 2027, true)
+    found.push(choose(classes, plan, 2027))
+  }
+
+  expect found == [[:faust, :fireflies, :gingerbread], [:faust, :fireflies], [:faust], [], []]
 }

@@ -16,6 +16,7 @@
 .slot:hover { box-shadow: inset 0 0 0 2px var(--came); }
 .slot[aria-pressed="true"] { background: #bd3226; color: white; }
 .slot[aria-pressed="true"] .percent { font-size: 0.68rem; font-weight: 400; }
+.slot.booked { background: #6e1118; box-shadow: inset 0 0 0 3px var(--gold); }
 .slot strong { display: flex; align-items: center; gap: 0.2rem; }
 .slot :global(svg) { width: 0.7rem; height: 0.7rem; }
 
@@ -23,6 +24,8 @@
 .caption { grid-column: span 2; padding-right: 0.6rem; color: var(--muted-foreground); font-size: 0.82rem; text-align: end; }
 .totals strong { font: 700 1.1rem var(--font-heading); text-align: center; }
 .legend { margin-top: 0.6rem; }
+.legend .booked::before { width: 12px; border-radius: 3px; background: #6e1118; box-shadow: inset 0 0 0 2px var(--gold); }
+.alert { margin: 0; }
 
 /* Where there's no room for the record, keep the part that can be changed. */
 @container main (width < 52rem) {

@@ -3,13 +3,22 @@ import icons { Icon }
 import ../rules/audience
 import ../rules/calendar { Season }
 import ../rules/plays { Play }
+import ../rules/program { Revival }
 import ../rules/readiness
 import ../state
 import ./heads { Emblem }
+import ./penciling { CantRubOut }
 import ./undo_notice
 import ./words
 
 pub view Planner() {
+  var refused: Revival? = none
+
+  fn toggle(play: Play, season: Season) {
+    is_done = state.pencil(play, season, not state.plan.has(play, season))
+    @refused = if is_done { none } else { Revival { play, season } }
+  }
+
   fn clear() {
     state.clear_plan()
     undo_notice.bring_into_sight()
@@ -30,7 +39,7 @@ pub view Planner() {
         </p>
       </hgroup>
       <div class="row">
-        <button class="ghost" disabled={state.plan.revivals.is_empty()} on.click={clear()}>
+        <button class="ghost" disabled={not state.can_clear} on.click={clear()}>
           "Clear the plan"
         </button>
         <button class="primary" on.click={suggest()}>
@@ -40,11 +49,17 @@ pub view Planner() {
     </header>
     <div class="plan">
       <Headings/>
-      for play in Play.all { <PlayRow play={play}/> }
+      for play in Play.all {
+        <PlayRow play={play} on.toggle={toggle(play, value)}/>
+        if @refused is some(revival) and revival.play == play {
+          <CantRubOut class="alert danger" play={play} season={revival.season}/>
+        }
+      }
       <Totals/>
     </div>
     <ul class="legend">
       <li class="came">"On stage, with the children expected"</li>
+      <li class="booked">"On stage with bookings, so it can't be rubbed out"</li>
       <li class="fresh">"Ready, at {readiness.ready_percent}% fresh or more"</li>
       <li class="seen">"Needs more rest"</li>
     </ul>
@@ -71,7 +86,7 @@ view Headings() {
   </div>
 }
 
-view PlayRow(play: Play) {
+view PlayRow(play: Play, on.toggle: Season) {
   <div class="line" class.chosen={state.chosen_plays.has(play)} id="plan-{play.name}">
     <span class="name"><Emblem play={play}/><span>{play.title}</span></span>
     <span class="record">
@@ -79,7 +94,7 @@ view PlayRow(play: Play) {
         <PastSeason play={play} season={season}/>
       }
     </span>
-    for season in calendar.seasons_ahead { <Slot play={play} season={season}/> }
+    for season in calendar.seasons_ahead { <Slot play={play} season={season} on.toggle={on.toggle(season)}/> }
   </div>
 }
 
@@ -97,21 +112,23 @@ view PastSeason(play: Play, season: Season) {
   ></span>
 }
 
-view Slot(play: Play, season: Season) {
+view Slot(play: Play, season: Season, on.toggle) {
   live found = audience.count(state.classes, [play], season)
   live is_penciled = state.plan.has(play, season)
+  live is_booked = state.booked_revivals.has(play, season)
 
   <button
     class="plain slot"
     class.ready={readiness.is_ready(@found)}
+    class.booked={@is_booked}
     aria-label="{play.title} in {calendar.label(season)}"
-    aria-description="{@found.percent_fresh()}% fresh"
+    aria-description="{@found.percent_fresh()}% fresh{if @is_booked { ", with bookings" } else { "" }}"
     aria-pressed={@is_penciled}
-    on.click={state.pencil(play, season, not @is_penciled)}
+    on.click={on.toggle()}
   >
     <span class="percent">"{@found.percent_fresh()}%"</span>
     if @is_penciled {
-      <strong><Icon name={icons.pencil}/>{@found.came.children.with_commas()}</strong>
+      <strong><Icon name={if @is_booked { icons.lock } else { icons.pencil }}/>{@found.came.children.with_commas()}</strong>
     }
   </button>
 }

@@ -27,6 +27,7 @@ h2 { margin: 0.15rem 0 0.45rem; font-size: clamp(1.35rem, 2.3vw, 2.1rem); line-h
 .detail { max-width: 42rem; margin: 0; color: #d8d6ea; }
 .pencil { margin-top: 0.55rem; border: 0; background: #e6b54e; color: #2a1714; font-weight: 600; }
 .pencil:hover { background: #ffd479; }
+.refusal { margin: 0.4rem 0 0; color: #ffd9cf; font-size: 0.88rem; font-weight: 600; }
 
 .figures { display: grid; grid-template-columns: auto auto; gap: 0.2rem 1.4rem; align-items: center; margin: 1rem 0 0; }
 .figures div { display: flex; flex-direction: column-reverse; }

@@ -6,6 +6,7 @@ import ../rules/plays { Play }
 import ../rules/readiness { Outlook }
 import ../state
 import ./marionette { Marionette }
+import ./penciling { CantRubOut }
 import ./words
 
 pub view Stage() {
@@ -51,16 +52,24 @@ view OnePlay(outlook: Outlook) {
       " Its previous season: {calendar.label(season)}{mark}."
     }
   </p>
-  if calendar.is_ahead(state.season) { <PencilButton play={play} season={state.season}/> }
+  if calendar.is_ahead(state.season) { <PencilButton key={(play, state.season)} play={play} season={state.season}/> }
 }
 
 view PencilButton(play: Play, season: Season) {
+  var was_refused = false
   live is_penciled = state.plan.has(play, season)
 
-  <button class="pencil small" on.click={state.pencil(play, season, not @is_penciled)}>
+  task forget_refusal {
+    run while not state.booked_revivals.has(play, season)
+
+    @was_refused = false
+  }
+
+  <button class="pencil small" on.click={@was_refused = not state.pencil(play, season, not @is_penciled)}>
     <Icon name={if @is_penciled { icons.eraser } else { icons.pencil }}/>
     "{if @is_penciled { "Rub out" } else { "Pencil in" }} for {calendar.label(season)}"
   </button>
+  if @was_refused { <CantRubOut class="refusal" play={play} season={season}/> }
 }
 
 fn headline(outlook: Outlook, season: Season) -> Text {

@@ -1,0 +1,114 @@
+import test_tabs { BrowserTab, css, open_tab, role }
+import ../entering { click_squares, enter, is_entered, on_squares, penciled_for }
+
+with test_tabs
+
+const komenskeho = "4.A of ZŠ Komenského"
+const radnice = "4.A of ZŠ U Radnice"
+
+fn penciled(tab: BrowserTab) -> Int {
+  tab.click("Plan")
+  tab.count(css(".slot[aria-pressed=true]"))
+}
+
+fn open_with_golem_booked() -> BrowserTab {
+  tab = open_tab("/?plays=devil.golem")
+  click_squares(tab, [:devil, :golem])
+  enter(tab, "Booked", :golem, komenskeho)
+  tab
+}
+
+test "a revival with a booking is marked, and can't be rubbed out on Plan or on the stage" {
+  tab = open_with_golem_booked()
+  click_squares(tab, [:golem])
+  expect tab.texts(role(:alert)) == ["The Golem can't be rubbed out of 2027/28: 1 class is booked."]
+  expect tab.name_of(css(".slot.booked")) == "The Golem in 2027/28"
+  enter(tab, "Booked", :golem, radnice)
+  enter(tab, "Declined", :golem, "4.A of ZŠ Družstevní")
+  for target in ["Podhradí", "Show The Golem", "Rub out for 2027/28"] { tab.click(target) }
+  expect tab.texts(role(:alert))
+    == ["The Golem can't be rubbed out of 2027/28: 2 classes are booked."]
+  expect penciled_for(tab, 2027) == [:devil, :golem]
+}
+
+test "the stage's refusal goes with the last booking, and doesn't come back with the next" {
+  tab = open_with_golem_booked()
+  for target in ["Show The Golem", "Rub out for 2027/28"] { tab.click(target) }
+  expect tab.count(role(:alert)) == 1
+  for caption in ["No answer", "Booked"] {
+    enter(tab, caption, :golem, komenskeho)
+    expect tab.count(role(:alert)) == 0
+  }
+}
+
+test "clearing leaves a revival with a booking, and a suggestion counts it among the four" {
+  tab = open_with_golem_booked()
+  saved = tab.stored(:local, "answers")
+  for target in ["Plan", "Clear the plan"] { tab.click(target) }
+  expect penciled(tab) == 1 and penciled_for(tab, 2027) == [:golem]
+  expect tab.is_disabled("Clear the plan")
+  tab.click("Suggest a plan")
+  expect penciled_for(tab, 2027) == [:fireflies, :devil, :golem, :faust]
+  expect tab.texts(css(".totals strong"))[0] == "3,207"
+  expect penciled_for(tab, 2028) == [:gingerbread, :goldenhair, :otesanek, :robots]
+  for _ in 0..2 { tab.click("Undo") }
+  expect penciled(tab) == 2 and tab.stored(:local, "answers") == saved
+}
+
+test "Undo leaves a revival with a booking, and so does taking that booking back" {
+  tab = open_tab("/?topic=plan")
+  tab.click("Suggest a plan")
+  enter(tab, "Booked", :devil, radnice)
+  tab.reload()
+  tab.click("Undo")
+  expect is_entered(tab, "Booked", :devil, radnice) and penciled(tab) == 1
+  enter(tab, each("No answer", "Declined"), :devil, radnice)
+  tab.reload()
+  expect penciled_for(tab, 2027) == [:devil] and tab.count(css(".slot.booked")) == 0
+  tab.click("Rub out for 2027/28")
+  expect penciled(tab) == 0
+}
+
+test "rubbing out keeps a revival's declines, for if it's penciled in again" {
+  tab = open_tab("/")
+  tab.click("Pencil in for 2027/28")
+  enter(tab, "Declined", :devil, "3.A of ZŠ Komenského")
+  tab.click("Rub out for 2027/28")
+  expect tab.count(css(".answers")) == 0
+  tab.click("Pencil in for 2027/28")
+  expect tab.count(css(".answers")) > 0 and on_squares(tab, :devil) == ["1,522"]
+}
+
+test "a booking keeps its play on stage even if the saved plan can't be read" {
+  tab = open_with_golem_booked()
+  tab.store(:local, "plan", "null")
+  tab.reload()
+  expect tab.texts(role(:alert))
+    == ["Your saved plan couldn't be read, so only what has a booking is penciled in."]
+  expect penciled_for(tab, 2027) == [:golem]
+  enter(tab, "No answer", :golem, komenskeho)
+  tab.reload()
+  expect penciled_for(tab, 2027) == [:golem]
+}
+
+test "a tab that missed another's booking still can't take its play off the stage" {
+  tab = open_tab("/?topic=plan")
+  tab.click("Suggest a plan")
+  booking =
+    `{"by_class":{"2024-radnice-A":{"answers":[{"play":"devil","season":2027,"reply":"booked"}]}}}`
+
+  tab.store(:local, "answers", booking, is_heard: false)
+  expect tab.count(css(".slot.booked")) == 0
+  tab.click(each("Kate and the Devil in 2027/28", "Clear the plan", "Suggest a plan", "Undo"))
+  expect tab.name_of(css(".slot.booked[aria-pressed=true]")) == "Kate and the Devil in 2027/28"
+  expect (tab.stored(:local, "plan") else "").contains(`{"play":"devil","season":2027}`)
+}
+
+test "a booking that couldn't be saved still holds its play, which couldn't be saved either" {
+  tab = open_tab("/")
+  tab.set_storage_full(true)
+  click_squares(tab, [:devil, :golem])
+  enter(tab, "Booked", :devil, radnice)
+  click_squares(tab, [:devil])
+  expect penciled_for(tab, 2027) == [:devil, :golem] and is_entered(tab, "Booked", :devil, radnice)
+}
