@@ -131,6 +131,15 @@ pub fn Class.as_of(self, season: Season) -> Class {
   }
 }
 
+// The class with just the visits that are on record or booked.
+pub fn Class.for_certain(self) -> Class {
+  Class { ..self, visits: @visits.filter(visit => not @is_only_expected(visit)) }
+}
+
+pub fn Class.is_only_expected(self, visit: Visit) -> Bool {
+  calendar.is_ahead(visit.season) and not @is_booked(visit.play, visit.season)
+}
+
 // However many grades a class moves up, a play that it has seen is never fresh to it again.
 pub proof fn history_is_kept(class: Class, play: Play, seen: Season, later: Season) {
   require class.sees_in(play, seen) and later > seen

@@ -41,6 +41,8 @@ spec fn tells_last_visit(row: Invitation, class: Class, season: Season) -> Bool 
   match class.visits.map(visit => visit.season).filter(visited => visited < season).max() {
     none => row.last_visit == "never"
     some(last) if last <= calendar.last_recorded => row.last_visit == calendar.label(last)
+    some(last) if class.answers.any(it => it.season == last and it.reply == :booked) =>
+      row.last_visit == "{calendar.label(last)} (booked)"
     some(last) => row.last_visit == "{calendar.label(last)} (expected)"
   }
 }
@@ -70,14 +72,16 @@ fn invite(class: Class, plan: Plan, plays: [Play], season: Season) -> Invitation
     district: class.school.district.title,
     children: class.children,
     fresh_for: fresh_for.map(play => "{play.title}").join("; "),
-    last_visit: earlier.max().map(visited => describe_visit(visited)) else "never",
+    last_visit: earlier.max().map(visited => describe_visit(class, visited)) else "never",
     questions: penciled.map(play => Question { play, reply: class.reply_to(play, season) }),
   }
 }
 
-fn describe_visit(season: Season) -> Text {
+fn describe_visit(class: Class, season: Season) -> Text {
   label = calendar.label(season)
-  if calendar.is_ahead(season) { "{label} (expected)" } else { label }
+  if not calendar.is_ahead(season) { return label }
+  is_booked = class.answers.any(answer => answer.is_booking_in(season))
+  if is_booked { "{label} (booked)" } else { "{label} (expected)" }
 }
 
 // The classes that would be on the list, but for visits that are only expected.
@@ -86,8 +90,7 @@ pub fn left_out(classes: [Class], plays: [Play], season: Season) -> List<Class> 
 }
 
 pub fn is_left_out(class: Class, plays: [Play], season: Season) -> Bool {
-  on_record = class.as_of(calendar.next_season)
-  audience.standing(on_record, plays, season).is_fresh()
+  audience.standing(class.for_certain(), plays, season).is_fresh()
     and not audience.standing(class, plays, season).is_fresh()
 }
 

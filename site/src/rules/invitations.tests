@@ -1,3 +1,4 @@
+import ./answers { Answer, Replies }
 import ./examples { class_of, six_classes }
 import ./program { Revival }
 import ./town { School }
@@ -22,6 +23,16 @@ test "a last visit that's only forecast says so" {
   class = class_of(2022, 20, [(:devil, 2026), (:goblin, 2027)])
   expect [2027, 2028].map(season => list([class], Plan {}, [:golem], season)[0].last_visit)
     == ["2026/27", "2027/28 (expected)"]
+}
+
+test "a last visit is marked booked if any visit of its season is" {
+  var replies = Replies()
+  expect replies.give(Answer { play: :devil, season: 2027, reply: :booked })
+  expect replies.give(Answer { play: :faust, season: 2028, reply: :declined })
+  var class = class_of(2022, 20, []).with_answers(replies)
+  expect class.book(:goblin, 2027) and class.book(:robots, 2028)
+  expect [2027, 2028, 2029].map(season => list([class], Plan {}, [:golem], season)[0].last_visit)
+    == ["never", "2027/28 (booked)", "2028/29 (expected)"]
 }
 
 test "the file has each fact under its own heading, even a cell with a comma or a semicolon" {

@@ -186,6 +186,31 @@ test "the classes left out follow the season, the district and the plays, and no
   }
 }
 
+fn last_visit(rows: [List<Text>], school: Str, class: Str) -> Text? {
+  rows.first_where(row => row[0] == school and row[1] == class).map(row => row[5])
+}
+
+test "next season, a class that declined is invited, and one that booked isn't left out" {
+  tab = open_tab("/")
+  tab.click("Pencil in for 2027/28")
+  for school in ["U Radnice", "Komenského"] { enter(tab, "Booked", :devil, "4.A of ZŠ {school}") }
+  enter(tab, "Declined", :devil, "3.A of ZŠ Komenského")
+  tab.type("Search the classes", "")
+  tab.click("Next season")
+  rows = listed(tab)
+  expect rows.size == 53 and tab.has_text(css(".class-list hgroup"), "That's 1,220 children.")
+  expect rows.all(row => row[6] == "") and last_visit(rows, "ZŠ Komenského", "4.A") == "2026/27"
+  expect left_out(tab) == sentence("60 classes (1,360 children)")
+  tab.click("Show The Golem")
+  for_golem = download(tab)
+  for school in ["ZŠ U Radnice", "ZŠ Komenského"] {
+    expect last_visit(rows, school, "5.A") is none
+    expect last_visit(for_golem, school, "5.A") == "2027/28 (booked)"
+  }
+
+  expect last_visit(for_golem, "ZŠ Družstevní", "5.A") == "2027/28 (expected)"
+}
+
 test "a class that really saw the play is neither on the list nor left out" {
   tab = open_tab("/?topic=invite")
   for target in ["Show The Golem", "Pencil in for 2027/28", "Next season"] { tab.click(target) }

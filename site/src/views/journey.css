@@ -3,6 +3,8 @@ ol { display: grid; grid-template-columns: repeat(9, minmax(0, 1fr)); gap: 2px; 
 .visits { display: grid; gap: 0.2rem; padding-bottom: 0.3rem; --emblem-size: 1.9rem; }
 .visit { display: flex; align-items: center; gap: 0.2rem; font-size: 0.72rem; line-height: 1.15; }
 .visit.expected { font-style: italic; }
+.mark { color: var(--muted-foreground); }
+.booked .mark { color: var(--booked); font-weight: 700; }
 .tread { height: calc(2.6rem + var(--step) * 0.45rem); padding: 0.3rem 0.45rem; border-top: 3px solid var(--gold); background: var(--paper); }
 .now .tread { background: var(--now); }
 .when { color: var(--muted-foreground); font-size: 0.76rem; white-space: nowrap; }

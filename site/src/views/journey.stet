@@ -35,9 +35,15 @@ view Step(class: Class, grade: Int) {
   <li style.--step={grade} class.now={year == state.season}>
     <div class="visits">
       for visit in class.visits if visit.season == year key visit.play {
-        <span class="visit" class.expected={calendar.is_ahead(visit.season)}>
+        is_booked = class.is_booked(visit.play, visit.season)
+        is_expected = class.is_only_expected(visit)
+        <span class="visit" class.booked={is_booked} class.expected={is_expected}>
           <Emblem play={visit.play}/>
-          <span>{visit.play.title}</span>
+          <span>
+            <span class="title">{visit.play.title}</span>
+            if is_booked { " " <span class="mark">"(booked)"</span> }
+            if is_expected { " " <span class="mark">"(expected)"</span> }
+          </span>
         </span>
       }
     </div>
@@ -45,7 +51,7 @@ view Step(class: Class, grade: Int) {
       <span class="when"><strong>"{grade}.{class.letter}"</strong> " {calendar.label(year)}"</span>
       if Season.of(year) is some(season) {
         standing = audience.standing(class, state.chosen_plays, season)
-        <small data-standing={standing.name}>{describe(standing, season)}</small>
+        <small data-standing={standing.name}>{describe(class, standing, season)}</small>
       } else {
         <small>
           if year < calendar.first_season { "no theater yet" } else { "too far ahead" }
@@ -55,8 +61,9 @@ view Step(class: Class, grade: Int) {
   </li>
 }
 
-fn describe(standing: Standing, season: Season) -> Str {
+fn describe(class: Class, standing: Standing, season: Season) -> Str {
   match standing {
+    :came if state.chosen_plays.any(play => class.is_booked(play, season)) => "booked"
     :came => words.came(season)
     :untapped => "fresh"
     :seen => "seen it already"

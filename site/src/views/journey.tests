@@ -1,4 +1,5 @@
 import test_tabs { BrowserTab, css, open_tab }
+import ../entering { click_squares, enter }
 import ../model
 import ../scenes { open_with_plan }
 
@@ -76,7 +77,7 @@ test "a class's story goes on into the plan, where its visits are only expected"
     years.filter(p => p.school == "ZŠ U Radnice" and p.letter == 'A' and p.season - p.grade == 2023)
 
   expect its_own[1].comes([:devil])
-  expect tab.texts(css(".visit.expected"))
+  expect tab.texts(css(".visit.expected .title"))
     == its_own.flat_map(p => p.sees_now.map(play => "{play.title}"))
   expect tab.texts(css(".journey small"))[3..7]
     == ["fresh", "expected", "seen it already", "wrong age"]
@@ -97,4 +98,25 @@ test "the story gives the class's size, and offers each of its year in the distr
   year = model.at_school(2027, district: :estate).filter(p => p.grade == 1)
   expect tab.texts(css(".journey option")) == year.map(p => "{p.school}, class {p.letter}")
   expect tab.has_text(css(".journey hgroup"), "These {year[2].children} children from Sídliště")
+}
+
+// The class's visits of 2027/28, and how it stood with the chosen plays.
+fn fourth_grade(tab: BrowserTab) -> List<Text> {
+  tab.click("Audience")
+  tab.texts(css(".journey li:nth-child(4) .visit, .journey li:nth-child(4) small"))
+}
+
+test "a class that declines goes to another play, and a booking uses up its trip" {
+  tab = open_tab("/?plays=devil.otesanek.golem&class=2024-druzstevni-A")
+  class = "4.A of ZŠ Družstevní"
+  click_squares(tab, [:devil, :otesanek, :golem])
+  expect fourth_grade(tab) == ["Greedy Otesánek (expected)", "expected"]
+  enter(tab, "Declined", :otesanek, class)
+  expect fourth_grade(tab) == ["The Golem (expected)", "expected"]
+  enter(tab, "No answer", :otesanek, class)
+  enter(tab, "Booked", :devil, class)
+  expect fourth_grade(tab) == ["Kate and the Devil (booked)", "booked"]
+  enter(tab, "Booked", :golem, class)
+  tab.click("Show Greedy Otesánek")
+  expect fourth_grade(tab) == ["Kate and the Devil (booked)", "The Golem (booked)", "fresh"]
 }
