@@ -75,3 +75,8 @@ h1, h2, h3 { margin: 0; font-family: var(--font-heading); letter-spacing: 0; }
 @media (width < 70rem) {
   .house { grid-template-columns: minmax(0, 1fr); gap: 0; padding-inline: 0.75rem; }
 }
+
+/* The five tabs take whatever gaps a phone has room for. */
+@media (width < 26rem) {
+  [role="tablist"] { justify-content: space-between; gap: 0.3rem; }
+}

@@ -5,6 +5,7 @@ import ./rules/focus { Topic }
 import ./rules/calendar
 import ./rules/readiness
 import ./state
+import ./views/box_office { BoxOffice }
 import ./views/class_list { ClassList }
 import ./views/districts { Districts }
 import ./views/journey { Journey }
@@ -77,6 +78,7 @@ view Topics() {
         <Districts/>
         <ClassList/>
       }
+      :box_office => <BoxOffice/>
     }
   </tabs.Panel>
 }

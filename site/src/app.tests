@@ -3,7 +3,7 @@ import ./model
 import ./reading { styled_number }
 import ./rules/plays { Play }
 import ./rules/program { Plan }
-import ./scenes { scenes }
+import ./scenes { open_with_answers, scenes }
 
 with test_tabs
 
@@ -101,7 +101,14 @@ test "the arrow keys don't take the focus behind the toolbar" {
 
 test "going back through any topic's controls, the focus is never behind the toolbar" {
   set_time_limit(120s)
-  tab = open_tab("/?topic={each(Topic.all).name}")
+  topic = each(Topic.all)
+
+  // The box office has no controls until there are answers.
+  tab = if topic == :box_office {
+    open_with_answers("/?topic=box_office")
+  } else {
+    open_tab("/?topic={topic.name}")
+  }
 
   // At the narrower width, the toolbar takes two rows.
   tab.resize(each(1440, 700), 400)

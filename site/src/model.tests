@@ -1,6 +1,9 @@
 // A slow, plain account of the audience, for the page tests to check the screen against. It takes
 // only the raw visits from the rules, and walks each class up the school with a list of what it
 // has seen.
+import random
+import ./rules/answer_book { AnswerBook }
+import ./rules/answers { Reply }
 import ./rules/bookings
 import ./rules/plays { Play }
 import ./rules/program { Plan, Revival }
@@ -59,6 +62,21 @@ pub const sample_plan = Plan {
     Revival { play: :fireflies, season: 2028 },
     Revival { play: :golem, season: 2030 },
   ],
+}
+
+// About half of the classes answer each of the sample plan's invitations.
+pub const sample_answers = invent_answers()
+
+fn invent_answers() -> AnswerBook {
+  var book = AnswerBook()
+  var rng = random.new(7)
+  for class in bookings.invent_record() {
+    for revival in sample_plan.revivals {
+      _ = book.set(class, revival.play, revival.season, Reply.all.get(rng.below(4)))
+    }
+  }
+
+  book
 }
 
 const recorded = roll(Plan {})

@@ -20,6 +20,14 @@ pub fn open_with_plan(address: Str) -> BrowserTab {
   tab
 }
 
+pub fn open_with_answers(address: Str) -> BrowserTab {
+  tab = open_blank_tab()
+  tab.store(:local, "plan", json.encode(model.sample_plan))
+  tab.store(:local, "answers", json.encode(model.sample_answers))
+  tab.visit(address)
+  tab
+}
+
 pub fn Scene.open(self, topic: Str) -> BrowserTab {
   plays = @plays.map(play => "{play.name}").join(".")
   open_with_plan(

@@ -9,6 +9,7 @@ pub table Topic | title: Str {
   rivals        | "Rivals"
   plan          | "Plan"
   invite        | "Who to invite"
+  box_office    | "Box office"
 }
 
 // With no district, it's the whole town.

@@ -50,7 +50,7 @@ pub fn Plan.set(edit self, play: Play, season: Season, is_penciled: Bool) {
 
 // This plan, and any of the other's revivals that it lacks.
 pub fn Plan.including(self, other: Plan) -> Plan {
-  Plan { revivals: @revivals + other.revivals.filter(revival => not @revivals.has(revival)) }
+  Plan { revivals: copy @revivals + other.revivals.filter(revival => not @revivals.has(revival)) }
 }
 
 // Whether the two have the same revivals, in any order.

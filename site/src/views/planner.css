@@ -16,7 +16,7 @@
 .slot:hover { box-shadow: inset 0 0 0 2px var(--came); }
 .slot[aria-pressed="true"] { background: #bd3226; color: white; }
 .slot[aria-pressed="true"] .percent { font-size: 0.68rem; font-weight: 400; }
-.slot.booked { background: #6e1118; box-shadow: inset 0 0 0 3px var(--gold); }
+.slot.booked { background: #6e1118; box-shadow: inset 0 0 0 2px var(--gold); }
 .slot strong { display: flex; align-items: center; gap: 0.2rem; }
 .slot :global(svg) { width: 0.7rem; height: 0.7rem; }
 

@@ -94,7 +94,9 @@ view PlayRow(play: Play, on.toggle: Season) {
         <PastSeason play={play} season={season}/>
       }
     </span>
-    for season in calendar.seasons_ahead { <Slot play={play} season={season} on.toggle={on.toggle(season)}/> }
+    for season in calendar.seasons_ahead {
+      <Slot play={play} season={season} on.toggle={on.toggle(season)}/>
+    }
   </div>
 }
 
@@ -128,7 +130,10 @@ view Slot(play: Play, season: Season, on.toggle) {
   >
     <span class="percent">"{@found.percent_fresh()}%"</span>
     if @is_penciled {
-      <strong><Icon name={if @is_booked { icons.lock } else { icons.pencil }}/>{@found.came.children.with_commas()}</strong>
+      <strong>
+        <Icon name={if @is_booked { icons.lock } else { icons.pencil }}/>
+        {@found.came.children.with_commas()}
+      </strong>
     }
   </button>
 }

@@ -52,7 +52,9 @@ view OnePlay(outlook: Outlook) {
       " Its previous season: {calendar.label(season)}{mark}."
     }
   </p>
-  if calendar.is_ahead(state.season) { <PencilButton key={(play, state.season)} play={play} season={state.season}/> }
+  if calendar.is_ahead(state.season) {
+    <PencilButton key={(play, state.season)} play={play} season={state.season}/>
+  }
 }
 
 view PencilButton(play: Play, season: Season) {
@@ -65,11 +67,16 @@ view PencilButton(play: Play, season: Season) {
     @was_refused = false
   }
 
-  <button class="pencil small" on.click={@was_refused = not state.pencil(play, season, not @is_penciled)}>
+  <button
+    class="pencil small"
+    on.click={@was_refused = not state.pencil(play, season, not @is_penciled)}
+  >
     <Icon name={if @is_penciled { icons.eraser } else { icons.pencil }}/>
     "{if @is_penciled { "Rub out" } else { "Pencil in" }} for {calendar.label(season)}"
   </button>
-  if @was_refused { <CantRubOut class="refusal" play={play} season={season}/> }
+  if @was_refused {
+    <CantRubOut class="refusal" play={play} season={season}/>
+  }
 }
 
 fn headline(outlook: Outlook, season: Season) -> Text {
