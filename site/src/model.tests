@@ -1,6 +1,6 @@
 // A slow, plain account of the audience, for the page tests to check the screen against. It takes
-// only the raw visits from the rules, and walks each class up the school with a list of what it
-// has seen.
+// only the raw visits from the rules and the answers as they were entered, and walks each class up
+// the school with a list of what it has seen.
 import random
 import ./rules/answer_book { AnswerBook }
 import ./rules/answers { Reply }
@@ -21,16 +21,22 @@ pub data Pupils {
   sees_now: List<Play>,
   last_came: Int?,
   on_offer: List<Play>,
+  booked: List<Play>,
+  declined: List<Play>,
+  had_last_booked: Bool,
+  has_surely_seen: List<Play>,
 }
 
-pub fn roll(plan: Plan) -> List<Pupils> {
+pub fn roll(plan: Plan, book: AnswerBook = AnswerBook()) -> List<Pupils> {
   var found = List<Pupils>()
-  for class in bookings.forecast(bookings.invent_record(), plan) {
-    var has_seen = List<Play>()
+  for class in bookings.forecast(book.add_to(bookings.invent_record()), plan) {
+    var has_seen = List<Play>(), has_surely_seen = List<Play>(), had_last_booked = false
     var last_came: Int? = none
     for grade in 1..=9 {
       season = Int(class.started) + grade - 1
       sees_now = class.visits.filter(visit => visit.season == season).map(visit => visit.play)
+      said = book.of(class).answers.filter(answer => answer.season == season)
+      booked = said.filter(answer => answer.reply == :booked).map(answer => answer.play)
       found.push(Pupils {
         season,
         grade,
@@ -42,10 +48,17 @@ pub fn roll(plan: Plan) -> List<Pupils> {
         sees_now,
         last_came,
         on_offer: plan.revivals.filter(it => it.season == season).map(it => it.play),
+        booked,
+        declined: said.map(answer => answer.play).filter(play => not booked.has(play)),
+        had_last_booked,
+        has_surely_seen,
       })
 
       has_seen.extend(sees_now)
-      if not sees_now.is_empty() { last_came = season }
+      has_surely_seen.extend(if season <= 2026 { sees_now } else { booked })
+      if not sees_now.is_empty() {
+        (last_came, had_last_booked) = (season, not booked.is_empty())
+      }
     }
   }
 
@@ -81,6 +94,7 @@ fn invent_answers() -> AnswerBook {
 
 const recorded = roll(Plan {})
 const planned = roll(sample_plan)
+const answered = roll(sample_plan, book: sample_answers)
 
 // The classes of a season, if nothing is penciled in.
 pub fn at_school(season: Int, district: District? = none) -> List<Pupils> {
@@ -90,6 +104,11 @@ pub fn at_school(season: Int, district: District? = none) -> List<Pupils> {
 // The classes of a season, if the sample plan goes ahead.
 pub fn as_planned(season: Int, district: District? = none) -> List<Pupils> {
   planned.filter(p => p.is_in(season, district))
+}
+
+// The same, with the sample answers too.
+pub fn as_answered(season: Int, district: District? = none) -> List<Pupils> {
+  answered.filter(p => p.is_in(season, district))
 }
 
 fn Pupils.is_in(self, season: Int, district: District?) -> Bool {
@@ -102,6 +121,11 @@ pub fn Pupils.is_of_age(self, plays: [Play]) -> Bool {
 
 pub fn Pupils.is_fresh(self, plays: [Play]) -> Bool {
   plays.any(play => @is_of_age([play]) and not @has_seen.has(play))
+}
+
+// Whether it would be fresh, but for any visits that are merely expected.
+pub fn Pupils.may_be_fresh(self, plays: [Play]) -> Bool {
+  plays.any(play => @is_of_age([play]) and not @has_surely_seen.has(play))
 }
 
 pub fn Pupils.comes(self, plays: [Play]) -> Bool { plays.any(play => @sees_now.has(play)) }

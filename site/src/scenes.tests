@@ -1,16 +1,18 @@
-// The page with the model's sample plan penciled in, as every panel's tests see it.
+// The page with the model's sample plan penciled in, as every panel's tests see it. The last scene
+// has the sample answers too.
 import json
 import test_tabs { BrowserTab, open_blank_tab }
 import ./model { Pupils }
 import ./rules/plays { Play }
 import ./rules/town { District }
 
-pub data Scene { plays: List<Play>, district: District?, season: Int }
+pub data Scene { plays: List<Play>, district: District?, season: Int, has_answers: Bool = false }
 
 pub const scenes: List<Scene> = [
   Scene { plays: [:devil, :golem], district: none, season: 2028 },
   Scene { plays: [:devil], district: :mills, season: 2029 },
   Scene { plays: [:fireflies, :otesanek, :golem], district: :estate, season: 2030 },
+  Scene { plays: [:fireflies, :devil, :golem], district: none, season: 2028, has_answers: true },
 ]
 
 pub fn open_with_plan(address: Str) -> BrowserTab {
@@ -30,12 +32,19 @@ pub fn open_with_answers(address: Str) -> BrowserTab {
 
 pub fn Scene.open(self, topic: Str) -> BrowserTab {
   plays = @plays.map(play => "{play.name}").join(".")
-  open_with_plan(
-    "/?topic={topic}&plays={plays}&district={@district?.name else ""}&season={@season}"
-  )
+  address = "/?topic={topic}&plays={plays}&district={@district?.name else ""}&season={@season}"
+  if @has_answers { open_with_answers(address) } else { open_with_plan(address) }
 }
 
-pub fn Scene.classes(self) -> List<Pupils> { model.as_planned(@season, district: @district) }
+pub fn Scene.classes(self) -> List<Pupils> { @classes_in(@season, @district) }
+
+pub fn Scene.classes_in(self, season: Int, district: District?) -> List<Pupils> {
+  if @has_answers {
+    model.as_answered(season, district: district)
+  } else {
+    model.as_planned(season, district: district)
+  }
+}
 
 pub fn Scene.pool(self) -> List<Pupils> { @classes().filter(p => p.is_fresh(@plays)) }
 
@@ -44,4 +53,10 @@ test "in every scene, the plan has used up some of the pool" {
   scene = each(scenes)
   unplanned = model.at_school(scene.season, district: scene.district)
   expect 0 < scene.pool().size < unplanned.count(p => p.is_fresh(scene.plays))
+}
+
+test "the sample answers change who comes, and so who is fresh" {
+  (without, with_answers) = (model.as_planned(2028), model.as_answered(2028))
+  expect without.count(p => p.is_fresh([:devil])) != with_answers.count(p => p.is_fresh([:devil]))
+  expect without.count(p => p.comes([:devil])) != with_answers.count(p => p.comes([:devil]))
 }

@@ -1,6 +1,9 @@
 import test_tabs { BrowserTab, css, open_tab }
 import ../entering { click_squares, enter, on_squares, penciled_for }
+import ../model { Pupils }
 import ../reading { styled_number }
+import ../rules/town { District }
+import ../scenes { Scene }
 
 with test_tabs
 
@@ -123,4 +126,39 @@ test "the box office and all five tabs fit a phone" {
 
   boxes = tab.bounding_boxes(css("[role=tab], .tallies dd, .answered td button"))
   expect boxes.size == 11 and boxes.all(box => box.x >= 0.0 and box.x + box.width <= 390.0)
+}
+
+fn counted(all: [Pupils], is_counted: fn(Pupils) -> Bool) -> Text {
+  "{all.count(is_counted).with_noun("class", "classes")} ({model.children(all, is_counted).with_commas()} children)"
+}
+
+test "with many answers, every figure is right, and every class that answered is named" {
+  (season, district) = each<(Int, District?)>((2027, none), (2028, :estate), (2030, :woods))
+  scene = Scene { plays: [:faust], district, season, has_answers: true }
+  (tab, all) = (scene.open("box_office"), scene.classes())
+  plays = Play.all.filter(play => all[0].on_offer.has(play))
+  expect tab.texts(css(".tallies h3")) == plays.map(play => "{play.title}")
+  expect tab.texts(css(".total strong")) == [counted(all, p => not p.booked.is_empty())]
+  var answers = List<Text>()
+  for play in plays {
+    expect figures(tab, play) == [
+      counted(all, p => p.booked.has(play)),
+      counted(all, p => p.declined.has(play)),
+      counted(all, p => p.comes([play]) and not p.booked.has(play)),
+    ]
+
+    for p in all {
+      row = "{p.school}, {p.grade}.{p.letter}, {p.children}, {play.title}"
+      if p.booked.has(play) { answers.push("{row}, booked") }
+      if p.declined.has(play) { answers.push("{row}, declined") }
+    }
+  }
+
+  var rows = named(tab)
+  while tab.is_enabled("Next page") {
+    tab.click("Next page")
+    rows.append(named(tab))
+  }
+
+  expect rows.sorted() == answers.sorted()
 }

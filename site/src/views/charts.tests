@@ -68,7 +68,7 @@ test "with a plan, both charts show the audiences that it would leave and draw" 
   scene = each(scenes)
   tab = scene.open("audience")
   for season in 2026..=2032 {
-    all = model.as_planned(season, district: scene.district)
+    all = scene.classes_in(season, scene.district)
     expect bar(tab, "pool", season, "fresh") == model.children(all, p => p.is_fresh(scene.plays))
     expect bar(tab, "pool", season, "seen") == model.children(all, p => p.is_of_age(scene.plays))
     expect tab.texts(css("#pool [data-season='{season}'] .figure"))

@@ -12,6 +12,11 @@ const headings: List<Text> = [
   "School", "Class", "District", "Children", "Fresh for", "Last visit", "Answer",
 ]
 
+fn answer_of(pupils: Pupils, play: Play) -> Str {
+  if pupils.booked.has(play) { return "booked" }
+  if pupils.declined.has(play) { "declined" } else { "no answer" }
+}
+
 fn expected_row(pupils: Pupils, plays: [Play]) -> List<Text> {
   [
     pupils.school,
@@ -21,11 +26,12 @@ fn expected_row(pupils: Pupils, plays: [Play]) -> List<Text> {
     plays.filter(play => pupils.is_fresh([play])).map(play => "{play.title}").join("; "),
     match pupils.last_came {
       none => "never"
+      some(year) if pupils.had_last_booked => "{year}/{year - 1999} (booked)"
       some(year) => "{year}/{year - 1999}{if year >= 2027 { " (expected)" } else { "" }}"
     },
     plays
       .filter(play => pupils.is_fresh([play]) and pupils.on_offer.has(play))
-      .map(play => "{play.title}: no answer")
+      .map(play => "{play.title}: {answer_of(pupils, play)}")
       .join("; "),
   ]
 }
@@ -219,13 +225,18 @@ test "a class that really saw the play is neither on the list nor left out" {
   expect listed(tab).size == 43 and left_out(tab) == sentence("45 classes (1,023 children)")
 }
 
-test "in every season, the list and those left out add up to the list with nothing penciled in" {
+test "in every season, the list and those left out add up to the list with no visit expected" {
   scene = each(scenes)
   (tab, plays, district) = (scene.open("invite"), scene.plays, scene.district)
   for season in calendar.seasons {
     tab.type("Season", calendar.label(season))
-    unplanned = model.at_school(season, district: district).filter(p => p.is_fresh(plays))
-    planned = model.as_planned(season, district: district).filter(p => p.is_fresh(plays))
+    unplanned = if scene.has_answers {
+      scene.classes_in(season, district).filter(p => p.may_be_fresh(plays))
+    } else {
+      model.at_school(season, district: district).filter(p => p.is_fresh(plays))
+    }
+
+    planned = scene.classes_in(season, district).filter(p => p.is_fresh(plays))
     missing = unplanned.size - planned.size
     children = (unplanned.sum(p => p.children) - planned.sum(p => p.children)).with_commas()
     expect tab.texts(css(".class-list h2"))[0].starts_with("{planned.size} fresh class")

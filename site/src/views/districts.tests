@@ -45,7 +45,7 @@ test "with a plan, the map has the children who will still be fresh" {
   scene = each(scenes)
   tab = scene.open("invite")
   for district in District.all {
-    all = model.as_planned(scene.season, district: district)
+    all = scene.classes_in(scene.season, district)
     fresh = model.children(all, p => p.is_fresh(scene.plays)).with_commas()
     percent = model.percent_fresh(all, scene.plays)
     expect tab.texts(css("#map-{district.name} > span")) == ["{fresh} fresh · {percent}%"]
@@ -83,8 +83,7 @@ test "in every season, just the districts under 80% have that color, and none is
   for season in calendar.seasons {
     tab.type("Season", calendar.label(season))
     expect marked_short(tab) == District.all.filter(
-      district => model.percent_fresh(model.as_planned(season, district: district), scene.plays)
-        < 80
+      district => model.percent_fresh(scene.classes_in(season, district), scene.plays) < 80
     )
 
     expect tab.texts(css(".legend li")) == ["80% fresh or more", "Under 80% fresh"]

@@ -55,7 +55,7 @@ test "with a plan, the dots ahead show who is expected, and who has then seen th
   scene = each(scenes)
   tab = scene.open("audience")
   for season in 2027..=2031 {
-    all = model.as_planned(season, district: scene.district)
+    all = scene.classes_in(season, scene.district)
     for grade in 1..=9 {
       seats = all.filter(p => p.grade == grade).map(p => expected_standing(p, scene.plays))
       for standing in Standing.all {

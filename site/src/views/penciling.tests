@@ -1,3 +1,4 @@
+import random
 import test_tabs { BrowserTab, css, open_tab, role }
 import ../entering { click_squares, enter, is_entered, on_squares, penciled_for }
 
@@ -111,4 +112,60 @@ test "a booking that couldn't be saved still holds its play, which couldn't be s
   enter(tab, "Booked", :devil, radnice)
   click_squares(tab, [:devil])
   expect penciled_for(tab, 2027) == [:devil, :golem] and is_entered(tab, "Booked", :devil, radnice)
+}
+
+// In both seasons, this class is the right age for all three plays, and has seen none on record.
+const contested: List<Play> = [:devil, :otesanek, :golem]
+
+// Either tab may act, and each has a season of its own.
+test "whatever two tabs do, a booking lasts with its play on stage, and none clashes" {
+  set_time_limit(120s)
+  var rng = random.new(each(1..=4))
+  tabs = [2027, 2028].map(
+    season => open_tab(
+      "/?plays=devil.otesanek.golem&district=estate&class=2024-druzstevni-A&season={season}"
+    )
+  )
+  var booked = Map<Play, Int>()
+  var most_booked = 0
+  for _ in 0..30 {
+    at = rng.below(2)
+    (tab, season, play) = (tabs[at], 2027 + at, contested[rng.below(3)])
+    square = "{play.title} in {calendar.label(season)}"
+    tab.click("Plan")
+    if rng.below(2) == 0 {
+      target = [square, "Clear the plan", "Suggest a plan", "Undo"][rng.below(4)]
+      if tab.count(target) == 1 and tab.is_enabled(target) { tab.click(target) }
+      if rng.below(4) == 0 { tab.reload() }
+    } else {
+      if tab.attribute(square, "aria-pressed") == "false" { tab.click(square) }
+      caption = ["Booked", "Booked", "Booked", "Declined", "No answer"][rng.below(5)]
+      class = "{4 + at}.A of ZŠ Družstevní"
+      entering.find_in_list(tab, class)
+      if tab.count("{caption}: {play.title} for {class}") == 0 { continue }
+      enter(tab, caption, play, class)
+      if caption != "Booked" and booked.get(play) == season { _ = booked.swap_remove(play) }
+      has_room = booked.count((_, other) => other == season) < 2
+      if caption == "Booked" and not booked.has(play) and has_room { booked[play] = season }
+    }
+
+    most_booked = max(most_booked, booked.size)
+    expect_bookings(tabs[1 - at], booked)
+  }
+
+  expect most_booked >= 2
+}
+
+fn expect_bookings(tab: BrowserTab, booked: Map<Play, Int>) {
+  tab.click("Plan")
+  expect tab.count(css(".slot.booked[aria-pressed=true]")) == booked.size
+  tab.click("Audience")
+  seen = tab.texts(css(".visit .title"))
+  expect Set.of(seen).size == seen.size
+  for season in [2027, 2028] {
+    step = ".journey li:nth-child({season - 2023})"
+    expect tab.count(css("{step} .visit")) <= 2
+    expect tab.texts(css("{step} .booked .title")).sorted()
+      == contested.filter(play => booked.get(play) == season).map(it => "{it.title}").sorted()
+  }
 }

@@ -209,7 +209,7 @@ test "a revival that's penciled in by hand stays, though an earlier suggestion h
 test "every play is marked ready in just the seasons that it's four fifths fresh" {
   scene = each(scenes)
   tab = scene.open("plan")
-  years = calendar.seasons.map(season => model.as_planned(season, district: scene.district))
+  years = calendar.seasons.map(season => scene.classes_in(season, scene.district))
   for play in Play.all {
     percents = years.map(all => model.percent_fresh(all, [play]))
     for at, percent in percents {
