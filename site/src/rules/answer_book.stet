@@ -2,7 +2,7 @@
 import json { Json }
 import ./answers { Answer, Replies, Reply }
 import ./calendar { Season }
-import ./classes { Class }
+import ./classes { Class, is_answered }
 import ./plays { Play }
 
 // The keys are the classes' ids.
@@ -16,6 +16,32 @@ pub fn AnswerBook.of(self, class: Class) -> Replies { @by_class.get(class.id()) 
 // Enters the answer of a class as it is on record, or with none takes it back. Returns false if
 // it's refused.
 pub fn AnswerBook.set(edit self, class: Class, play: Play, season: Season, reply: Reply?) -> Bool {
+  spec was = (old self).of(class).answers
+  claim result == match reply {
+    none => true
+    some(given) => season > calendar.last_recorded
+      and class.is_fresh(play, season)
+      and (given == :declined or not answers.is_in_the_way(was, play, season))
+  }
+
+  claim if result {
+    answers.reply_to(@of(class).answers, play, season) == reply
+  } else {
+    identical(self, old self)
+  }
+
+  // No other answer changes, whether it's this class's or another's.
+  claim every it: Answer {
+    it.is_about(play, season) or @of(class).answers.has(it) == was.has(it)
+  }
+
+  claim every id: Text {
+    id == class.id() or @by_class.get(id) == (old @by_class).get(id)
+  }
+
+  // What's entered can be read again.
+  claim if class.could_give((old self).of(class)) { class.could_give(@of(class)) }
+
   var replies = @of(class)
   if reply is some(given) {
     if not calendar.is_ahead(season) or not class.is_fresh(play, season) { return false }
@@ -28,14 +54,24 @@ pub fn AnswerBook.set(edit self, class: Class, play: Play, season: Season, reply
   true
 }
 
+// Each class could have given its answers.
+pub spec fn AnswerBook.fits(self, record: [Class]) -> Bool {
+  every class in record { class.could_give(@of(class)) }
+}
+
 // The classes on record, each with its answers and the visits that it has booked.
 pub fn AnswerBook.add_to(self, record: [Class]) -> List<Class> {
+  claim result.size == record.size
+  claim every i, class in result { is_answered(record[i], @of(record[i]), class) }
+
   record.map(class => class.with_answers(@of(class)))
 }
 
 // Reads what was saved. An answer that no class could have given makes it all unreadable, since the
 // page could neither count that answer nor let it be taken back.
 pub fn AnswerBook.read(text: Str, record: [Class]) -> AnswerBook? {
+  claim if result is some(found) { found.fits(record) }
+
   book = try json.try_decode<AnswerBook>(text)
   if record.count(class => book.by_class.has(class.id())) != book.by_class.size { return none }
   if record.all(class => class.could_give(book.of(class))) { book } else { none }

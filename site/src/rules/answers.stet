@@ -21,13 +21,44 @@ pub fn Answer.is_booking_in(self, season: Season) -> Bool {
 
 // With no answer, this is none.
 pub fn reply_to(answers: [Answer], play: Play, season: Season) -> Reply? {
+  claim (result is none) == not answers.any(it => it.play == play and it.season == season)
+  claim if result is some(reply) {
+    any it in answers {
+      it.play == play and it.season == season and it.reply == reply
+    }
+  }
+
   answers.first_where(answer => answer.is_about(play, season))?.reply
 }
 
 pub type Obstacle = booked_in(Season) | two_bookings(Play, Play)
 
+pub spec fn has_booking(answers: [Answer], play: Play, season: Season) -> Bool {
+  any it in answers {
+    it.play == play and it.season == season and it.reply == :booked
+  }
+}
+
+// The class is booked for the play in another season, or for two other plays in this one.
+pub spec fn is_in_the_way(answers: [Answer], play: Play, season: Season) -> Bool {
+  answers.any(it => it.reply == :booked and it.play == play and it.season != season)
+    or answers.count(it => it.reply == :booked and it.play != play and it.season == season) >= 2
+}
+
 // What's in the way of booking the class for the play, if anything is.
 pub fn obstacle(answers: [Answer], play: Play, season: Season) -> Obstacle? {
+  claim (result is not none) == is_in_the_way(answers, play, season)
+  claim if result is some(:booked_in(other)) {
+    other != season and has_booking(answers, play, other)
+  }
+
+  claim if result is some(:two_bookings(one, other)) {
+    one != play
+      and other != play
+      and has_booking(answers, one, season)
+      and has_booking(answers, other, season)
+  }
+
   others = answers.filter(answer => not answer.is_about(play, season))
   if others.first_where(answer => answer.reply == :booked and answer.play == play) is some(found) {
     return :booked_in(found.season)
@@ -46,7 +77,7 @@ pub type Replies { pub readonly answers: List<Answer> }
   }
   // No season has more than two bookings.
   claim every season in calendar.next_season..=calendar.last_season {
-    @answers.count(answer => answer.is_booking_in(season)) <= 2
+    @answers.count(it => it.reply == :booked and it.season == season) <= 2
   }
 
 pub Replies is Json
@@ -60,6 +91,16 @@ pub fn Replies.new() -> Replies { Replies { answers: [] } }
 
 // Puts this answer in place of any other to the same invitation. Returns false if it's refused.
 pub fn Replies.give(edit self, answer: Answer) -> Bool {
+  spec was = old @answers
+  claim result == (answer.reply == :declined or not is_in_the_way(was, answer.play, answer.season))
+  claim if not result { identical(self, old self) }
+  claim if result {
+    every it: Answer {
+      @answers.has(it)
+        == if it.is_about(answer.play, answer.season) { it == answer } else { was.has(it) }
+    }
+  }
+
   if answer.reply == :booked and obstacle(@answers, answer.play, answer.season) is not none {
     return false
   }
@@ -70,5 +111,9 @@ pub fn Replies.give(edit self, answer: Answer) -> Bool {
 }
 
 pub fn Replies.take_back(edit self, play: Play, season: Season) {
+  claim every it: Answer {
+    @answers.has(it) == ((old @answers).has(it) and not (it.play == play and it.season == season))
+  }
+
   @answers.retain(answer => not answer.is_about(play, season))
 }

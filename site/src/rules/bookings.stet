@@ -2,7 +2,7 @@
 // habits, so a forecast is just the record carried on.
 import random { Rng }
 import ./calendar { Season }
-import ./classes { Class }
+import ./classes { Class, trips }
 import ./enrollment
 import ./plays { Play }
 import ./program { Plan }
@@ -17,16 +17,8 @@ const second_trip_percent = 65
 pub spec fn carries_on(before: Class, after: Class) -> Bool {
   after.identity() == before.identity()
     and after.children == before.children
+    and after.answers == before.answers
     and before.visits.is_prefix_of(after.visits)
-}
-
-pub spec fn trips(class: Class, season: Season) -> Int {
-  class.visits.count(visit => visit.season == season)
-}
-
-// The most trips that a class can gain in `season` when the seasons in `from..until` are run.
-spec fn most_trips(season: Season, from: Int, until: Int) -> Int {
-  if from <= season < until { 2 } else { 0 }
 }
 
 // Every class, with its visits up to the end of the record.
@@ -45,58 +37,38 @@ pub fn invent_record() -> List<Class> {
   }
 
   var all = enrollment.invent(seed)
-  for at, season in calendar.seasons {
-    invariant every class in all {
-      every other: Season {
-        trips(class, other) <= most_trips(other, calendar.first_season, calendar.first_season + at)
-      }
-    }
-
-    run_season(edit all, Plan {}.on_stage(season), season)
-  }
+  for season in calendar.seasons { run_season(edit all, Plan {}.on_stage(season), season) }
 
   all
 }
 
 // The same classes, with the visits that they're expected to make if the plan goes ahead. What a
 // class has booked is among its visits from the start, so it's never expected at that play sooner.
-pub fn forecast(record: [Class], plan: Plan) -> List<Class> {
-  claim result.size == record.size
-  claim every i, class in result { carries_on(record[i], class) }
+pub fn forecast(known: [Class], plan: Plan) -> List<Class> {
+  claim result.size == known.size
+  claim every i, class in result { carries_on(known[i], class) }
   claim every i, class in result {
     every visit in class.visits {
-      record[i].visits.has(visit)
+      known[i].visits.has(visit)
         or (visit.season > calendar.last_recorded and plan.has(visit.play, visit.season))
     }
   }
 
   claim every i, class in result {
-    every season: Season {
-      trips(class, season)
-        <= trips(record[i], season) + if season > calendar.last_recorded { 2 } else { 0 }
-    }
+    every season: Season { trips(class, season) <= max(2, trips(known[i], season)) }
   }
 
-  var all = record.list()
-  for at, season in calendar.seasons_ahead {
-    invariant every i, class in all {
-      every other: Season {
-        trips(class, other)
-          <= trips(record[i], other)
-            + most_trips(other, calendar.next_season, calendar.next_season + at)
-      }
-    }
-
-    run_season(edit all, plan.on_stage(season), season)
-  }
+  var all = known.list()
+  for season in calendar.seasons_ahead { run_season(edit all, plan.on_stage(season), season) }
 
   all
 }
 
-// All that a season does to a class is to add up to two visits, to plays that are on stage in it.
+// All that a season does to a class is to add visits to plays that are on stage in it, until it has
+// two.
 spec fn is_after_season(before: Class, after: Class, on_stage: [Play], season: Season) -> Bool {
   carries_on(before, after)
-    and trips(after, season) <= trips(before, season) + 2
+    and trips(after, season) <= max(2, trips(before, season))
     and (every other: Season {
       other == season or trips(after, other) == trips(before, other)
     })

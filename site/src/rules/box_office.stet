@@ -1,10 +1,11 @@
 // What the teachers' answers come to, for each revival.
 import fields
+import ./answers { has_booking }
 import ./audience { Count }
 import ./calendar { Season }
-import ./classes { Class }
+import ./classes { Class, Visit }
 import ./plays { Play }
-import ./program { Plan }
+import ./program { Plan, Revival }
 
 pub fn booked_classes(classes: [Class], play: Play, season: Season) -> Int {
   classes.count(class => class.is_booked(play, season))
@@ -12,6 +13,10 @@ pub fn booked_classes(classes: [Class], play: Play, season: Season) -> Int {
 
 // The revivals that have a booking, and so have to stay penciled in.
 pub fn booked_revivals(classes: [Class]) -> Plan {
+  claim every it: Revival {
+    result.revivals.has(it) == any class in classes { class.is_booked(it.play, it.season) }
+  }
+
   var booked = Plan {}
   for class in classes {
     for answer in class.answers {
@@ -22,10 +27,36 @@ pub fn booked_revivals(classes: [Class]) -> Plan {
   booked
 }
 
+spec fn is_count_of(count: Count, classes: [Class], is_counted: fn(Class) -> Bool) -> Bool {
+  count.classes == classes.count(is_counted)
+    and count.children == classes.sum(c => if is_counted(c) { Int(c.children) } else { 0 })
+}
+
 pub data Tally { key play: Play, booked: Count, declined: Count, expected: Count }
 
 // `expected` has the classes that are only expected, with no booking.
 pub fn tally(classes: [Class], play: Play, season: Season) -> Tally {
+  claim result.play == play
+  claim is_count_of(result.booked, classes, c => has_booking(c.answers, play, season))
+  claim is_count_of(
+    result.declined,
+    classes,
+    c => c.answers.any(it => it.play == play and it.season == season and it.reply == :declined),
+  )
+  claim is_count_of(
+    result.expected,
+    classes,
+    c => c.visits.has(Visit { play, season }) and not has_booking(c.answers, play, season),
+  )
+
+  // The box office agrees with the other panels, and has no class in two of its parts.
+  spec came = audience.count(classes, [play], season).came
+  claim result.booked.classes + result.expected.classes == came.classes
+  claim result.booked.children + result.expected.children == came.children
+  claim result.booked.classes + result.declined.classes + result.expected.classes <= classes.size
+
+  prove every c in classes { not c.is_booked(play, season) or c.sees_in(play, season) }
+  proof parts_are_apart(classes, play, season)
   Tally {
     play,
     booked: count_where(classes, class => class.is_booked(play, season)),
@@ -37,12 +68,25 @@ pub fn tally(classes: [Class], play: Play, season: Season) -> Tally {
   }
 }
 
+proof fn parts_are_apart(classes: [Class], play: Play, season: Season) {
+  claim classes.count(c => c.is_booked(play, season))
+      + classes.count(c => c.reply_to(play, season) == :declined)
+      + classes.count(c => c.sees_in(play, season) and not c.is_booked(play, season))
+    <= classes.size
+
+  if classes.size > 0 { parts_are_apart(classes[1..], play, season) }
+}
+
 // A class counts once, however many plays it has booked.
 pub fn total_booked(classes: [Class], season: Season) -> Count {
+  claim is_count_of(result, classes, c => any play: Play { has_booking(c.answers, play, season) })
+
   count_where(classes, class => class.answers.any(answer => answer.is_booking_in(season)))
 }
 
 fn count_where(classes: [Class], is_counted: fn(Class) -> Bool) -> Count {
+  claim is_count_of(result, classes, is_counted)
+
   Count {
     classes: classes.count(is_counted),
     children: classes.sum(class => if is_counted(class) { Int(class.children) } else { 0 }),

@@ -78,6 +78,8 @@ pub fn Class.reply_to(self, play: Play, season: Season) -> Reply? {
 }
 
 pub fn Class.is_booked(self, play: Play, season: Season) -> Bool {
+  claim result == answers.has_booking(@answers, play, season)
+
   @reply_to(play, season) == :booked
 }
 
@@ -104,10 +106,26 @@ pub fn Class.could_give(self, replies: Replies) -> Bool {
   replies.answers.all(answer => @is_fresh(answer.play, answer.season))
 }
 
+pub spec fn trips(class: Class, season: Season) -> Int {
+  class.visits.count(visit => visit.season == season)
+}
+
+// `known` is the class on record, with these answers, and no more visits than it has booked.
+pub spec fn is_answered(on_record: Class, replies: Replies, known: Class) -> Bool {
+  known.identity() == on_record.identity()
+    and known.children == on_record.children
+    and known.answers == replies.answers
+    and (every visit: Visit {
+      known.visits.has(visit)
+        == (on_record.visits.has(visit) or known.is_booked(visit.play, visit.season))
+    })
+    and every season: Season { trips(known, season) <= max(2, trips(on_record, season)) }
+}
+
 // A class on record, with its teacher's answers and a visit for each booking.
 pub fn Class.with_answers(self, replies: Replies) -> Class {
-  require @could_give(replies) and @answers.is_empty()
-  require @visits.all(visit => not calendar.is_ahead(visit.season))
+  require @could_give(replies) and @visits.all(visit => not calendar.is_ahead(visit.season))
+  claim is_answered(self, replies, result)
 
   booked = replies.answers.filter(answer => answer.reply == :booked)
   Class {
@@ -133,6 +151,13 @@ pub fn Class.as_of(self, season: Season) -> Class {
 
 // The class with just the visits that are on record or booked.
 pub fn Class.for_certain(self) -> Class {
+  claim result.identity() == @identity() and result.children == @children
+  claim every visit: Visit {
+    result.visits.has(visit)
+      == (@visits.has(visit)
+        and (visit.season <= calendar.last_recorded or @is_booked(visit.play, visit.season)))
+  }
+
   Class { ..self, visits: @visits.filter(visit => not @is_only_expected(visit)) }
 }
 

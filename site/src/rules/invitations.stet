@@ -47,12 +47,31 @@ spec fn tells_last_visit(row: Invitation, class: Class, season: Season) -> Bool 
   }
 }
 
+// The row asks about just the chosen plays that are penciled in and fresh, and has each answer.
+spec fn asks_rightly(
+  row: Invitation,
+  class: Class,
+  plan: Plan,
+  plays: [Play],
+  season: Season,
+) -> Bool {
+  every it: Question {
+    row.questions.has(it)
+      == (plays.has(it.play)
+        and season > calendar.last_recorded
+        and plan.has(it.play, season)
+        and class.is_fresh(it.play, season)
+        and it.reply == class.reply_to(it.play, season))
+  }
+}
+
 // A class gets one invitation, however many of the plays it's fresh for.
 pub fn list(classes: [Class], plan: Plan, plays: [Play], season: Season) -> List<Invitation> {
   spec fresh = classes.filter(class => any play in plays { class.is_fresh(play, season) })
   claim result.size == fresh.size
   claim every i, row in result { is_for(row, fresh[i], plays, season) }
   claim every i, row in result { tells_last_visit(row, fresh[i], season) }
+  claim every i, row in result { asks_rightly(row, fresh[i], plan, plays, season) }
 
   audience.pool(classes, plays, season).map(class => invite(class, plan, plays, season))
 }
@@ -60,6 +79,7 @@ pub fn list(classes: [Class], plan: Plan, plays: [Play], season: Season) -> List
 fn invite(class: Class, plan: Plan, plays: [Play], season: Season) -> Invitation {
   proved require any play in plays { class.is_fresh(play, season) }
   claim is_for(result, class, plays, season) and tells_last_visit(result, class, season)
+  claim asks_rightly(result, class, plan, plays, season)
 
   grade = class.grade_in(season) else panic("a fresh class is at school")
   fresh_for = plays.filter(play => class.is_fresh(play, season))

@@ -50,6 +50,10 @@ pub fn Plan.set(edit self, play: Play, season: Season, is_penciled: Bool) {
 
 // This plan, and any of the other's revivals that it lacks.
 pub fn Plan.including(self, other: Plan) -> Plan {
+  claim every it: Revival {
+    result.revivals.has(it) == (@revivals.has(it) or other.revivals.has(it))
+  }
+
   Plan { revivals: copy @revivals + other.revivals.filter(revival => not @revivals.has(revival)) }
 }
 

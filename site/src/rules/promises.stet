@@ -1,83 +1,130 @@
 // The brief's rules, for the very classes that the page shows. These follow the way that
-// state.stet takes, from the invented record through the forecast to the chosen district.
+// state.stet takes, from the invented record through the answers and the forecast to the chosen
+// district.
+import ./answer_book { AnswerBook }
 import ./audience { is_in_pool }
 import ./bookings
+import ./box_office
 import ./calendar { Season }
-import ./classes { Class, Visit, id_tells_classes_apart }
+import ./classes { Class, Visit, id_tells_classes_apart, trips }
 import ./focus { in_district }
 import ./invitations { Invitation, is_left_out }
 import ./plays { Play }
 import ./program { Plan }
 import ./town { District }
 
+// The page only ever holds such answers, as `AnswerBook.read` and `AnswerBook.set` claim.
+spec fn is_possible(book: AnswerBook) -> Bool { book.fits(bookings.invent_record()) }
+
+spec fn known_with(book: AnswerBook) -> [Class] { book.add_to(bookings.invent_record()) }
+
 // Every count takes each class of its list once, so with this no class is ever counted twice.
-pub proof fn each_class_is_shown_once(plan: Plan, district: District?) {
-  spec shown = in_district(bookings.forecast(bookings.invent_record(), plan), district)
+pub proof fn each_class_is_shown_once(book: AnswerBook, plan: Plan, district: District?) {
+  require is_possible(book)
+
+  spec shown = in_district(bookings.forecast(known_with(book), plan), district)
   claim shown.all_distinct(class => class.identity())
 
-  record = bookings.invent_record()
-  town = bookings.forecast(record, plan)
+  known = known_with(book)
+  town = bookings.forecast(known, plan)
+  prove known.all_distinct(class => class.identity())
   prove town.all_distinct(class => class.identity())
 }
 
-// Nobody is shown at a play that isn't on, or on more than two trips in a season.
-pub proof fn visits_are_possible(plan: Plan, district: District?) {
-  spec shown = in_district(bookings.forecast(bookings.invent_record(), plan), district)
+// Whatever plan is saved, nobody is shown at a play that isn't on, or on over two trips in a
+// season.
+pub proof fn visits_are_possible(book: AnswerBook, saved: Plan, district: District?) {
+  require is_possible(book)
+
+  spec plan = saved.including(box_office.booked_revivals(known_with(book)))
+  spec shown = in_district(bookings.forecast(known_with(book), plan), district)
   claim every class in shown {
     every visit in class.visits { plan.stages(visit.play, visit.season) }
   }
 
   claim every class in shown {
-    every season: Season { bookings.trips(class, season) <= 2 }
+    every season: Season { trips(class, season) <= 2 }
   }
+}
+
+// Whatever plan is saved, a class that booked comes, to a play that's on stage, and is fresh for it
+// until then. A class that declined stays away.
+pub proof fn answers_are_honored(book: AnswerBook, saved: Plan) {
+  require is_possible(book)
+
+  spec record = bookings.invent_record()
+  spec plan = saved.including(box_office.booked_revivals(known_with(book)))
+  spec town = bookings.forecast(known_with(book), plan)
+  claim every i, class in town {
+    class.identity() == record[i].identity() and class.answers == book.of(record[i]).answers
+  }
+
+  claim every class in town {
+    every it in class.answers { class.sees_in(it.play, it.season) == (it.reply == :booked) }
+  }
+
+  claim every class in town {
+    every it in class.answers {
+      it.reply == :declined
+        or (plan.stages(it.play, it.season) and class.is_fresh(it.play, it.season))
+    }
+  }
+
+  visits_are_possible(book, saved, none)
 }
 
 // No teacher gets two letters, or one for plays that their class has seen or is expected at sooner.
 pub proof fn no_invitation_is_wasted(
+  book: AnswerBook,
   plan: Plan,
   district: District?,
   plays: [Play],
   season: Season,
 ) {
-  spec shown = in_district(bookings.forecast(bookings.invent_record(), plan), district)
+  require is_possible(book)
+
+  spec shown = in_district(bookings.forecast(known_with(book), plan), district)
   spec rows = invitations.list(shown, plan, plays, season)
   claim rows.all_distinct(row => row.id)
   claim every class in shown {
     (any row in rows { row.id == class.id() }) == any play in plays { class.is_fresh(play, season) }
   }
 
-  each_class_is_shown_once(plan, district)
+  each_class_is_shown_once(book, plan, district)
   rows_stand_for_classes(rows, shown, class => any play in plays { class.is_fresh(play, season) })
 }
 
-// The list and the classes left out add up to the list with nothing penciled in.
+// The list and the classes left out add up to the list with only the record and the bookings.
 pub proof fn left_out_classes_add_up(
+  book: AnswerBook,
   plan: Plan,
   district: District?,
   plays: [Play],
   season: Season,
 ) {
-  spec shown = in_district(bookings.forecast(bookings.invent_record(), plan), district)
-  spec unplanned = in_district(bookings.forecast(bookings.invent_record(), Plan {}), district)
+  require is_possible(book)
+
+  spec shown = in_district(bookings.forecast(known_with(book), plan), district)
   spec rows = invitations.list(shown, plan, plays, season)
   spec left = invitations.left_out(shown, plays, season)
-  spec whole = invitations.list(unplanned, Plan {}, plays, season)
+  spec whole = invitations.list(in_district(known_with(book), district), plan, plays, season)
   claim rows.size + left.size == whole.size
 
-  record = bookings.invent_record()
-  town = bookings.forecast(record, plan)
-  real = bookings.forecast(record, Plan {})
-  lists_add_up(real, town, district, plays, season)
+  known = known_with(book)
+  lists_add_up(known, bookings.forecast(known, plan), plan, district, plays, season)
 }
 
 // No class is left out twice, or left out and invited too.
 pub proof fn left_out_classes_count_once(
+  book: AnswerBook,
   plan: Plan,
   district: District?,
   plays: [Play],
   season: Season,
 ) {
-  spec shown = in_district(bookings.forecast(bookings.invent_record(), plan), district)
+  require is_possible(book)
+
+  spec shown = in_district(bookings.forecast(known_with(book), plan), district)
   spec rows = invitations.list(shown, plan, plays, season)
   spec left = invitations.left_out(shown, plays, season)
   claim left.all_distinct(class => class.identity())
@@ -85,19 +132,22 @@ pub proof fn left_out_classes_count_once(
     every row in rows { row.id != class.id() }
   }
 
-  each_class_is_shown_once(plan, district)
-  no_invitation_is_wasted(plan, district, plays, season)
+  each_class_is_shown_once(book, plan, district)
+  no_invitation_is_wasted(book, plan, district, plays, season)
   filter_keeps_distinct(shown, class => is_left_out(class, plays, season))
 }
 
-// `class` is the same as `real`, but for any visits in the seasons ahead.
+// `class` is the same as `real`, but for any visits that are only expected.
 spec fn is_forecast_of(real: Class, class: Class) -> Bool {
   real.identity() == class.identity() and real.children == class.children and every visit: Visit {
-    real.visits.has(visit) == (class.visits.has(visit) and visit.season <= calendar.last_recorded)
+    real.visits.has(visit)
+      == (class.visits.has(visit)
+        and (visit.season <= calendar.last_recorded or class.is_booked(visit.play, visit.season)))
   }
 }
 
-// The class is invited or left out, and not both, just if it would be invited with no plan.
+// The class is invited or left out, and not both, just if it would be invited with no visit
+// expected.
 spec fn is_accounted_for(real: Class, class: Class, plays: [Play], season: Season) -> Bool {
   is_on = is_in_pool(class, plays, season)
   is_off = is_left_out(class, plays, season)
@@ -111,7 +161,7 @@ proof fn class_is_accounted_for(real: Class, class: Class, plays: [Play], season
   claim is_accounted_for(real, class, plays, season)
 
   prove every play: Play {
-    class.as_of(calendar.next_season).is_fresh(play, season) == real.is_fresh(play, season)
+    class.for_certain().is_fresh(play, season) == real.is_fresh(play, season)
   }
 }
 
@@ -136,8 +186,14 @@ proof fn parts_add_up(
   if town.size > 0 { parts_add_up(real[1..], town[1..], is_whole, is_on, is_off) }
 }
 
-proof fn list_totals(town: [Class], district: District?, plays: [Play], season: Season) {
-  spec rows = invitations.list(in_district(town, district), Plan {}, plays, season)
+proof fn list_totals(
+  town: [Class],
+  plan: Plan,
+  district: District?,
+  plays: [Play],
+  season: Season,
+) {
+  spec rows = invitations.list(in_district(town, district), plan, plays, season)
   claim rows.size == town.count(c => is_in(c, district) and is_in_pool(c, plays, season))
 
   shown = in_district(town, district)
@@ -155,22 +211,23 @@ proof fn left_out_totals(town: [Class], district: District?, plays: [Play], seas
 proof fn lists_add_up(
   real: [Class],
   town: [Class],
+  plan: Plan,
   district: District?,
   plays: [Play],
   season: Season,
 ) {
   require real.size == town.size and every i, class in town { is_forecast_of(real[i], class) }
 
-  spec rows = invitations.list(in_district(town, district), Plan {}, plays, season)
+  spec rows = invitations.list(in_district(town, district), plan, plays, season)
   spec left = invitations.left_out(in_district(town, district), plays, season)
-  spec whole = invitations.list(in_district(real, district), Plan {}, plays, season)
+  spec whole = invitations.list(in_district(real, district), plan, plays, season)
   claim rows.size + left.size == whole.size
 
   prove every i, class in town { is_accounted_for(real[i], class, plays, season) } by {
     class_is_accounted_for(real[i], class, plays, season)
   }
 
-  list_totals(town, district, plays, season)
+  list_totals(town, plan, district, plays, season)
   left_out_totals(town, district, plays, season)
   parts_add_up(
     real,

@@ -13,6 +13,8 @@ pub const plays_a_season = 4
 
 // `known` is the record with the teachers' answers. The revivals that they've booked are kept.
 pub fn suggest(known: [Class]) -> Plan {
+  claim every it in box_office.booked_revivals(known).revivals { result.revivals.has(it) }
+
   var plan = box_office.booked_revivals(known)
   for season in calendar.seasons_ahead {
     for play in choose(bookings.forecast(known, plan), plan, season) {
