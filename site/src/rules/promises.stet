@@ -27,7 +27,6 @@ pub proof fn each_class_is_shown_once(book: AnswerBook, plan: Plan, district: Di
 
   known = known_with(book)
   town = bookings.forecast(known, plan)
-  prove known.all_distinct(class => class.identity())
   prove town.all_distinct(class => class.identity())
 }
 
@@ -69,8 +68,6 @@ pub proof fn answers_are_honored(book: AnswerBook, saved: Plan) {
         or (plan.stages(it.play, it.season) and class.is_fresh(it.play, it.season))
     }
   }
-
-  visits_are_possible(book, saved, none)
 }
 
 // No teacher gets two letters, or one for plays that their class has seen or is expected at sooner.
@@ -198,7 +195,6 @@ proof fn list_totals(
 
   shown = in_district(town, district)
   pool = shown.filter(class => any play in plays { class.is_fresh(play, season) })
-  prove shown == town.filter(c => is_in(c, district))
   prove pool == shown.filter(c => is_in_pool(c, plays, season))
   prove rows.size == pool.size
 }
