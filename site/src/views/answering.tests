@@ -56,6 +56,15 @@ test "a third booking in a season is refused, naming the other two, until one is
   expect tab.count(role(:alert)) == 0 and is_entered(tab, "Booked", :otesanek, druzstevni)
 }
 
+test "a tab that missed another's booking keeps it, and can't book that play again" {
+  tab = open_with_devil()
+  later = `{"by_class":{"2024-komenskeho-A":{"answers":[{"play":"devil","season":2028,"reply":"booked"}]}}}`
+  tab.store(:local, "answers", later, is_heard: false)
+  enter(tab, "Booked", :devil, komenskeho)
+  expect tab.has_text(role(:alert), "already booked for that play in 2028/29")
+  expect tab.stored(:local, "answers") == later
+}
+
 test "answering by keyboard keeps the list's page, search and order, and the focus" {
   tab = open_with_devil()
   tab.type("Search the classes", ".A")
