@@ -21,12 +21,15 @@ Click a play in the repertoire, or tick several. Then choose a season and a dist
 - **Rivals** shows which plays want the same classes.
 - **Plan** lets you pencil in revivals for six seasons ahead, or ask for a suggestion. Everything
   else then shows the audiences that you could expect. Undo takes back each suggestion or clear,
-  the latest first, and keeps what you've set by hand since. It's offered until you dismiss it or
-  close the tab.
+  the latest first, and keeps what you've set by hand since or what has a booking. It's offered
+  until you dismiss it or close the tab.
 - **Who to invite** has a map, attendance by district, and the fresh classes by name, to download.
+  Enter each teacher's answer in its last column, and every figure follows.
+- **Box office** has the classes that are booked, declined and only expected at each play that's
+  penciled in. It names those that answered, and lets you take an answer back.
 
-What you're looking at is in the address, so Back works and a link can be shared. The plan stays in
-your browser, and isn't part of a link.
+What you're looking at is in the address, so Back works and a link can be shared. The plan and the
+answers stay in your browser, and aren't part of a link.
 
 ## The rules
 
@@ -72,7 +75,8 @@ The brief leaves some things open, and they're decided like this.
   is kept by Undo only if the step didn't change that square.
 - There's one plan, kept in this browser, and there are no named plans. Closing the tab may end
   Undo, and a browser that's killed may lose its last changes.
-- Undo's notice has a place of its own above the tabs, and covers nothing.
+- Undo's notice has a place of its own above the tabs, and covers nothing. The page scrolls to it
+  when you clear or suggest, and F8 takes the focus to it.
 
 **The teachers' answers**
 
@@ -98,6 +102,7 @@ The brief leaves some things open, and they're decided like this.
 - Box office follows the season and the district, whichever plays are chosen. It has every answer
   for the plays that are penciled in, even a decline from a class that's since come to be expected
   at the play sooner. Its total counts a class once, however many bookings it has.
+- A double click on Take back takes back one answer, and not the next row's too.
 - Answers stay in this browser, are the same in every tab, and aren't part of a link. If they can't
   be saved or read, the page says so, and the plan still opens. Saved answers that break a rule
   count as unreadable, all together.
@@ -108,28 +113,38 @@ These are proved for every input, in site/src/rules.
 
 **Of one class**
 
-- No class ever has two visits to one play, or a visit at the wrong age. A booking is refused for
-  just those two reasons, and leaves the earlier visits as they were (classes.stet).
+- No class ever has two visits to one play, or a visit at the wrong age. A visit is refused for
+  just those two reasons or because the class declined it, and leaves the other visits as they were.
+  A class always comes to what it has booked, and never to what it has declined (classes.stet).
+- An answer is taken exactly when it's for a season ahead and a play that the class is fresh for on
+  record, unless it's a booking and the class is booked for that play in another season, or for two
+  others in this one. A refusal changes nothing, and what's given as being in the way really is
+  booked. Giving or taking back an answer changes no other answer (answers.stet, answer_book.stet).
 - A class is fresh exactly when it's the right age and didn't see the play in an earlier season. So
   once it has seen a play, it's fresh for it in no later season (classes.stet).
 - Two classes have the same id only if they have the same school, letter and first year. Asking to
   follow a class that's in the list finds that class (classes.stet, following.stet).
 
-**Of the town, whatever is penciled in**
+**Of the town, whatever is penciled in or answered**
 
 - The invented town has each class once, and each school has a class in every year
   (enrollment.stet).
-- The bookings and the forecast lose no class, add none and change no class's size. The forecast
-  keeps every recorded visit, and adds only visits to what's penciled in for a season ahead
-  (bookings.stet). That anybody comes at all is only tested.
+- The record, the answers and the forecast lose no class, add none and change no class's size. The
+  forecast keeps every recorded or booked visit, and adds only visits to what's penciled in for a
+  season ahead (answer_book.stet, bookings.stet). That anybody comes unbooked is only tested.
+- Whatever plan is saved, a class that's booked comes, is fresh that season, and has its play on
+  stage. One that declined stays away (promises.stet). That bookings use up its usual trips first,
+  that it may go elsewhere, and that no other class's visits change, are only tested.
 - The whole town has every class, and each is in its own district and no other (focus.stet).
 - So from the record, through the forecast, to the chosen district, no class appears twice, visits a
   play that isn't staged, or makes more than two trips in a season (promises.stet).
 - The list to invite has one row for each fresh class there, and no others. A row has that class's
-  school, grade, district, size and last visit, and names just the chosen plays that it's fresh for
-  (invitations.stet, promises.stet).
-- That list and the classes left out add up to the list with nothing penciled in. No class is in
-  both, or left out twice (promises.stet). The number of children left out is only tested.
+  school, grade, district, size and last visit, and names just the chosen plays that it's fresh for.
+  It asks about just those of them that are penciled in for a season ahead, each with the class's
+  answer (invitations.stet, promises.stet).
+- That list and the classes left out add up to the list with only the visits on record and those
+  booked. No class is in both, or left out twice (promises.stet). The number of children left out is
+  only tested.
 
 **Of the figures and the verdicts**
 
@@ -138,6 +153,9 @@ These are proved for every input, in site/src/rules.
 - For any choice of plays, the counts of classes and of children that are fresh, that came, and
   that have seen the plays take each class in the list at most once, and miss none. The percentage
   that's fresh is rounded down (audience.stet).
+- The box office counts just the classes and children that are booked, declined and only expected.
+  The first and last add up to the play's attendance, and the total booked has each class once
+  (box_office.stet). Its list of names is only tested.
 - Two plays share, and compete for, the classes that are fresh for both. Their pool is the sum of
   their own, less those (audience.stet). What three or more compete for is only tested.
 - The rivals are the other plays that want any class of the pool, each with the number that it
@@ -157,27 +175,32 @@ These are proved for every input, in site/src/rules.
 **Where the proofs stop.** No claim covers state.stet or the views. So it's only tested that each
 panel is given the forecast for the chosen plays, season and district, and draws it rightly. So are
 the download, the address, saving, what a reload keeps, which step Undo offers, and the teachers'
-habits. The suggestion is proved to pick only plays that are ready in the forecast that it's handed.
-That it's handed the right one, and picks anything at all, is only tested. A claim says nothing of a
-call that panics: an index or a sum that isn't proved safe is checked as the page runs.
+habits. It's also only tested that rubbing out a booked revival is refused, that clearing, suggesting
+and Undo change no answer, and that a revival stays after its last booking. The suggestion is proved
+to keep the booked revivals, and to add only plays that are ready in the forecast that it's handed,
+in the places that are left. That it's handed the right one, and picks anything at all, is only
+tested. A claim says nothing of a call that panics: an index or a sum that isn't proved safe is
+checked as the page runs.
 
 The page tests read back the figures, dots, bars and rows, and compare them with a separate plain
-model in site/src/model.tests. They do that with nothing penciled in, and again with the plan and
-the choices in site/src/scenes.tests, which a new panel's tests should use too. The model takes its
-visits from the forecast, so it checks what's made of them and not the visits themselves. The rules
-are also tested on six classes that were counted by hand.
+model in site/src/model.tests. They do that with nothing penciled in, and again with the plan, the
+answers and the choices in site/src/scenes.tests, which a new panel's tests should use too. The model
+takes its visits from the forecast, so it checks what's made of them and not the visits themselves.
+What answers do to those is checked against a plain forecast in site/src/rules/bookings.tests. The
+rules are also tested on six classes that were counted by hand.
 
 ## The code
 
 site/src/rules has plain functions, site/src/state.stet has what the page knows, and site/src/views
 has a file for each panel, with its styles and tests beside it.
 
-The page uses Stet's look, icons, tabs and tooltips, and extra/data_table for the list of
-classes. The grid, the rivals' matrix and the planner don't use that table, since they're charts
-whose order carries meaning, with nothing to sort, search or page. The plays are ticked in a list
-rather than in combobox's MultiSelect, so that all twelve verdicts stay in sight. widgets/shortcuts
-is left out because the only keys are the grid's arrows and F8, which goes to Undo. widgets/toasts is
-left out because a toast floats over the page, and a notice here has to cover nothing.
+The page uses Stet's look, icons, tabs and tooltips, and extra/data_table for the lists of classes
+and of answers. The grid, the rivals' matrix and the planner don't use that table, since they're
+charts whose order carries meaning, with nothing to sort, search or page. The plays are ticked in a
+list rather than in combobox's MultiSelect, so that all twelve verdicts stay in sight.
+widgets/shortcuts is left out because the only keys are the grid's arrows and F8, which goes to
+Undo. widgets/toasts is left out because a toast floats over the page, and a notice here has to
+cover nothing.
 
 Stet's tooltip hides on any scroll, so views/tips.stet draws one with widgets/floating when the focus
 has scrolled the page. extra/undo is left out because it restores a whole copy, which would lose
