@@ -26,7 +26,8 @@ Click a play in the repertoire, or tick several. Then choose a season and a dist
 - **Who to invite** has a map, attendance by district, and the fresh classes by name, to download.
   Enter each teacher's answer in its last column, and every figure follows.
 - **Box office** has the classes that are booked, declined and only expected at each play that's
-  penciled in. It names those that answered, and lets you take an answer back.
+  penciled in. It names those that answered, and lets you take an answer back. Each play has
+  buttons that bring it forward or put it off by a season, with its bookings.
 
 What you're looking at is in the address, so Back works and a link can be shared. The plan and the
 answers stay in your browser, and aren't part of a link.
@@ -37,9 +38,12 @@ answers stay in your browser, and aren't part of a link.
 2. A class is a fresh audience only if it's the right age and hasn't seen the play.
 3. Selecting several plays never counts a class twice.
 4. A teacher never brings a class to the same play twice.
-5. A booking lasts, with its play on stage in its season, until you change that answer yourself.
-6. Whatever is answered or penciled in, in any order or tab, no class sees a play twice or at the
-   wrong age, or makes over two trips in a season.
+5. A booking lasts, with its play on stage in its season, until you change that answer yourself. If
+   you move its revival, it goes along.
+6. Whatever is answered, penciled in or moved, in any order or tab, no class sees a play twice or at
+   the wrong age, or makes over two trips in a season.
+7. A move changes no other revival, and no answer about another play.
+8. Moving a revival and then moving it back leaves the plan and every booking as they were.
 
 The brief leaves some things open, and they're decided like this.
 
@@ -106,6 +110,24 @@ The brief leaves some things open, and they're decided like this.
 - Answers stay in this browser, are the same in every tab, and aren't part of a link. If they can't
   be saved or read, the page says so, and the plan still opens. Saved answers that break a rule
   count as unreadable, all together.
+
+**Moving a revival**
+
+- A move is between two neighboring seasons ahead. It takes the whole town's bookings along, and the
+  page counts them all, whichever district is chosen.
+- Declines stay in their own season. A booking that moves replaces its class's decline of the play in
+  the new season, and moving back doesn't bring that decline back.
+- A move is refused if the play is already penciled in for the new season, or if another tab has
+  taken it out of this one.
+- It's also refused if any booked class would be too old or too young in the new season, or has two
+  bookings there already. Taking that booking along would break rule 6, and dropping it or leaving
+  it behind would break rules 5 and 8. The page names every class that's in the way, as it's called
+  in the chosen season, so that you can take its booking back. Visits that are only expected are
+  never in the way.
+- A refusal is shown under its play's buttons, and goes once nothing is in the way. A move is
+  reported above the plays, and the focus goes there. That report goes at the next move, when you
+  leave the season or Box office, or when either square is changed again.
+- For Undo, a move sets both squares by hand, and adds no step. A refused move sets neither.
 
 ## What's proved, and what's tested
 
