@@ -1,5 +1,6 @@
 // Enters the teachers' answers, as the director would.
-import test_tabs { BrowserTab, css }
+import test_tabs { BrowserTab, css, open_tab }
+import ./reading { figures, nobody }
 import ./rules/calendar { Season }
 import ./rules/plays { Play }
 
@@ -35,4 +36,14 @@ pub fn penciled_for(tab: BrowserTab, season: Season) -> List<Play> {
   tab.click("Plan")
   label = calendar.label(season)
   Play.all.filter(play => tab.attribute("{play.title} in {label}", "aria-pressed") == "true")
+}
+
+pub fn open_with_three_answers() -> BrowserTab {
+  tab = open_tab("/")
+  tab.click("Pencil in for 2027/28")
+  expect figures(tab, :devil) == [nobody, nobody, "68 classes (1,549 children)"]
+  for school in ["U Radnice", "Komenského"] { enter(tab, "Booked", :devil, "4.A of ZŠ {school}") }
+  enter(tab, "Declined", :devil, "3.A of ZŠ Komenského")
+  tab.click("Box office")
+  tab
 }

@@ -11,6 +11,7 @@ import ./rules/calendar { Season }
 import ./rules/classes { Class }
 import ./rules/focus { Focus, Topic, in_district }
 import ./rules/following
+import ./rules/moving { Move }
 import ./rules/plays { Play }
 import ./rules/program { Plan }
 import ./rules/readiness
@@ -120,8 +121,24 @@ pub fn pencil(play: Play, season: Season, is_penciled: Bool) -> Bool {
   catch_up()
   if not is_penciled and @booked_revivals.has(play, season) { return false }
   @saved_plan.change(it => it.set(play, season, is_penciled))
-  if @undoable.value.steps.is_empty() { return true }
+  keep_through_undo(play, season, is_penciled)
+  true
+}
+
+fn keep_through_undo(play: Play, season: Season, is_penciled: Bool) {
+  if @undoable.value.steps.is_empty() { return }
   @undoable.change(it => it.set_by_hand(play, season, is_penciled))
+}
+
+// Returns false if the move is refused.
+pub fn move_revival(move: Move) -> Bool {
+  catch_up()
+  var next_plan = copy @plan, book = copy @saved_answers.value
+  if not move.make(edit next_plan, edit book, @record) { return false }
+  if @booked_revivals.has(move.play, move.from) { @saved_answers.set(book) }
+  @saved_plan.set(next_plan)
+  keep_through_undo(move.play, move.from, false)
+  keep_through_undo(move.play, move.to, true)
   true
 }
 

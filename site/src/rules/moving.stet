@@ -9,6 +9,12 @@ import ./program { Plan }
 pub data Move { play: Play, from: Season, to: Season }
   where from > calendar.last_recorded and to > calendar.last_recorded
 
+// The moves that the director is offered, with the earlier season first.
+pub fn offered(play: Play, from: Season) -> List<Move> {
+  if not calendar.is_ahead(from) { return [] }
+  calendar.seasons_ahead.filter(to => (to - from).abs() == 1).map(to => Move { play, from, to })
+}
+
 // Why a class's booking can't go along.
 pub type Hindrance = wrong_age | two_bookings(Play, Play)
 

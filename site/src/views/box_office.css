@@ -1,6 +1,6 @@
 .tallies { display: grid; gap: 1rem; margin: 0; padding: 0; list-style: none; }
 .tallies li { display: grid; grid-template-columns: 14rem minmax(0, 1fr); gap: 0.35rem 1rem; align-items: center; }
-h3 { display: flex; grid-row: span 2; align-items: center; gap: 0.5rem; font-size: 1rem; }
+h3 { display: flex; grid-row: span 3; align-items: center; gap: 0.5rem; font-size: 1rem; }
 dl { display: grid; grid-template-columns: repeat(3, minmax(0, 1fr)); gap: 0.1rem 0.6rem; margin: 0; }
 dt { display: flex; align-items: center; gap: 0.35rem; color: var(--muted-foreground); font-size: 0.8rem; }
 dt::before { content: ""; width: 10px; aspect-ratio: 1; border-radius: 50%; background: var(--swatch); }

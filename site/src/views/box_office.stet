@@ -6,31 +6,30 @@ import ../rules/calendar
 import ../rules/plays { Play }
 import ../state
 import ./heads { Emblem }
+import ./rescheduling { Attempt, MoveButtons, MoveReport }
 import ./words
 
 pub view BoxOffice() {
+  var latest_move: Attempt? = none
   live plays = state.plan.on_stage(state.season)
 
   season = calendar.label(state.season)
 
   <section class="sheet box-office">
     <header><h2>"The box office for {season} in {words.place(state.district)}"</h2></header>
+    <MoveReport latest={edit @latest_move}/>
     if not calendar.is_ahead(state.season) {
       <p class="empty">"Answers are for the seasons ahead, and {season} is on record."</p>
     } else if @plays.is_empty() {
       <p class="empty">"Nothing is penciled in for {season}, so there's nothing to answer."</p>
     } else {
-      <Tallies plays={@plays}/>
+      <Tallies plays={@plays} latest_move={edit @latest_move}/>
     }
   </section>
   if calendar.is_ahead(state.season) and not @plays.is_empty() { <Answered plays={@plays}/> }
 }
 
-fn describe(count: Count) -> Text {
-  "{words.classes(count.classes)} ({words.children(count.children)})"
-}
-
-view Tallies(plays: List<Play>) {
+view Tallies(plays: List<Play>, edit latest_move: Attempt?) {
   live tallies = plays.map(play => box_office.tally(state.classes, play, state.season))
 
   // The bars share a scale, so that the plays can be compared.
@@ -40,27 +39,40 @@ view Tallies(plays: List<Play>) {
     else 0
 
   <ul class="tallies">
-    for tally in @tallies { <TallyRow tally={tally} longest={longest}/> }
+    for tally in @tallies {
+      <TallyRow tally={tally} longest={longest}>
+        <MoveButtons play={tally.play} latest={edit @latest_move}/>
+      </TallyRow>
+    }
   </ul>
   <p class="total">
     "Booked in all, each counted once: "
-    <strong>{describe(box_office.total_booked(state.classes, state.season))}</strong>
+    <strong>
+      {words.classes_and_children(box_office.total_booked(state.classes, state.season))}
+    </strong>
   </p>
 }
 
-view TallyRow(tally: Tally, longest: Int) {
+view TallyRow(tally: Tally, longest: Int, children: view()) {
   <li id="tally-{tally.play.name}">
     <h3><Emblem play={tally.play}/>{tally.play.title}</h3>
     <dl>
-      <div data-part="booked"><dt>"Booked"</dt><dd>{describe(tally.booked)}</dd></div>
-      <div data-part="declined"><dt>"Declined"</dt><dd>{describe(tally.declined)}</dd></div>
-      <div data-part="expected"><dt>"Only expected"</dt><dd>{describe(tally.expected)}</dd></div>
+      <div data-part="booked">
+        <dt>"Booked"</dt><dd>{words.classes_and_children(tally.booked)}</dd>
+      </div>
+      <div data-part="declined">
+        <dt>"Declined"</dt><dd>{words.classes_and_children(tally.declined)}</dd>
+      </div>
+      <div data-part="expected">
+        <dt>"Only expected"</dt><dd>{words.classes_and_children(tally.expected)}</dd>
+      </div>
     </dl>
     <div class="bar" aria-hidden="true">
       <BarPart part="booked" count={tally.booked} longest={longest}/>
       <BarPart part="declined" count={tally.declined} longest={longest}/>
       <BarPart part="expected" count={tally.expected} longest={longest}/>
     </div>
+    children()
   </li>
 }
 

@@ -1,33 +1,11 @@
 import test_tabs { BrowserTab, css, open_tab }
-import ../entering { click_squares, enter, on_squares, penciled_for }
+import ../entering { click_squares, enter, on_squares, open_with_three_answers, penciled_for }
 import ../model { Pupils }
-import ../reading { styled_number }
+import ../reading { figures, named, nobody, styled_number }
 import ../rules/town { District }
 import ../scenes { Scene }
 
 with test_tabs
-
-const nobody = "0 classes (0 children)"
-
-// Those that are booked, declined and only expected.
-fn figures(tab: BrowserTab, play: Play) -> List<Text> {
-  tab.click("Box office")
-  tab.texts(css("#tally-{play.name} dd"))
-}
-
-fn named(tab: BrowserTab) -> List<Text> {
-  tab.texts(css(".answered tbody tr > *")).chunks(6).list().map(cells => cells[..5].join(", "))
-}
-
-fn open_with_three_answers() -> BrowserTab {
-  tab = open_tab("/")
-  tab.click("Pencil in for 2027/28")
-  expect figures(tab, :devil) == [nobody, nobody, "68 classes (1,549 children)"]
-  for school in ["U Radnice", "Komenského"] { enter(tab, "Booked", :devil, "4.A of ZŠ {school}") }
-  enter(tab, "Declined", :devil, "3.A of ZŠ Komenského")
-  tab.click("Box office")
-  tab
-}
 
 test "the box office follows the answers and the district, after a reload and in another tab" {
   tab = open_with_three_answers()

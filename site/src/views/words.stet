@@ -1,4 +1,5 @@
 // Phrases that several views share.
+import ../rules/audience { Count }
 import ../rules/calendar { Season }
 import ../rules/plays { Play }
 import ../rules/town { District }
@@ -10,6 +11,10 @@ pub fn children(count: Int) -> Text {
 }
 
 pub fn classes(count: Int) -> Text { count.with_noun("class", "classes") }
+
+pub fn classes_and_children(count: Count) -> Text {
+  "{classes(count.classes)} ({children(count.children)})"
+}
 
 pub fn place(district: District?) -> Text { district?.title else "Loutkov" }
 

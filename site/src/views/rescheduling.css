@@ -1,0 +1,4 @@
+.moves { display: flex; grid-column: -2; flex-wrap: wrap; gap: 0.4rem; margin-top: 0.15rem; }
+
+[role="status"] { outline: none; }
+.report { margin: 0 0 0.9rem; padding: 0.5rem 0.8rem; border: 1px solid var(--gold); border-radius: 0.6rem; background: var(--now); font-size: 0.9rem; }
