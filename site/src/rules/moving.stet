@@ -26,6 +26,11 @@ pub fn Move.hindrance(self, class: Class, answers: [Answer]) -> Hindrance? {
   :two_bookings(one.play, other.play)
 }
 
+// The classes whose bookings are in the move's way.
+pub fn Move.hindered(self, classes: [Class]) -> List<(Class, Hindrance)> {
+  classes.filter_map(class => @hindrance(class, class.answers).map(why => (class, why)))
+}
+
 // `record` has the classes as they are on record. Returns false if the move is refused.
 pub fn Move.make(self, edit plan: Plan, edit book: AnswerBook, record: [Class]) -> Bool {
   if not plan.has(@play, @from) or plan.has(@play, @to) { return false }

@@ -2,23 +2,45 @@
 import ../rules/audience { Count }
 import ../rules/box_office
 import ../rules/calendar
-import ../rules/moving { Move }
+import ../rules/classes { Class }
+import ../rules/moving { Hindrance, Move }
 import ../rules/plays { Play }
+import ../rules/program { Plan }
 import ../state
 import ./words
 
-type Outcome = went(booked: Count)
+// A revival was `gone` if another tab had moved it or rubbed it out, and this one hadn't heard.
+type Outcome = went(booked: Count) | refused | gone
 
 pub type Attempt { move: Move, outcome: Outcome }
 
+fn Attempt.still_holds(self, plan: Plan, classes: [Class]) -> Bool {
+  (is_here, is_there) = (plan.has(@move.play, @move.from), plan.has(@move.play, @move.to))
+  match @outcome {
+    :went(_) => is_there and not is_here
+    :refused => is_here and (is_there or not @move.hindered(classes).is_empty())
+    :gone => not is_here
+  }
+}
+
 pub view MoveButtons(play: Play, edit latest: Attempt?) {
   fn press(move: Move) {
-    if not state.move_revival(move) { return }
-    booked = box_office.tally(state.town_classes, play, move.to).booked
-    @latest = Attempt { move, outcome: :went(booked) }
+    outcome: Outcome = if state.move_revival(move) {
+      :went(box_office.tally(state.town_classes, play, move.to).booked)
+    } else if state.plan.has(play, move.from) {
+      :refused
+    } else {
+      :gone
+    }
 
-    // The button goes with its play's row.
-    Window.focus("move-report")
+    @latest = Attempt { move, outcome }
+
+    // Unless the move was refused, the button has gone with its play's row.
+    if outcome == :refused {
+      Window.scroll_into_view("move-refusal")
+    } else {
+      Window.focus("move-report")
+    }
   }
 
   <div class="moves">
@@ -36,13 +58,47 @@ pub view MoveButtons(play: Play, edit latest: Attempt?) {
       </button>
     }
   </div>
+  if @latest is some(Attempt { move, outcome: :refused }) and move.play == play {
+    <Refusal move={move}/>
+  }
+}
+
+view Refusal(move: Move) {
+  live hindered = move.hindered(state.town_classes)
+
+  to = calendar.label(move.to)
+
+  <div id="move-refusal" class="alert danger" role="alert">
+    if state.plan.has(move.play, move.to) {
+      <p>"{move.play.title} can't be moved: it's already penciled in for {to}."</p>
+    } else {
+      <p>
+        "{move.play.title} can't be moved to {to}: "
+        "{@hindered.size.with_noun("booking", "bookings")} can't go with it."
+      </p>
+      <ul>
+        for (class, why) in @hindered key class.id() { <li>{explain(move, class, why)}</li> }
+      </ul>
+    }
+  </div>
+}
+
+// The class has its name of the chosen season, as in the list where its booking can be taken back.
+fn explain(move: Move, class: Class, why: Hindrance) -> Text {
+  grade = class.grade_in(move.from) else panic("a class that's booked is at school")
+  reason = match why {
+    :wrong_age => "would be too {if move.to < move.from { "young" } else { "old" }} for it ({words.grades(move.play)})"
+    :two_bookings(one, other) =>
+      "already has two bookings in {calendar.label(move.to)}, {one.title} and {other.title}"
+  }
+
+  "{grade}.{class.letter} of {class.school.title} {reason}."
 }
 
 pub view MoveReport(edit latest: Attempt?) {
-  live is_current = @latest is some(Attempt { move, .. })
-    and move.from == state.season
-    and not state.plan.has(move.play, move.from)
-    and state.plan.has(move.play, move.to)
+  live is_current = @latest is some(attempt)
+    and attempt.move.from == state.season
+    and attempt.still_holds(state.plan, state.town_classes)
 
   task forget_attempt {
     run while @latest is not none and not @is_current
@@ -57,6 +113,11 @@ pub view MoveReport(edit latest: Attempt?) {
         "{move.play.title} went to {calendar.label(move.to)}, "
         "with {words.classes_and_children(booked)} booked"
         if state.district is none { "." } else { " in the whole town." }
+      </p>
+    }
+    if @latest is some(Attempt { move, outcome: :gone }) {
+      <p class="report">
+        "{move.play.title} can't be moved: it's no longer penciled in for {calendar.label(move.from)}."
       </p>
     }
   </div>

@@ -1,6 +1,7 @@
-import test_tabs { BrowserTab, css, open_tab }
+import test_tabs { BrowserTab, css, open_tab, role }
 import ../entering { click_squares, enter, on_squares, open_with_three_answers, penciled_for }
 import ../reading { figures, named, nobody }
+import ../scenes
 
 with test_tabs
 
@@ -127,4 +128,145 @@ test "the report goes for good when the season is left, or the play is penciled 
     tab.click(target)
     expect report(tab) == []
   }
+}
+
+fn refusal(tab: BrowserTab) -> List<Text> { tab.texts(css("#tally-devil [role=alert] :is(p, li)")) }
+
+fn saved(tab: BrowserTab) -> List<Text?> {
+  [tab.stored(:local, "plan"), tab.stored(:local, "answers"), tab.stored(:session, "undo")]
+}
+
+test "a play can't be moved to a season that it's already penciled in for" {
+  tab = open_tab("/")
+  for season in ["2027/28", "2028/29", "2032/33"] { click_squares(tab, [:devil], season: season) }
+  enter(tab, "Booked", :devil, komenskeho)
+  before = saved(tab)
+  for target in ["Box office", put_off] { tab.click(target) }
+  expect refusal(tab)
+    == ["Kate and the Devil can't be moved: it's already penciled in for 2028/29."]
+  expect report(tab) == [] and saved(tab) == before
+  expect figures(tab, :devil)[0] == one_class and on_squares(tab, :devil).size == 3
+}
+
+// One booking could go to 2028/29, and two can't. Undo has steps that a move would change.
+fn open_with_two_in_the_way() -> BrowserTab {
+  tab = open_tab("/?plays=devil.otesanek.golem&season=2028&topic=plan")
+  for target in ["Suggest a plan", "Clear the plan"] { tab.click(target) }
+  click_squares(tab, [:devil])
+  click_squares(tab, [:otesanek, :golem], season: "2028/29")
+  for play in [Play.otesanek, Play.golem] { enter(tab, "Booked", play, "5.A of ZŠ Družstevní") }
+  tab.click("Previous season")
+  for class in [komenskeho, "6.A of ZŠ Lesní", "4.A of ZŠ Družstevní"] {
+    enter(tab, "Booked", :devil, class)
+  }
+
+  tab.click("Box office")
+  tab
+}
+
+test "a refusal names the classes in the way, in any district, until their bookings are taken back" {
+  tab = open_with_two_in_the_way()
+  before = saved(tab)
+  for target in ["Podhradí", put_off] { tab.click(target) }
+  busy = "4.A of ZŠ Družstevní already has two bookings in 2028/29, Greedy Otesánek and The Golem."
+  expect refusal(tab) == [
+    "Kate and the Devil can't be moved to 2028/29: 2 bookings can't go with it.",
+    "6.A of ZŠ Lesní would be too old for it (grades 2–6).",
+    busy,
+  ]
+  expect saved(tab) == before and tab.is_focused(put_off)
+  for target in ["Whole town", "Take back: Kate and the Devil for 6.A of ZŠ Lesní"] {
+    tab.click(target)
+  }
+
+  expect refusal(tab)
+    == ["Kate and the Devil can't be moved to 2028/29: 1 booking can't go with it.", busy]
+  tab.click("Take back: Kate and the Devil for 4.A of ZŠ Družstevní")
+  expect refusal(tab) == []
+  tab.click(put_off)
+  expect report(tab) == ["Kate and the Devil went to 2028/29, with {one_class} booked."]
+}
+
+test "a play can't be brought forward if a booked class would be too young" {
+  tab = open_tab("/?season=2028")
+  tab.click("Pencil in for 2028/29")
+  enter(tab, "Booked", :devil, "2.A of ZŠ Lesní")
+  for target in ["Box office", bring_back] { tab.click(target) }
+  expect refusal(tab)[1..] == ["2.A of ZŠ Lesní would be too young for it (grades 2–6)."]
+}
+
+test "a tab that missed another's booking takes it along, though the saved plan lacks its play" {
+  tab = open_tab("/?topic=box_office")
+  tab.click("Pencil in for 2027/28")
+  booking =
+    `{"by_class":{"2024-radnice-A":{"answers":[{"play":"devil","season":2027,"reply":"booked"}]}}}`
+  tab.store(:local, "answers", booking, is_heard: false)
+  tab.store(:local, "plan", `{"revivals":[]}`, is_heard: false)
+  tab.click(put_off)
+  expect report(tab) == ["Kate and the Devil went to 2028/29, with 1 class (23 children) booked."]
+  expect penciled_for(tab, 2027) == [] and penciled_for(tab, 2028) == [:devil]
+}
+
+test "a tab that missed another's rubbing out doesn't put the play back on stage" {
+  tab = open_tab("/?topic=box_office")
+  tab.click("Pencil in for 2027/28")
+  tab.store(:local, "plan", `{"revivals":[]}`, is_heard: false)
+  tab.click(put_off)
+  expect report(tab)
+    == ["Kate and the Devil can't be moved: it's no longer penciled in for 2027/28."]
+  expect on_squares(tab, :devil) == []
+}
+
+test "a move that can't be saved is still made whole, and the page says that it wasn't saved" {
+  tab = open_with_three_answers()
+  tab.set_storage_full(true)
+  tab.click(put_off)
+  expect tab.texts(role(:alert)) == [
+    "This browser couldn't save your plan.",
+    "This browser couldn't save the teachers' answers.",
+  ]
+  expect on_squares(tab, :devil) == ["1,802"]
+}
+
+test "a move leaves saved answers that can't be read as they are" {
+  tab = open_with_three_answers()
+  tab.store(:local, "answers", "null")
+  tab.reload()
+  tab.click(put_off)
+  expect penciled_for(tab, 2028) == [:devil] and tab.stored(:local, "answers") == "null"
+}
+
+fn expect_in_sight_and_covering_nothing(tab: BrowserTab, message: Str) {
+  (said, toolbar) = (tab.bounding_box(css(message)), tab.bounding_box(css(".toolbar")))
+  expect said.y >= toolbar.y + toolbar.height and (said.y + said.height).floor() <= 600.0
+  expect not tab.overflows_horizontally(css("html"))
+  boxes =
+    tab.bounding_boxes(css(".box-office :is(h2, h3, dl, .bar, button, .empty, .total, {message})"))
+  for at, box in boxes {
+    expect box.x >= 0.0 and box.x + box.width <= 390.0
+    expect not boxes[..at].any(other => other.overlaps(box))
+  }
+}
+
+test "on a phone, a move by keyboard is reported in sight, and the focus stays in the box office" {
+  set_time_limit(120s)
+  tab = open_with_three_answers()
+
+  // With these above it, the play's button is far from the report.
+  if each(false, true) { click_squares(tab, Play.all[..5]) }
+  tab.click("Box office")
+  tab.resize(390, 600)
+  key = each("enter", "space")
+  tab.press_in(put_off, key)
+  expect tab.is_focused(css(".box-office #move-report"))
+  expect_in_sight_and_covering_nothing(tab, ".report")
+  tab.press(key)
+  expect penciled_for(tab, 2028) == [:devil] and on_squares(tab, :devil) == ["1,802"]
+}
+
+test "on a phone, both buttons and a refusal fit and cover nothing" {
+  tab = scenes.open_with_answers("/?topic=box_office&season=2028")
+  tab.resize(390, 600)
+  tab.press_in(each(bring_back, "Put off to 2029/30: Kate and the Devil"), "enter")
+  expect_in_sight_and_covering_nothing(tab, "[role=alert] p")
 }
