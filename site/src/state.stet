@@ -133,8 +133,7 @@ fn keep_through_undo(play: Play, season: Season, is_penciled: Bool) {
 // Returns false if the move is refused.
 pub fn move_revival(move: Move) -> Bool {
   catch_up()
-  var next_plan = copy @plan, book = copy @saved_answers.value
-  if not move.make(edit next_plan, edit book, @record) { return false }
+  (next_plan, book) = move.make(@plan, @saved_answers.value, @record) else return false
   if @booked_revivals.has(move.play, move.from) { @saved_answers.set(book) }
   @saved_plan.set(next_plan)
   keep_through_undo(move.play, move.from, false)

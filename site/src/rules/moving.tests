@@ -29,12 +29,8 @@ fn entered(said: [(Int, Play, Season, Reply)]) -> (Plan, AnswerBook) {
   (plan, book)
 }
 
-// The plan and the answers after the move, or none if it's refused and has changed nothing.
 fn after(move: Move, before: (Plan, AnswerBook)) -> (Plan, AnswerBook)? {
-  var plan = copy before.0, book = copy before.1
-  if move.make(edit plan, edit book, record) { return (plan, book) }
-  expect (plan, book) == before
-  none
+  move.make(before.0, before.1, record)
 }
 
 test "a booking goes along and replaces its class's decline, and other declines stay" {

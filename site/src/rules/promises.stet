@@ -2,6 +2,7 @@
 // state.stet takes, from the invented record through the answers and the forecast to the chosen
 // district.
 import ./answer_book { AnswerBook }
+import ./answers { Answer, Replies, has_booking }
 import ./audience { is_in_pool }
 import ./bookings
 import ./box_office
@@ -9,11 +10,13 @@ import ./calendar { Season }
 import ./classes { Class, Visit, id_tells_classes_apart, trips }
 import ./focus { in_district }
 import ./invitations { Invitation, is_left_out }
+import ./moving { Move }
 import ./plays { Play }
 import ./program { Plan }
 import ./town { District }
 
-// The page only ever holds such answers, as `AnswerBook.read` and `AnswerBook.set` claim.
+// The page only ever holds such answers, as `AnswerBook.read`, `AnswerBook.set` and
+// `moved_answers_are_possible` claim.
 spec fn is_possible(book: AnswerBook) -> Bool { book.fits(bookings.invent_record()) }
 
 spec fn known_with(book: AnswerBook) -> [Class] { book.add_to(bookings.invent_record()) }
@@ -67,6 +70,109 @@ pub proof fn answers_are_honored(book: AnswerBook, saved: Plan) {
       it.reply == :declined
         or (plan.stages(it.play, it.season) and class.is_fresh(it.play, it.season))
     }
+  }
+}
+
+// A move books no class at the wrong age, so all that's promised here holds after any moves too.
+pub proof fn moved_answers_are_possible(
+  book: AnswerBook,
+  plan: Plan,
+  move: Move,
+  moved: (Plan, AnswerBook),
+) {
+  require is_possible(book) and move.make(plan, book, bookings.invent_record()) == some(moved)
+  claim is_possible(moved.1)
+
+  prove every class in bookings.invent_record() { class.could_give(moved.1.of(class)) } by {
+    carried_answers_fit(move, class, book.of(class), moved.1.of(class))
+  }
+}
+
+proof fn carried_answers_fit(move: Move, class: Class, was: Replies, now: Replies) {
+  require every visit in class.visits { visit.season <= calendar.last_recorded }
+  require class.could_give(was) and move.has_carried(was.answers, now.answers)
+  require not move.is_stopped_by(class, was.answers)
+  claim class.could_give(now)
+}
+
+spec fn has_booked_revivals(plan: Plan, book: AnswerBook) -> Bool {
+  every class in bookings.invent_record() {
+    every it in book.of(class).answers { it.reply == :declined or plan.has(it.play, it.season) }
+  }
+}
+
+// So the next proof applies to any plan that the page shows.
+pub proof fn plan_has_booked_revivals(book: AnswerBook, saved: Plan, known: List<Class>) {
+  require is_possible(book) and identical(known, book.add_to(bookings.invent_record()))
+  claim has_booked_revivals(saved.including(box_office.booked_revivals(known)), book)
+
+  prove every i, class in bookings.invent_record() { known[i].answers == book.of(class).answers }
+}
+
+// The move back is never refused, and leaves the plan and every booking as they were.
+pub proof fn moving_back_restores(
+  book: AnswerBook,
+  plan: Plan,
+  move: Move,
+  moved: (Plan, AnswerBook),
+) {
+  require is_possible(book)
+
+  spec record = bookings.invent_record()
+
+  require has_booked_revivals(plan, book) and move.make(plan, book, record) == some(moved)
+
+  claim way_back(move).make(moved.0, moved.1, record) is some((last_plan, last_book))
+    and last_plan.matches(plan)
+    and every class in record { have_same_bookings(last_book.of(class), book.of(class)) }
+
+  prove every class in record { not has_booking(book.of(class).answers, move.play, move.to) }
+  prove every class in record {
+    not way_back(move).is_stopped_by(class, moved.1.of(class).answers)
+  } by {
+    way_back_is_free(move, class, book.of(class), moved.1.of(class))
+  }
+
+  if way_back(move).make(moved.0, moved.1, record) is some((_, last)) {
+    prove every class in record { have_same_bookings(last.of(class), book.of(class)) } by {
+      carrying_back_restores(move, book.of(class), moved.1.of(class), last.of(class))
+    }
+  }
+}
+
+proof fn carrying_back_restores(move: Move, first: Replies, next: Replies, last: Replies) {
+  require move.has_carried(first.answers, next.answers)
+  require way_back(move).has_carried(next.answers, last.answers)
+  require not has_booking(first.answers, move.play, move.to)
+  claim have_same_bookings(last, first)
+
+  prove next.answers.has(Answer { play: move.play, season: move.to, reply: :booked })
+    == has_booking(first.answers, move.play, move.from)
+  prove has_booking(next.answers, move.play, move.to)
+    == has_booking(first.answers, move.play, move.from)
+}
+
+spec fn way_back(move: Move) -> Move { Move { ..move, from: move.to, to: move.from } }
+
+spec fn have_same_bookings(one: Replies, other: Replies) -> Bool {
+  every it: Answer {
+    it.reply == :declined or one.answers.has(it) == other.answers.has(it)
+  }
+}
+
+// The class was the right age in the old season, and the trip that it had booked there is free.
+proof fn way_back_is_free(move: Move, class: Class, was: Replies, now: Replies) {
+  require class.could_give(was) and move.has_carried(was.answers, now.answers)
+  require not has_booking(was.answers, move.play, move.to)
+  claim not way_back(move).is_stopped_by(class, now.answers)
+
+  left = now.answers.filter(it => it.reply == :booked and it.season == move.from)
+  before = was.answers.filter(it => it.reply == :booked and it.season == move.from)
+  if has_booking(was.answers, move.play, move.from) and left.size >= 2 {
+    prove left[0].play != left[1].play
+    prove before.has(left[0]) and before.has(left[1])
+    prove before.has(Answer { play: move.play, season: move.from, reply: :booked })
+    prove before.size <= 2
   }
 }
 
