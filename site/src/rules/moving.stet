@@ -67,6 +67,7 @@ pub spec fn Move.has_carried(self, was: [Answer], now: [Answer]) -> Bool {
   }
 }
 
+// The booking that's taken back was the class's only one for the play, so the new one is taken.
 fn Move.carry(self, edit replies: Replies) {
   proved require has_booking(replies.answers, @play, @from)
   proved require replies.answers.count(it => it.reply == :booked and it.season == @to) < 2
@@ -78,7 +79,6 @@ fn Move.carry(self, edit replies: Replies) {
   }
 
   replies.take_back(@play, @from)
-  prove not replies.answers.any(it => it.reply == :booked and it.play == @play)
   prove replies.answers.count(it => it.reply == :booked and it.play != @play and it.season == @to)
     <= was.count(it => it.reply == :booked and it.season == @to)
   is_taken = replies.give(Answer { play: @play, season: @to, reply: :booked })

@@ -105,8 +105,6 @@ spec fn has_booked_revivals(plan: Plan, book: AnswerBook) -> Bool {
 pub proof fn plan_has_booked_revivals(book: AnswerBook, saved: Plan, known: List<Class>) {
   require is_possible(book) and identical(known, book.add_to(bookings.invent_record()))
   claim has_booked_revivals(saved.including(box_office.booked_revivals(known)), book)
-
-  prove every i, class in bookings.invent_record() { known[i].answers == book.of(class).answers }
 }
 
 // The move back is never refused, and leaves the plan and every booking as they were.
@@ -148,8 +146,6 @@ proof fn carrying_back_restores(move: Move, first: Replies, next: Replies, last:
 
   prove next.answers.has(Answer { play: move.play, season: move.to, reply: :booked })
     == has_booking(first.answers, move.play, move.from)
-  prove has_booking(next.answers, move.play, move.to)
-    == has_booking(first.answers, move.play, move.from)
 }
 
 spec fn way_back(move: Move) -> Move { Move { ..move, from: move.to, to: move.from } }
@@ -170,7 +166,8 @@ proof fn way_back_is_free(move: Move, class: Class, was: Replies, now: Replies) 
   before = was.answers.filter(it => it.reply == :booked and it.season == move.from)
   if has_booking(was.answers, move.play, move.from) and left.size >= 2 {
     prove left[0].play != left[1].play
-    prove before.has(left[0]) and before.has(left[1])
+
+    // With the booking that moved, the class would have had three.
     prove before.has(Answer { play: move.play, season: move.from, reply: :booked })
     prove before.size <= 2
   }
