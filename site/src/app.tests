@@ -104,7 +104,7 @@ test "going back through any topic's controls, the focus is never behind the too
   set_time_limit(120s)
   topic = each(Topic.all)
 
-  // The box office has no controls until there are answers.
+  // The box office has no controls until there's a plan, and few until there are answers.
   tab = if topic == :box_office {
     open_with_answers("/?topic=box_office")
   } else {

@@ -1,3 +1,4 @@
+import random
 import test_tabs { BrowserTab, css, open_tab, role }
 import ../entering { click_squares, enter, on_squares, open_with_three_answers, penciled_for }
 import ../reading { figures, named, nobody }
@@ -269,4 +270,52 @@ test "on a phone, both buttons and a refusal fit and cover nothing" {
   tab.resize(390, 600)
   tab.press_in(each(bring_back, "Put off to 2029/30: Kate and the Devil"), "enter")
   expect_in_sight_and_covering_nothing(tab, "[role=alert] p")
+}
+
+test "when the page scrolls to the report, the rest of a double click presses nothing" {
+  set_time_limit(120s)
+  tab = open_tab("/?topic=plan")
+  tab.resize(390, each(400, 600))
+  for target in ["Suggest a plan", "Box office"] { tab.click(target) }
+  address = tab.address()
+  tab.double_click("Put off to 2028/29: Doctor Faust")
+  expect tab.address() == address and tab.count("Undo") == 1
+  expect plays_in(tab, "2027/28") == ["The Fireflies", "Kate and the Devil", "Greedy Otesánek"]
+}
+
+// The class is in grade 4 in 2027/28, and has seen none of the three plays.
+test "whatever two tabs move, clear, suggest or undo, each booking stays with its play" {
+  set_time_limit(120s)
+  tabs = [0, 1].map(_ => open_tab("/?plays=devil.otesanek.golem&district=estate"))
+  plays = [Play.devil, Play.otesanek, Play.golem]
+  var seasons = [2027, 2027, 2028]
+  for at, play in plays {
+    click_squares(tabs[0], [play], season: calendar.label(seasons[at]))
+    tabs[0].type("Season", calendar.label(seasons[at]))
+    enter(tabs[0], "Booked", play, "{seasons[at] - 2023}.A of ZŠ Družstevní")
+  }
+
+  var rng = random.new(each(1, 2)), made = 0
+  for _ in 0..12 {
+    (acting, at) = (rng.below(2), rng.below(3))
+    (tab, other, play, from) = (tabs[acting], tabs[1 - acting], plays[at], seasons[at])
+    to = if from == 2027 or (from < 2032 and rng.below(2) == 0) { from + 1 } else { from - 1 }
+    expect plays_in(tab, calendar.label(from)).has(play.title)
+    verb = if to < from { "Bring forward" } else { "Put off" }
+    tab.click("{verb} to {calendar.label(to)}: {play.title}")
+    if play.youngest <= to - 2023 <= play.oldest and seasons.count(it => it == to) < 2 {
+      seasons[at] = to
+      made += 1
+    }
+
+    other.click("Plan")
+    target = ["Clear the plan", "Suggest a plan", "Undo"][rng.below(3)]
+    if other.count(target) == 1 and other.is_enabled(target) { other.click(target) }
+    for i, booked in plays {
+      expect other.name_of(css("#plan-{booked.name} .booked[aria-pressed=true]"))
+        == "{booked.title} in {calendar.label(seasons[i])}"
+    }
+  }
+
+  expect 0 < made < 12
 }
