@@ -128,6 +128,8 @@ The brief leaves some things open, and they're decided like this.
   reported above the plays, and the focus goes there. That report goes at the next move, when you
   leave the season or Box office, or when either square is changed again.
 - For Undo, a move sets both squares by hand, and adds no step. A refused move sets neither.
+- The answers and the plan are saved one after the other. If the browser saves only one, the page
+  says so, and after a reload the play is in both seasons, with all of its bookings in one.
 
 ## What's proved, and what's tested
 
@@ -167,6 +169,19 @@ These are proved for every input, in site/src/rules.
 - That list and the classes left out add up to the list with only the visits on record and those
   booked. No class is in both, or left out twice (promises.stet). The number of children left out is
   only tested.
+
+**Of a move**
+
+- The moves on offer are just those between neighboring seasons ahead. One is refused exactly when
+  the play isn't penciled in for the old season, is already for the new one, or has a booked class
+  that's the wrong age there or has two bookings there (moving.stet). The list of classes that a
+  refusal names is only tested.
+- Otherwise the play and all of its bookings leave the old season and are in the new one, each
+  booking in place of any decline by its class. No other revival or answer changes (moving.stet).
+- Each class could have given the answers that a move leaves, so all that's proved of the town still
+  holds. Moving straight back is never refused, and leaves the same revivals and bookings as before
+  (promises.stet).
+- What a move does to Undo, and that a double click makes one move, are only tested.
 
 **Of the figures and the verdicts**
 
