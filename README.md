@@ -133,21 +133,27 @@ The brief leaves some things open, and they're decided like this.
 
 ## What's proved, and what's tested
 
-These are proved for every input, in site/src/rules.
+The rules below are proved for every input, in site/src/rules. **The page around them is only
+tested:** that a button uses the right rule, that its result is saved and reaches other tabs, and that
+each panel draws the right figures for the chosen plays, season and district. So no proof says that a
+booking or a plan is never lost. REVIEWS.md has cases in which one is, after a failed save.
+
+A visit here is one that's on record, booked or only expected.
 
 **Of one class**
 
-- No class ever has two visits to one play, or a visit at the wrong age. A visit is refused for
-  just those two reasons or because the class declined it, and leaves the other visits as they were.
-  A class always comes to what it has booked, and never to what it has declined (classes.stet).
-- An answer is taken exactly when it's for a season ahead and a play that the class is fresh for on
-  record, unless it's a booking and the class is booked for that play in another season, or for two
-  others in this one. A refusal changes nothing, and what's given as being in the way really is
-  booked. Giving or taking back an answer changes no other answer (answers.stet, answer_book.stet).
+- No class ever has two visits to one play, or a visit at the wrong age. Only those two rules or a
+  decline can stop a visit from being added, and adding one changes no other. A class always comes
+  to what it has booked, and never to what it has declined (classes.stet).
+- A class can answer only for a season ahead, and for a play that it's the right age for and has no
+  recorded visit to. A decline is then always taken. So is a booking, unless the class is booked for
+  that play in another season, or for two others in this one (answers.stet, answer_book.stet).
+- A refused booking changes nothing, and the bookings that it names as in the way are real. Giving or
+  taking back an answer changes no other answer (answers.stet, answer_book.stet).
 - A class is fresh exactly when it's the right age and didn't see the play in an earlier season. So
   once it has seen a play, it's fresh for it in no later season (classes.stet).
-- Two classes have the same id only if they have the same school, letter and first year. Asking to
-  follow a class that's in the list finds that class (classes.stet, following.stet).
+- A class is known by its school, letter and first year, and is never taken for another. Following
+  a class of the chosen district finds that very class (classes.stet, following.stet).
 
 **Of the town, whatever is penciled in or answered**
 
@@ -155,48 +161,45 @@ These are proved for every input, in site/src/rules.
   (enrollment.stet).
 - The record, the answers and the forecast lose no class, add none and change no class's size. The
   forecast keeps every recorded or booked visit, and adds only visits to what's penciled in for a
-  season ahead (answer_book.stet, bookings.stet). That anybody comes unbooked is only tested.
+  season ahead (answer_book.stet, bookings.stet).
 - Whatever plan is saved, a class that's booked comes, is fresh that season, and has its play on
-  stage. One that declined stays away (promises.stet). That bookings use up its usual trips first,
-  that it may go elsewhere, and that no other class's visits change, are only tested.
+  stage. One that declined stays away (promises.stet).
 - The whole town has every class, and each is in its own district and no other (focus.stet).
-- So from the record, through the forecast, to the chosen district, no class appears twice, visits a
-  play that isn't staged, or makes more than two trips in a season (promises.stet).
-- The list to invite has one row for each fresh class there, and no others. A row has that class's
-  school, grade, district, size and last visit, and names just the chosen plays that it's fresh for.
-  It asks about just those of them that are penciled in for a season ahead, each with the class's
-  answer (invitations.stet, promises.stet).
-- That list and the classes left out add up to the list with only the visits on record and those
-  booked. No class is in both, or left out twice (promises.stet). The number of children left out is
-  only tested.
+- In the town or in any district, no class appears twice, visits a play that isn't staged, or makes
+  more than two trips in a season (promises.stet).
+- The list to invite has one row for each fresh class, and no others. A row has that class's school,
+  grade, district, size and last visit, and names just the chosen plays that it's fresh for. It has
+  the class's answer to each of those that's penciled in for the season, and asks about no others
+  (invitations.stet, promises.stet).
+- The classes on that list and those left out add up to the number that would be fresh if only
+  recorded and booked visits counted. No class is in both, or left out twice (promises.stet). The
+  number of children left out is only tested.
 
 **Of a move**
 
-- The moves on offer are just those between neighboring seasons ahead. One is refused exactly when
-  the play isn't penciled in for the old season, is already for the new one, or has a booked class
-  that's the wrong age there or has two bookings there (moving.stet). The list of classes that a
-  refusal names is only tested.
-- Otherwise the play and all of its bookings leave the old season and are in the new one, each
-  booking in place of any decline by its class. No other revival or answer changes (moving.stet).
-- Each class could have given the answers that a move leaves, so all that's proved of the town still
-  holds. Moving straight back is never refused, and leaves the same revivals and bookings as before
-  (promises.stet).
-- What a move does to Undo, and that a double click makes one move, are only tested.
+- The moves on offer are just those between neighboring seasons ahead (moving.stet).
+- A move is refused exactly when the play isn't penciled in for the old season, it's already penciled
+  in for the new one, or a booked class would be the wrong age there or has two bookings there
+  (moving.stet). The list of classes that a refusal names is only tested.
+- Otherwise the play and all of its bookings go to the new season. Each booking replaces any decline
+  of the play there by its class. No other revival or answer changes (moving.stet).
+- All that's proved of the town still holds after a move. Moving straight back is never refused, and
+  restores the plan and every booking, but not a decline that was replaced (promises.stet).
 
 **Of the figures and the verdicts**
 
 - Next season, the grade above holds the same classes with the same visits. A cell of the grid has
-  a seat for each class of its grade, with that class's standing (year_groups.stet).
-- For any choice of plays, the counts of classes and of children that are fresh, that came, and
-  that have seen the plays take each class in the list at most once, and miss none. The percentage
-  that's fresh is rounded down (audience.stet).
+  each class of its grade once, marked as fresh, came, seen it or wrong age (year_groups.stet).
+- However many plays are chosen, no class is missed or counted twice among the classes and children
+  that are fresh, that came, or that have seen the plays. The percentage that's fresh is rounded down
+  (audience.stet).
 - The box office counts just the classes and children that are booked, declined and only expected.
   The first and last add up to the play's attendance, and the total booked has each class once
   (box_office.stet). Its list of names is only tested.
-- Two plays share, and compete for, the classes that are fresh for both. Their pool is the sum of
-  their own, less those (audience.stet). What three or more compete for is only tested.
-- The rivals are the other plays that want any class of the pool, each with the number that it
-  wants, and the closest first (readiness.stet).
+- Two plays compete for the classes that are fresh for both, and their pool counts each of those
+  once (audience.stet). What three or more compete for is only tested.
+- The rivals are the other plays that share any fresh class with the chosen ones. Each has the number
+  that it shares, and the largest is first (readiness.stet).
 - A play is resting when it has been staged before and isn't in this season. It's then called ready
   exactly when it has some fresh children and they're at least 80% of those of its age. Otherwise,
   the season that it's told to wait for is the first in which that would be true if it rested. The
@@ -204,20 +207,29 @@ These are proved for every input, in site/src/rules.
 - Among the plays that need more rest, the shortest wait comes first, and then the largest fresh
   audience. One that must rest past 2032/33 comes after all that have a season to return in
   (readiness.stet). The order of the other plays is only tested.
-- No plan changes what was staged in the past. Penciling a play in or rubbing it out changes nothing
-  else in the plan, and Undo takes back just what its own step changed (program.stet).
-- Setting a square by hand takes it out of each of that tab's steps, loses none of them, and leaves
-  the rest of what they'd bring back (undoing.stet).
 
-**Where the proofs stop.** No claim covers state.stet or the views. So it's only tested that each
-panel is given the forecast for the chosen plays, season and district, and draws it rightly. So are
-the download, the address, saving, what a reload keeps, which step Undo offers, and the teachers'
-habits. It's also only tested that rubbing out a booked revival is refused, that clearing, suggesting
-and Undo change no answer, and that a revival stays after its last booking. The suggestion is proved
-to keep the booked revivals, and to add only plays that are ready in the forecast that it's handed,
-in the places that are left. That it's handed the right one, and picks anything at all, is only
-tested. A claim says nothing of a call that panics: an index or a sum that isn't proved safe is
-checked as the page runs.
+**Of the plan**
+
+- No plan changes what was staged in the past. Penciling a play in or rubbing it out changes nothing
+  else in the plan (program.stet).
+- Undoing a step puts back just the squares that it's recorded as having changed (program.stet).
+  Setting a square by hand takes it out of that tab's steps, and leaves all else that they'd bring
+  back (undoing.stet). That each step is recorded rightly, and the latest offered, is only tested.
+- A suggestion keeps every revival that has a booking. Its picks for a single season are ready
+  plays, and fit the places that are left (suggestion.stet). That it picks any, judges each season by
+  the right forecast, and pencils in just those picks, is only tested.
+
+**These are only tested too**
+
+- The teachers' habits: that any class comes unbooked, that bookings use up its usual trips first,
+  that one that declined may go elsewhere, and that an answer changes no other class's visits.
+- That a booked revival can't be rubbed out, and stays after its last booking is taken back.
+- That clearing, suggesting and Undo change no answer.
+- What a move does to Undo, and that a double click makes one move.
+- The download, the address, and what a reload keeps.
+
+The proofs don't rule out a panic. An index or a sum that isn't proved safe is checked as the page
+runs.
 
 The page tests read back the figures, dots, bars and rows, and compare them with a separate plain
 model in site/src/model.tests. They do that with nothing penciled in, and again with the plan, the
