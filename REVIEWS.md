@@ -84,3 +84,57 @@ All of this was on the built page, in Chromium.
 - Each of the five tabs with all twelve plays ticked, at 320, 390, 700 and 1,000 pixels wide.
 - Mangled addresses, searches with and without accents, changing district on the list's last page,
   and the download against the list's totals.
+
+## 2027-01-09, a second review, of commit a5fb41a
+
+**I found no new bug.** The code hasn't changed since the review above, so its two bugs are still
+open. This one looked at the figures, at what the browser does to the page, and at the gaps in
+README.md that the first didn't list. All of it was on the built page, in Chromium.
+
+### For the owner to decide
+
+I saw each of these. The first four can lose work.
+
+- **On a phone, the warning that the plan wasn't saved can be out of sight.** At 390 by 800 pixels,
+  with storage full, scroll Plan down to its totals and pencil in Doctor Faust for 2027/28. The
+  square shows as penciled in, and the warning is hidden behind the toolbar. After a reload the
+  revival is gone. An answer that isn't saved does get a warning in its own row.
+- **A tab whose save failed stops saving answers once another tab has saved one.** Pencil in Kate and
+  the Devil. With storage full, book 2.A of ZŠ Lesní in tab A. Free the storage, and book 2.A of
+  ZŠ Komenského in tab B. A doesn't show that booking, and can't save two more of its own, though
+  there's room. It warns, but doesn't say why or what to do, and a reload loses all three.
+- **A killed browser loses bookings, and says nothing.** I booked three classes, and killed Chromium
+  1, 8 or 20 seconds later. Each time all three were gone. Quitting it normally kept them.
+- **Closing the tab after a suggestion loses the director's own plan.** Pencil in The Golem for
+  2030/31, ask for a suggestion, and close the tab. In another tab that revival is gone, with no
+  Undo. The notice doesn't say that its offer ends with the tab.
+- **A suggestion can stage a play that nobody will come to.** Mark all 101 classes declined for Kate
+  and the Devil in 2027/28, and rub it out. It's called "ready to return", and a suggestion pencils
+  it in there again, with 0 children expected. If instead all 115 classes are booked for it in
+  2028/29, a suggestion adds 2027/28, for 137 children.
+- **The list and the download invite classes that are already booked for the play.** With those 115
+  bookings, pencil it in for 2027/28 too. All 101 rows of that season's download say "no answer",
+  though 92 of the classes are booked for 2028/29. Nothing in a row shows that until its booking is
+  refused, by when the teacher has been asked.
+- **A teacher's real yes can be shut out by a forecast.** Pencil in Kate and the Devil for 2027/28
+  and 2028/29. In 2028/29, 62 classes are left out and can't be booked, and a search for one of them,
+  5.A of ZŠ Komenského, says "No results". Marking it declined for 2027/28 brings its row back.
+- **In a high-contrast theme, both charts are empty.** With forced colors emulated, their bars go,
+  and so do the meters and the colors in the keys. The numbers and the grid's dots stay.
+
+### Also tried, with no bug found
+
+- The figures, against a separate model. With 19 revivals and 387 answers, I read the visits of all
+  642 classes from their stories. From those I worked out every play's verdict, share and wait, in
+  all 20 seasons, for the town and each district. For a random choice of plays in each, I did the
+  same for the rivals, the pool, the map, the turnout, the attendance, those left out and the box
+  office. All 3,209 comparisons agreed, and every answer was honored.
+- Back and Forward to a page that the browser had cached, after the plan and Undo had changed. A
+  frozen tab, storage that's blocked or cleared while the page is open, and serving from a subfolder.
+- Double clicks on Suggest and Clear at five window sizes and up to 16 scroll positions. None reached
+  Undo or Dismiss. Enter twice on a move, on Take back, and on an answer whose row leaves the list.
+- A click on each dot of four cells, at three widths. The two selects after Back, and 600 arrow keys
+  in a row, after which the address still matched the page.
+- Putting a booked play off season by season, until its class was too old.
+- Searching for a class by its name and school, and sorting by five of the columns.
+- Overflow on all five tabs at 14 window sizes, from 320 to 2,560 pixels wide, and dark mode.
