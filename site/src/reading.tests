@@ -20,3 +20,18 @@ pub fn figures(tab: BrowserTab, play: Play) -> List<Text> {
 pub fn named(tab: BrowserTab) -> List<Text> {
   tab.texts(css(".answered tbody tr > *")).chunks(6).list().map(cells => cells[..5].join(", "))
 }
+
+// The squares on Plan that are penciled in, by play and then by season.
+pub fn revivals(tab: BrowserTab) -> List<Text> {
+  var found = List<Text>()
+  for play in Play.all {
+    squares = "#plan-{play.name} .slot[aria-pressed=true]"
+    if tab.count(css(squares)) == 0 { continue }
+    for column in 1..=6 {
+      square = css("{squares}:nth-of-type({column})")
+      if tab.count(square) == 1 { found.push(tab.name_of(square)) }
+    }
+  }
+
+  found
+}

@@ -1,5 +1,6 @@
 import test_tabs { BrowserTab, css, open_blank_tab, open_tab, role, wait }
 import ../model
+import ../reading { revivals }
 import ../rules/program { Plan }
 import ../scenes { scenes }
 
@@ -235,21 +236,6 @@ test "a suggested plan is for the whole town, whichever district is chosen" {
   })
 
   expect plans[0] is not none and plans[0] == plans[1]
-}
-
-// The squares that are penciled in, by play and then by season.
-fn revivals(tab: BrowserTab) -> List<Text> {
-  var found = List<Text>()
-  for play in Play.all {
-    squares = "#plan-{play.name} .slot[aria-pressed=true]"
-    if tab.count(css(squares)) == 0 { continue }
-    for column in 1..=6 {
-      square = css("{squares}:nth-of-type({column})")
-      if tab.count(square) == 1 { found.push(tab.name_of(square)) }
-    }
-  }
-
-  found
 }
 
 test "a plan that was cleared and then replaced can be had back, across reloads" {
