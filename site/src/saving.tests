@@ -78,3 +78,13 @@ test "a move after a failed save keeps the revivals that another tab has saved" 
     expect penciled(either) == others_revivals
   }
 }
+
+test "Undo after a failed save brings back the revivals that another tab has saved" {
+  (tab, other) = open_with_rival_plans()
+  for target in [each("Suggest a plan", "Clear the plan"), "Undo"] { tab.click(target) }
+  for either in [tab, other] {
+    expect penciled(either) == others_revivals
+    either.reload()
+    expect penciled(either) == others_revivals
+  }
+}
