@@ -1,7 +1,11 @@
 // What's kept, and what the page says, when a save fails.
-import test_tabs { BrowserTab, open_tab }
+import json
+import test_tabs { BrowserTab, css, open_blank_tab, open_tab, role }
 import ./entering { click_squares, enter }
-import ./reading { figures, revivals }
+import ./reading { figures, named, revivals }
+import ./rules/answer_book { AnswerBook }
+import ./rules/bookings
+import ./rules/program { Plan, Revival }
 
 with test_tabs
 
@@ -87,4 +91,114 @@ test "Undo after a failed save brings back the revivals that another tab has sav
     either.reload()
     expect penciled(either) == others_revivals
   }
+}
+
+const on_record = bookings.invent_record()
+
+fn stored_plan(tab: BrowserTab) -> Plan {
+  json.decode<Plan>(tab.stored(:local, "plan") else panic("a plan is saved"))
+}
+
+fn stored_answers(tab: BrowserTab) -> AnswerBook {
+  json.decode<AnswerBook>(tab.stored(:local, "answers") else panic("answers are saved"))
+}
+
+fn with_booking(take book: AnswerBook, class_id: Str) -> AnswerBook {
+  class = on_record.first_where(it => it.id() == class_id) else panic("it's a class of the town")
+  expect book.set(class, :devil, 2027, :booked)
+  book
+}
+
+// Another tab has saved two revivals and a booking. This one can undo a clear of a third revival.
+fn open_with_saved_work() -> BrowserTab {
+  tab = open_blank_tab()
+  after = `{"revivals":[{"play":"devil","season":2027},{"play":"robots","season":2027}]}`
+  before = after.replace("]", `,{"play":"fox","season":2027}]`)
+  tab.store(:local, "plan", after)
+  tab.store(:local, "answers", json.encode(with_booking(AnswerBook(), "2024-komenskeho-A")))
+  tab.store(
+    :session,
+    "undo",
+    "\{\"steps\":[\{\"cause\":\"cleared\",\"before\":{before},\"after\":{after}\}]\}",
+  )
+  tab.visit("/?district=woods")
+  tab
+}
+
+// None of these asks for anything to go for good, so long as each suggestion or clear is undone.
+type Deed = pencil | book | move | suggest | clear | undo | reload
+
+fn Deed.do_in(self, tab: BrowserTab, class: Str) {
+  match self {
+    :pencil => click_squares(tab, [:golem])
+    :book => press_if_offered(tab, "Who to invite", "Booked: Kate and the Devil for {class}")
+    :move => press_if_offered(tab, "Box office", put_off)
+    :suggest => press_if_offered(tab, "Plan", "Suggest a plan")
+    :clear => press_if_offered(tab, "Plan", "Clear the plan")
+    :undo => press_if_offered(tab, "Plan", "Undo")
+    :reload => tab.reload()
+  }
+}
+
+fn bookings_in(book: AnswerBook) -> List<(Text, Int)> {
+  var found = List<(Text, Int)>()
+  for id, replies in book.by_class {
+    for answer in replies.answers { found.push((id, answer.season)) }
+  }
+
+  found.sorted()
+}
+
+// The plan and the answers differ from what a new tab shows just if this one warns of that.
+fn expect_warning_just_if_unsaved(tab: BrowserTab) {
+  is_warned = tab.is_visible("This browser couldn't save your plan.")
+    or tab.is_visible("This browser couldn't save the teachers' answers.")
+  shown = work_shown(tab)
+  fresh = open_tab("/?district=woods")
+  expect is_warned == (shown != work_shown(fresh))
+  fresh.close()
+}
+
+fn work_shown(tab: BrowserTab) -> (List<Text>, List<Text>) {
+  tab.click("Plan")
+  squares = tab.texts(css(".slot"))
+  tab.click("Box office")
+  (squares, named(tab))
+}
+
+// The Fireflies is in the suggestion too, so undoing one that was never saved could take it away.
+const fireflies = Revival { play: :fireflies, season: 2027 }
+
+test "whatever a tab failed to save, and whatever it does next, another tab's work stays" {
+  set_time_limit(120s)
+  tab = open_with_saved_work()
+  failed = each(Deed.all.filter(it => it != :reload))
+  while_full(tab, () => failed.do_in(tab, lesni))
+  (is_booking, is_heard) = (each(false, true), each(false, true))
+  if is_booking {
+    book = with_booking(stored_answers(tab), "2024-radnice-A")
+    tab.store(:local, "answers", json.encode(book), is_heard: is_heard)
+  } else {
+    longer = Plan { revivals: stored_plan(tab).revivals + [fireflies] }
+    tab.store(:local, "plan", json.encode(longer), is_heard: is_heard)
+  }
+
+  each(Deed.all).do_in(tab, "3.B of ZŠ Lesní")
+  while tab.count("Undo") > 0 { tab.click("Undo") }
+
+  // A move takes every booking along, and leaves nothing in the old season.
+  (kept, booked) = (stored_plan(tab), bookings_in(stored_answers(tab)))
+  [run] = kept.revivals.filter(it => it.play == :devil) else panic("the play is in one season")
+  expect booked.all(((_, season)) => season == run.season)
+  expect booked.has(("2024-komenskeho-A", run.season)) and kept.has(:robots, 2027)
+  expect if is_booking {
+    booked.has(("2024-radnice-A", run.season))
+  } else {
+    kept.revivals.has(fireflies)
+  }
+
+  // A tab that was frozen catches up when it's shown again.
+  tab.hide()
+  tab.show()
+  expect_warning_just_if_unsaved(tab)
 }
