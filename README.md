@@ -44,6 +44,8 @@ answers stay in your browser, and aren't part of a link.
    the wrong age, or makes over two trips in a season.
 7. A move changes no other revival, and no answer about another play.
 8. Moving a revival and then moving it back leaves the plan and every booking as they were.
+9. A tab whose save failed never erases an answer or a revival that another tab saved, unless you ask
+   for just that.
 
 The brief leaves some things open, and they're decided like this.
 
@@ -131,12 +133,21 @@ The brief leaves some things open, and they're decided like this.
 - The answers and the plan are saved one after the other. If the browser saves only one, the page
   says so, and after a reload the play is in both seasons, with all of its bookings in one.
 
+**When a save fails**
+
+- The tab shows what it couldn't save, warns for as long as it does, and tries again at each change.
+- If another tab saves first, its work wins. That's when it saves the plan while this tab's plan is
+  unsaved, saves answers while this tab's are unsaved, or books a revival that this tab has taken off
+  its unsaved plan. This tab then drops all that it couldn't save, and says so until its next change.
+- Undo's steps are saved or dropped with the plan. So a suggestion that was never saved can't be
+  undone later, and an Undo that was never saved is offered again.
+
 ## What's proved, and what's tested
 
 The rules below are proved for every input, in site/src/rules. **The page around them is only
 tested:** that a button uses the right rule, that its result is saved and reaches other tabs, and that
 each panel draws the right figures for the chosen plays, season and district. So no proof says that a
-booking or a plan is never lost. REVIEWS.md has cases in which one is, after a failed save.
+booking or a plan is never lost.
 
 A visit here is one that's on record, booked or only expected.
 
@@ -227,6 +238,8 @@ A visit here is one that's on record, booked or only expected.
 - That clearing, suggesting and Undo change no answer.
 - What a move does to Undo, and that a double click makes one move.
 - The download, the address, and what a reload keeps.
+- What happens when a save fails. Each kind of change is tried unsaved, followed by another tab's
+  revival or booking, and then by each kind of change again.
 
 The proofs don't rule out a panic. An index or a sum that isn't proved safe is checked as the page
 runs.
@@ -240,8 +253,9 @@ rules are also tested on six classes that were counted by hand.
 
 ## The code
 
-site/src/rules has plain functions, site/src/state.stet has what the page knows, and site/src/views
-has a file for each panel, with its styles and tests beside it.
+site/src/rules has plain functions, site/src/state.stet has what the page knows, site/src/saving.stet
+keeps that in the browser, and site/src/views has a file for each panel, with its styles and tests
+beside it.
 
 The page uses Stet's look, icons, tabs and tooltips, and extra/data_table for the lists of classes
 and of answers. The grid, the rivals' matrix and the planner don't use that table, since they're

@@ -4,6 +4,7 @@ import widgets/tabs
 import ./rules/focus { Topic }
 import ./rules/calendar
 import ./rules/readiness
+import ./saving
 import ./state
 import ./views/box_office { BoxOffice }
 import ./views/class_list { ClassList }
@@ -26,26 +27,31 @@ view Page() {
     <Repertoire/>
     <main>
       <Toolbar/>
-      if state.has_save_failed {
+      if saving.is_plan_unsaved {
         <p class="alert danger" role="alert">"This browser couldn't save your plan."</p>
       }
-      if state.is_undo_unsaved {
+      if saving.is_undo_unsaved {
         <p class="alert danger" role="alert">
           "This browser couldn't save the steps for Undo, so a reload may lose them."
         </p>
       }
-      if state.is_plan_unreadable {
+      if saving.is_plan_unreadable {
         <p class="alert danger" role="alert">
           left = if state.plan.revivals.is_empty() { "nothing" } else { "only what has a booking" }
           "Your saved plan couldn't be read, so {left} is penciled in."
         </p>
       }
-      if state.are_answers_unsaved {
+      if saving.are_answers_unsaved {
         <p class="alert danger" role="alert">"This browser couldn't save the teachers' answers."</p>
       }
-      if state.are_answers_unreadable {
+      if saving.are_answers_unreadable {
         <p class="alert danger" role="alert">
           "The teachers' saved answers couldn't be read, so none of them is counted."
+        </p>
+      }
+      if saving.has_given_way {
+        <p class="alert danger" role="alert">
+          "Another tab has saved since, so this tab's unsaved changes were dropped."
         </p>
       }
       <UndoNotice/>

@@ -93,6 +93,84 @@ test "Undo after a failed save brings back the revivals that another tab has sav
   }
 }
 
+const dropped = "Another tab has saved since, so this tab's unsaved changes were dropped."
+
+test "a tab says when it drops what it couldn't save, until its next change" {
+  (tab, _) = open_with_rival_plans()
+  expect tab.texts(role(:alert)) == [dropped] and penciled(tab) == others_revivals
+  click_squares(tab, [:fox])
+  expect tab.count(role(:alert)) == 0
+}
+
+test "a frozen tab says so too, and refuses to move a play that it has just dropped" {
+  tab = open_tab("/?topic=box_office")
+  while_full(tab, () => tab.click("Pencil in for 2027/28"))
+  tab.store(:local, "plan", `{"revivals":[{"play":"fox","season":2027}]}`, is_heard: false)
+  tab.click(put_off)
+  expect tab.texts(role(:alert)) == [dropped]
+  expect tab.is_visible(
+    "Kate and the Devil can't be moved: it's no longer penciled in for 2027/28."
+  )
+}
+
+test "an unsaved move is dropped when another tab makes the first booking in the old season" {
+  (tab, other) = (open_tab("/"), open_tab("/"))
+  click_squares(tab, [:devil])
+  while_full(tab, () => press_if_offered(tab, "Box office", put_off))
+  enter(other, "Booked", :devil, komenskeho)
+  expect tab.texts(role(:alert)) == [dropped]
+  click_squares(tab, [:golem])
+  expect penciled(other) == ["Kate and the Devil in 2027/28", "The Golem in 2027/28"]
+}
+
+test "an unsaved booking outlasts another tab's revival, and is saved with the next change" {
+  (tab, other) = (open_tab("/"), open_tab("/"))
+  click_squares(tab, [:devil])
+  while_full(tab, () => enter(tab, "Booked", :devil, komenskeho))
+  click_squares(other, [:golem])
+  expect tab.texts(role(:alert)) == ["This browser couldn't save the teachers' answers."]
+  click_squares(tab, [:fox])
+  expect tab.count(role(:alert)) == 0 and penciled(other).size == 3
+  expect figures(other, :devil)[0] == "1 class (25 children)"
+}
+
+test "an unsaved revival outlasts another tab's booking" {
+  (tab, other) = (open_tab("/"), open_tab("/"))
+  click_squares(tab, [:devil])
+  while_full(tab, () => click_squares(tab, [:golem]))
+  enter(other, "Booked", :devil, komenskeho)
+  expect tab.texts(role(:alert)) == ["This browser couldn't save your plan."]
+  expect penciled(tab).size == 2 and figures(tab, :devil)[0] == "1 class (25 children)"
+}
+
+test "what's unsaved outlasts storage that's emptied or damaged, and can then be saved" {
+  tab = open_tab("/")
+  click_squares(tab, [:devil])
+  enter(tab, "Booked", :devil, komenskeho)
+  while_full(tab, () => {
+    enter(tab, "Booked", :devil, radnice)
+    click_squares(tab, [:golem])
+  })
+
+  text = each<Str?>(none, "null")
+  for key in ["plan", "answers"] { tab.store(:local, key, text) }
+  enter(tab, "Declined", :devil, lesni)
+  expect tab.count(role(:alert)) == 0 and tab.stored(:local, "answers.unread") == text
+  tab.reload()
+  expect penciled(tab).size == 2 and figures(tab, :devil)[0] == two_classes
+}
+
+test "an Undo that couldn't be saved is offered again, once it's dropped or after a reload" {
+  tab = open_tab("/")
+  click_squares(tab, [:golem, :robots], season: "2030/31")
+  tab.click("Clear the plan")
+  while_full(tab, () => tab.click("Undo"))
+  expect tab.count("Undo") == 0
+  if each(false, true) { tab.reload() } else { click_squares(open_tab("/"), [:faust]) }
+  tab.click("Undo")
+  expect penciled(tab)[..2] == others_revivals
+}
+
 const on_record = bookings.invent_record()
 
 fn stored_plan(tab: BrowserTab) -> Plan {

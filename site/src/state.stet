@@ -1,8 +1,6 @@
-// What the page knows. It keeps the focus, the plan, the answers and Undo's steps, and works out
-// the rest.
+// What the page knows. It takes the focus from the address, and the plan, the answers and Undo's
+// steps from saving.stet, and works out the rest.
 import router
-import storage
-import ./rules/answer_book { AnswerBook }
 import ./rules/answers { Obstacle, Reply }
 import ./rules/audience
 import ./rules/bookings
@@ -17,36 +15,20 @@ import ./rules/program { Plan }
 import ./rules/readiness
 import ./rules/suggestion
 import ./rules/town { District }
-import ./rules/undoing { Cause, Replacement, Undoable }
+import ./rules/undoing { Cause, Replacement }
+import ./saving
 
-live record = bookings.invent_record()
 live current = Focus.read(name => router.query(name))
-live saved_plan = storage.slot("plan", Plan {}, shows_notice: false)
-
-live saved_answers = storage.slot(
-  "answers",
-  AnswerBook(),
-  from_text: text => AnswerBook.read(text, @record),
-  shows_notice: false,
-)
-
-// Every tab has the same plan, and its own Undo.
-live undoable = storage.slot("undo", Undoable {}, area: :session, shows_notice: false)
 
 // The classes with what's certain: their visits on record, their bookings and their declines.
-live known = @saved_answers.value.add_to(@record)
+live known = saving.answers.add_to(saving.record)
 
 pub live booked_revivals = box_office.booked_revivals(@known)
 
 // The plan and the answers are saved apart, so a booking keeps its play on stage by itself, even if
 // the saved plan has lost it.
-pub live plan = @saved_plan.value.including(@booked_revivals)
+pub live plan = saving.plan.including(@booked_revivals)
 pub live can_clear = not @plan.matches(@booked_revivals)
-pub live has_save_failed = @saved_plan.has_failed
-pub live is_undo_unsaved = @undoable.has_failed
-pub live is_plan_unreadable = @saved_plan.is_unreadable
-pub live are_answers_unsaved = @saved_answers.has_failed
-pub live are_answers_unreadable = @saved_answers.is_unreadable
 pub live chosen_plays = @current.plays
 pub live district = @current.district
 pub live season = @current.season
@@ -54,7 +36,7 @@ pub live topic = @current.topic
 
 // Only the latest step is offered, since undoing an older one first could lose revivals. The offer
 // stays until it's taken or dismissed.
-pub live undo_offer = @undoable.value.steps.last()?.cause
+pub live undo_offer = saving.undoable.steps.last()?.cause
 
 pub live town_classes = bookings.forecast(@known, @plan)
 pub live classes = in_district(@town_classes, @district)
@@ -93,23 +75,21 @@ fn class_among(among: [Class], id: Str) -> Class {
   among.first_where(class => class.id() == id) else panic("a row is about a class of the town")
 }
 
-// A tab that the browser has frozen may have missed another's saves.
-fn catch_up() {
-  @saved_answers.read_again()
-  @saved_plan.read_again()
-}
-
 // With no reply, this takes the answer back. Returns false if it's refused.
 pub fn answer(class_id: Str, play: Play, season: Season, reply: Reply?) -> Bool {
-  catch_up()
+  saving.catch_up()
 
   // If only bookings hold the revival on stage, it mustn't go with the last of them.
-  if @booked_revivals.has(play, season) and not @saved_plan.value.has(play, season) {
-    @saved_plan.change(it => it.set(play, season, true))
+  if @booked_revivals.has(play, season) and not saving.plan.has(play, season) {
+    var next = copy saving.plan
+    next.set(play, season, true)
+    saving.save_plan(next, saving.undoable)
   }
 
-  class = class_among(@record, class_id)
-  @saved_answers.change(it => it.set(class, play, season, reply))
+  var book = copy saving.answers
+  if not book.set(class_among(saving.record, class_id), play, season, reply) { return false }
+  saving.save_answers(book)
+  true
 }
 
 pub fn obstacle(class_id: Str, play: Play, season: Season) -> Obstacle? {
@@ -118,54 +98,56 @@ pub fn obstacle(class_id: Str, play: Play, season: Season) -> Obstacle? {
 
 // Returns false if the revival has a booking, and so can't be rubbed out.
 pub fn pencil(play: Play, season: Season, is_penciled: Bool) -> Bool {
-  catch_up()
+  saving.catch_up()
   if not is_penciled and @booked_revivals.has(play, season) { return false }
-  @saved_plan.change(it => it.set(play, season, is_penciled))
-  keep_through_undo(play, season, is_penciled)
+  var next = copy saving.plan, undoable = copy saving.undoable
+  next.set(play, season, is_penciled)
+  undoable.set_by_hand(play, season, is_penciled)
+  saving.save_plan(next, undoable)
   true
-}
-
-fn keep_through_undo(play: Play, season: Season, is_penciled: Bool) {
-  if @undoable.value.steps.is_empty() { return }
-  @undoable.change(it => it.set_by_hand(play, season, is_penciled))
 }
 
 // Returns false if the move is refused.
 pub fn move_revival(move: Move) -> Bool {
-  catch_up()
-  (next_plan, book) = move.make(@plan, @saved_answers.value, @record) else return false
-  if @booked_revivals.has(move.play, move.from) { @saved_answers.set(book) }
-  @saved_plan.set(next_plan)
-  keep_through_undo(move.play, move.from, false)
-  keep_through_undo(move.play, move.to, true)
+  saving.catch_up()
+  (next, book) = move.make(@plan, saving.answers, saving.record) else return false
+  var undoable = copy saving.undoable
+  undoable.set_by_hand(move.play, move.from, false)
+  undoable.set_by_hand(move.play, move.to, true)
+  if @booked_revivals.has(move.play, move.from) {
+    saving.save_both(next, undoable, book)
+  } else {
+    saving.save_plan(next, undoable)
+  }
+
   true
 }
 
 pub fn suggest_plan() {
-  catch_up()
+  saving.catch_up()
   replace_plan(suggestion.suggest(@known), :suggested)
 }
 
 pub fn clear_plan() {
-  catch_up()
+  saving.catch_up()
   replace_plan(@booked_revivals, :cleared)
 }
 
 fn replace_plan(after: Plan, cause: Cause) {
   if @plan.matches(after) { return }
-  step = Replacement { cause, before: @plan, after }
-  @undoable.change(it => it.steps.push(step))
-  @saved_plan.set(after)
+  var undoable = copy saving.undoable
+  undoable.steps.push(Replacement { cause, before: @plan, after })
+  saving.save_plan(after, undoable)
 }
 
 pub fn undo() {
-  catch_up()
-  step = @undoable.change(it => it.steps.pop()) else panic("Undo is only offered for a step")
-  booked = @booked_revivals
-  @saved_plan.change(it => {
-    it.undo(step.before, step.after)
-    it = it.including(booked)
-  })
-}
+  var undoable = copy saving.undoable
+  saving.catch_up()
 
-pub fn dismiss_undo() { @undoable.set(Undoable {}) }
+  // The step that was offered may just have been dropped, with a plan that couldn't be saved.
+  if saving.undoable != undoable { return }
+  step = undoable.steps.pop() else panic("Undo is only offered for a step")
+  var next = copy saving.plan
+  next.undo(step.before, step.after)
+  saving.save_plan(next.including(@booked_revivals), undoable)
+}

@@ -13,6 +13,19 @@ pub fn AnswerBook.new() -> AnswerBook { AnswerBook { by_class: Map() } }
 
 pub fn AnswerBook.of(self, class: Class) -> Replies { @by_class.get(class.id()) else Replies() }
 
+// Whether the two have the same answers, in any order.
+pub fn AnswerBook.matches(self, other: AnswerBook) -> Bool {
+  @is_within(other) and other.is_within(self)
+}
+
+fn AnswerBook.is_within(self, other: AnswerBook) -> Bool {
+  @by_class.all((id, replies) => replies.answers.all(answer => other.has(id, answer)))
+}
+
+fn AnswerBook.has(self, class_id: Str, answer: Answer) -> Bool {
+  @by_class.get(class_id) is some(replies) and replies.answers.has(answer)
+}
+
 // Enters the answer of a class as it is on record, or with none takes it back. Returns false if
 // it's refused.
 pub fn AnswerBook.set(edit self, class: Class, play: Play, season: Season, reply: Reply?) -> Bool {
