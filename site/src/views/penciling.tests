@@ -56,6 +56,21 @@ test "clearing leaves a revival with a booking, and a suggestion counts it among
   expect penciled(tab) == 2 and tab.stored(:local, "answers") == saved
 }
 
+test "a suggestion doesn't bring back a play in the season that it was put off from" {
+  tab = open_tab("/")
+  click_squares(tab, [:devil])
+  for class in [komenskeho, radnice] { enter(tab, "Booked", :devil, class) }
+  for target in ["Box office", "Put off to 2028/29: Kate and the Devil", "Plan", "Suggest a plan"] {
+    tab.click(target)
+  }
+
+  expect penciled_for(tab, 2027) == [:fireflies, :gingerbread, :otesanek, :faust]
+  expect penciled_for(tab, 2028) == [:fox, :goldenhair, :devil, :robots]
+  expect tab.texts(css(".totals strong"))[..2] == ["2,860", "3,322"]
+  expect tab.texts(css("#plan-devil .booked :is(.percent, strong)")) == ["100%", "1,602"]
+  expect on_squares(tab, :devil).size == 2 and penciled_for(tab, 2032).has(:devil)
+}
+
 test "Undo leaves a revival with a booking, and so does taking that booking back" {
   tab = open_tab("/?topic=plan")
   tab.click("Suggest a plan")
