@@ -15,6 +15,13 @@ pub const plays_a_season = 4
 pub fn suggest(known: [Class]) -> Plan {
   claim every it in box_office.booked_revivals(known).revivals { result.revivals.has(it) }
 
+  // No run that it adds can use up the audience of a booked one, however far ahead that is.
+  claim every it in result.revivals {
+    known.any(class => class.is_booked(it.play, it.season)) or every class in known {
+      every later: Season { later <= it.season or not class.is_booked(it.play, later) }
+    }
+  }
+
   var plan = box_office.booked_revivals(known)
   for season in calendar.seasons_ahead {
     for play in choose(bookings.forecast(known, plan), plan, season) {
