@@ -46,6 +46,7 @@ answers stay in your browser, and aren't part of a link.
 8. Moving a revival and then moving it back leaves the plan and every booking as they were.
 9. A tab whose save failed never erases an answer or a revival that another tab saved, unless you ask
    for just that.
+10. A suggestion never adds a play in a season before one in which it has a booking.
 
 The brief leaves some things open, and they're decided like this.
 
@@ -102,6 +103,8 @@ The brief leaves some things open, and they're decided like this.
   It stays on stage even if the saved plan can't be read.
 - A suggestion counts such revivals among their season's four plays, ready or not. If more than four
   have bookings, it keeps them all and adds none.
+- Where a suggestion passes over a play that's booked for later, its place goes to another ready
+  play. It may still be suggested after its last booked season, or penciled in earlier by hand.
 - When its last booking is taken back, a revival stays penciled in, and is like any other again. So
   if a suggestion put it there, undoing that suggestion then takes it away.
 - Rubbing out a revival keeps its declines, which show again if it's penciled in again.
@@ -226,9 +229,10 @@ A visit here is one that's on record, booked or only expected.
 - Undoing a step puts back just the squares that it's recorded as having changed (program.stet).
   Setting a square by hand takes it out of that tab's steps, and leaves all else that they'd bring
   back (undoing.stet). That each step is recorded rightly, and the latest offered, is only tested.
-- A suggestion keeps every revival that has a booking. Its picks for a single season are ready
-  plays, and fit the places that are left (suggestion.stet). That it picks any, judges each season by
-  the right forecast, and pencils in just those picks, is only tested.
+- A suggestion keeps every revival that has a booking, and adds no play in a season before one in
+  which that play is booked. Its picks for a single season are ready plays, and fit the places that
+  are left (suggestion.stet). That it picks any, judges each season by the right forecast, and
+  pencils in just those picks, is only tested.
 
 **These are only tested too**
 

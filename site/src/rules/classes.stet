@@ -83,6 +83,16 @@ pub fn Class.is_booked(self, play: Play, season: Season) -> Bool {
   @reply_to(play, season) == :booked
 }
 
+// The season after this one in which the class is booked for the play, if there is one.
+pub fn Class.later_booking(self, play: Play, season: Season) -> Season? {
+  claim if result is some(later) { later > season and @is_booked(play, later) }
+  claim every later: Season {
+    if later > season and @is_booked(play, later) { result == later }
+  }
+
+  @answers.first_where(it => it.play == play and it.reply == :booked and it.season > season)?.season
+}
+
 // Adds a visit to the play. Returns false if its teacher would refuse, or already has.
 pub fn Class.book(edit self, play: Play, season: Season) -> Bool {
   spec is_new_to_it = every visit in old @visits { visit.play != play }

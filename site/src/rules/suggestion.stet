@@ -34,17 +34,23 @@ pub fn suggest(known: [Class]) -> Plan {
 
 // Takes, one at a time, the ready play that adds the most children to the pool. As no class counts
 // twice, that spreads the plays over the ages. In a tie, the play that has rested longest wins.
-// The plays that are on stage already have taken their places, and count in the pool.
+// The plays that are on stage already have taken their places, and count in the pool. A play
+// that's booked for a later season is passed over, so that its audience is still fresh then.
 fn choose(classes: [Class], plan: Plan, season: Season) -> List<Play> {
   claim result.size <= max(0, plays_a_season - plan.on_stage(season).size)
   claim every play in result { readiness.verdict(classes, plan, play, season) == :ready }
+  claim every play in result { not is_booked_later(classes, play, season) }
 
-  var ready = Play.all.filter(play => readiness.verdict(classes, plan, play, season) == :ready)
+  var ready = Play.all.filter(
+    play => readiness.verdict(classes, plan, play, season) == :ready
+      and not is_booked_later(classes, play, season)
+  )
   kept = plan.on_stage(season)
   var chosen = List<Play>()
   for _ in kept.size..plays_a_season {
     invariant every play in ready + chosen {
       readiness.verdict(classes, plan, play, season) == :ready
+        and not is_booked_later(classes, play, season)
     }
 
     best = ready.find_max_by(play => {
@@ -56,6 +62,10 @@ fn choose(classes: [Class], plan: Plan, season: Season) -> List<Play> {
   }
 
   chosen
+}
+
+fn is_booked_later(classes: [Class], play: Play, season: Season) -> Bool {
+  classes.any(class => class.later_booking(play, season) is not none)
 }
 
 test "a suggestion stages only plays that are ready, and fills next season" {
