@@ -1,6 +1,6 @@
 import csv
-import test_tabs { BrowserTab, css, open_tab }
-import ../entering { click_squares, enter }
+import test_tabs { BrowserTab, css, in_row, open_tab }
+import ../entering { click_squares, enter, find_in_list }
 import ../model { Pupils }
 import ../rules/plays { Play }
 import ../rules/town { District }
@@ -168,6 +168,59 @@ test "the download has an answer for each chosen play that's penciled in and fre
   ])
   expect rows.count(row => row[6] == "Kate and the Devil: declined") == 1
   expect rows == [headings] + listed(tab)
+}
+
+const komenskeho = "4.A of ZŠ Komenského"
+
+fn open_with_later_booking() -> BrowserTab {
+  tab = open_tab("/?season=2028")
+  tab.click("Pencil in for 2028/29")
+  enter(tab, "Booked", :devil, "5.A of ZŠ Komenského")
+  for target in ["Previous season", "Pencil in for 2027/28"] { tab.click(target) }
+  tab.type("Search the classes", "")
+  tab
+}
+
+test "a class that's booked for a later season stays on the list, which says so" {
+  tab = open_with_later_booking()
+  rows = download(tab)[1..].list()
+  expect rows.size == 101 and tab.is_visible("101 fresh classes in 2027/28")
+  expect rows.filter(row => row[6] != "Kate and the Devil: no answer") == [
+    [
+      "ZŠ Komenského",
+      "4.A",
+      "Staré Město",
+      "25",
+      "Kate and the Devil",
+      "2026/27",
+      "Kate and the Devil: no answer (booked for 2028/29)",
+    ],
+  ]
+  find_in_list(tab, komenskeho)
+  expect tab.is_visible(in_row("4.A", css(".later", text: "Booked for 2028/29")))
+}
+
+fn answer_cell(tab: BrowserTab) -> Text? {
+  find_in_list(tab, komenskeho)
+  download(tab).first_where(row => row[0] == "ZŠ Komenského" and row[1] == "4.A").map(row => row[6])
+}
+
+test "a later booking is named beside a decline too, until it's taken back" {
+  tab = open_with_later_booking()
+  enter(tab, "Declined", :devil, komenskeho)
+  expect answer_cell(tab) == "Kate and the Devil: declined (booked for 2028/29)"
+  expect tab.has_text(css("tbody"), "2028/29")
+  for target in [
+    "Box office",
+    "Next season",
+    "Take back: Kate and the Devil for 5.A of ZŠ Komenského",
+    "Previous season",
+  ] {
+    tab.click(target)
+  }
+
+  expect answer_cell(tab) == "Kate and the Devil: declined"
+  expect not tab.has_text(css("tbody"), "2028/29")
 }
 
 fn left_out(tab: BrowserTab) -> List<Text> { tab.texts(css(".left-out")) }
