@@ -23,6 +23,7 @@ pub data Pupils {
   on_offer: List<Play>,
   booked: List<Play>,
   declined: List<Play>,
+  booked_later: List<Revival>,
   had_last_booked: Bool,
   has_surely_seen: List<Play>,
 }
@@ -50,6 +51,7 @@ pub fn roll(plan: Plan, book: AnswerBook = AnswerBook()) -> List<Pupils> {
         on_offer: plan.revivals.filter(it => it.season == season).map(it => it.play),
         booked,
         declined: said.map(answer => answer.play).filter(play => not booked.has(play)),
+        booked_later: book.of(class).answers.filter(answer => answer.reply == :booked and answer.season > season).map(answer => Revival { play: answer.play, season: answer.season }),
         had_last_booked,
         has_surely_seen,
       })

@@ -17,6 +17,11 @@ fn answer_of(pupils: Pupils, play: Play) -> Str {
   if pupils.declined.has(play) { "declined" } else { "no answer" }
 }
 
+fn later_booking_of(pupils: Pupils, play: Play) -> Text {
+  found = pupils.booked_later.first_where(it => it.play == play) else return ""
+  " (booked for {found.season}/{found.season - 1999})"
+}
+
 fn expected_row(pupils: Pupils, plays: [Play]) -> List<Text> {
   [
     pupils.school,
@@ -31,19 +36,21 @@ fn expected_row(pupils: Pupils, plays: [Play]) -> List<Text> {
     },
     plays
       .filter(play => pupils.is_fresh([play]) and pupils.on_offer.has(play))
-      .map(play => "{play.title}: {answer_of(pupils, play)}")
+      .map(play => "{play.title}: {answer_of(pupils, play)}{later_booking_of(pupils, play)}")
       .join("; "),
   ]
 }
 
-// The buttons that are pressed in a row, in the words of the download.
+// The buttons that are pressed in a row, and the notes beside them, in the words of the download.
 fn pressed_in(tab: BrowserTab, row: Int) -> Text {
   plays = "tbody tr:nth-child({row + 1}) .answers > div"
   List
     .filled_by(tab.count(css(plays)), at => {
       label = tab.name_of(css("{plays}:nth-child({at + 1}) [aria-pressed=true]"))
       (caption, about) = label.cut_text(": ")
-      "{(about else "").cut_text(" for ").0}: {caption.lower_ascii()}"
+      notes =
+        tab.texts(css("{plays}:nth-child({at + 1}) .later")).map(it => " ({it.lower_ascii()})")
+      "{(about else "").cut_text(" for ").0}: {caption.lower_ascii()}{notes.join("")}"
     })
     .join("; ")
 }
@@ -198,6 +205,23 @@ test "a class that's booked for a later season stays on the list, which says so"
   ]
   find_in_list(tab, komenskeho)
   expect tab.is_visible(in_row("4.A", css(".later", text: "Booked for 2028/29")))
+}
+
+test "with many answers, each later booking is named beside its own play, and in the download" {
+  scene = Scene {
+    plays: [:devil, :otesanek, :golem],
+    district: none,
+    season: 2027,
+    has_answers: true,
+  }
+
+  tab = scene.open("invite")
+  rows = listed(tab)
+  expect rows.sorted() == scene.pool().map(p => expected_row(p, scene.plays)).sorted()
+  expect download(tab) == [headings] + rows
+  for note in ["no answer (booked for 2028/29)", "declined (booked for 2030/31)"] {
+    expect rows.any(row => row[6].contains(note))
+  }
 }
 
 fn answer_cell(tab: BrowserTab) -> Text? {
