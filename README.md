@@ -90,6 +90,8 @@ The brief leaves some things open, and they're decided like this.
 - A class can be booked, declined or left with no answer, for each chosen play that's penciled in
   for the season and that it's fresh for. The list can't be sorted or searched by its answers, so
   that giving one doesn't move the row.
+- If a class is booked for a play in a later season, its row says which, beside that play's buttons,
+  and the download adds that to the play's answer. The class stays on the list.
 - A booking is refused if the class is booked for that play in another season, or has two bookings
   in this one. Nothing changes, and its row says which season or plays are in the way. If both are,
   it names the season.
@@ -183,8 +185,8 @@ A visit here is one that's on record, booked or only expected.
   more than two trips in a season (promises.stet).
 - The list to invite has one row for each fresh class, and no others. A row has that class's school,
   grade, district, size and last visit, and names just the chosen plays that it's fresh for. It has
-  the class's answer to each of those that's penciled in for the season, and asks about no others
-  (invitations.stet, promises.stet).
+  the class's answer to each of those that's penciled in for the season, and any later season in
+  which it's booked for that play, and asks about no others (invitations.stet, promises.stet).
 - The classes on that list and those left out add up to the number that would be fresh if only
   recorded and booked visits counted. No class is in both, or left out twice (promises.stet). The
   number of children left out is only tested.

@@ -8,8 +8,9 @@ import ./classes { Class }
 import ./plays { Play }
 import ./program { Plan }
 
-// A play that a class can answer for, and its answer if it has given one.
-pub data Question { key play: Play, reply: Reply? }
+// A play that a class can answer for, its answer if it has given one, and any later season in which
+// it's booked for that play.
+pub data Question { key play: Play, reply: Reply?, later_booking: Season? }
 pub Question is fields.Fields
 
 pub data Invitation {
@@ -47,7 +48,8 @@ spec fn tells_last_visit(row: Invitation, class: Class, season: Season) -> Bool 
   }
 }
 
-// The row asks about just the chosen plays that are penciled in and fresh, and has each answer.
+// The row asks about just the chosen plays that are penciled in and fresh, and has each answer
+// and each later booking.
 spec fn asks_rightly(
   row: Invitation,
   class: Class,
@@ -61,7 +63,8 @@ spec fn asks_rightly(
         and season > calendar.last_recorded
         and plan.has(it.play, season)
         and class.is_fresh(it.play, season)
-        and it.reply == class.reply_to(it.play, season))
+        and it.reply == class.reply_to(it.play, season)
+        and it.later_booking == class.later_booking(it.play, season))
   }
 }
 
@@ -93,7 +96,11 @@ fn invite(class: Class, plan: Plan, plays: [Play], season: Season) -> Invitation
     children: class.children,
     fresh_for: fresh_for.map(play => "{play.title}").join("; "),
     last_visit: earlier.max().map(visited => describe_visit(class, visited)) else "never",
-    questions: penciled.map(play => Question { play, reply: class.reply_to(play, season) }),
+    questions: penciled.map(play => Question {
+      play,
+      reply: class.reply_to(play, season),
+      later_booking: class.later_booking(play, season),
+    }),
   }
 }
 
@@ -114,6 +121,11 @@ pub fn is_left_out(class: Class, plays: [Play], season: Season) -> Bool {
     and not audience.standing(class, plays, season).is_fresh()
 }
 
+fn describe_answer(question: Question) -> Text {
+  note = question.later_booking.map(later => " (booked for {calendar.label(later)})") else ""
+  "{question.play.title}: {question.reply?.name else "no answer"}{note}"
+}
+
 pub fn to_csv(invitations: [Invitation]) -> Text {
   // Czech spreadsheets expect semicolons, since the comma is their decimal mark.
   var out = csv.Writer.for_people(';')
@@ -126,7 +138,7 @@ pub fn to_csv(invitations: [Invitation]) -> Text {
       "{row.children}",
       row.fresh_for,
       row.last_visit,
-      row.questions.map(it => "{it.play.title}: {it.reply?.name else "no answer"}").join("; "),
+      row.questions.map(describe_answer).join("; "),
     ])
   }
 

@@ -6,6 +6,7 @@ button[aria-pressed="true"] { background: var(--sheet); box-shadow: 0 0 0 1px va
 button[aria-pressed="true"][data-reply="booked"] { background: var(--booked); color: var(--sheet); box-shadow: none; }
 button[aria-pressed="true"][data-reply="declined"] { background: var(--declined); color: var(--sheet); box-shadow: none; }
 p { max-width: 13rem; margin: 0.2rem 0 0; color: var(--primary-text); font-size: 0.8rem; font-weight: 600; white-space: normal; }
+.later { color: var(--booked); }
 
 @media (width < 24rem) {
   .choices { flex-wrap: wrap; }

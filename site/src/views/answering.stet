@@ -55,6 +55,9 @@ view Choices(row: Invitation, question: Question, children: view(), on.answer: R
         </button>
       }
     </div>
+    if question.later_booking is some(later) {
+      <p class="later">"Booked for {calendar.label(later)}"</p>
+    }
     children()
   </div>
 }

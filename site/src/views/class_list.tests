@@ -1,5 +1,5 @@
 import csv
-import test_tabs { BrowserTab, css, in_row, open_tab }
+import test_tabs { BrowserTab, css, open_tab }
 import ../entering { click_squares, enter, find_in_list }
 import ../model { Pupils }
 import ../rules/plays { Play }
@@ -203,8 +203,19 @@ test "a class that's booked for a later season stays on the list, which says so"
       "Kate and the Devil: no answer (booked for 2028/29)",
     ],
   ]
+  expect listed(tab) == rows
+}
+
+test "the note of a later booking fits a phone, just below its buttons" {
+  tab = open_with_later_booking()
+  tab.resize(390, 800)
   find_in_list(tab, komenskeho)
-  expect tab.is_visible(in_row("4.A", css(".later", text: "Booked for 2028/29")))
+  expect tab.texts(css(".later")) == ["Booked for 2028/29"]
+  note = tab.bounding_box(css(".later"))
+  button = tab.bounding_box("Booked: Kate and the Devil for {komenskeho}")
+  expect 0.0 <= note.y - (button.y + button.height) < 12.0
+  expect note.x >= 0.0 and note.x + note.width <= 390.0
+  expect not tab.overflows_horizontally(css("html"))
 }
 
 test "with many answers, each later booking is named beside its own play, and in the download" {
