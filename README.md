@@ -47,6 +47,7 @@ answers stay in your browser, and aren't part of a link.
 9. A tab whose save failed never erases an answer or a revival that another tab saved, unless you ask
    for just that.
 10. A suggestion never adds a play in a season before one in which it has a booking.
+11. A warning about what's saved or counted is true of the tab that shows it.
 
 The brief leaves some things open, and they're decided like this.
 
@@ -138,7 +139,7 @@ The brief leaves some things open, and they're decided like this.
 - The answers and the plan are saved one after the other. If the browser saves only one, the page
   says so, and after a reload the play is in both seasons, with all of its bookings in one.
 
-**When a save fails**
+**When a save fails, or what's saved is damaged**
 
 - The tab shows what it couldn't save, warns for as long as it does, and tries again at each change.
 - If another tab saves first, its work wins. That's when it saves the plan while this tab's plan is
@@ -146,6 +147,9 @@ The brief leaves some things open, and they're decided like this.
   its unsaved plan. This tab then drops all that it couldn't save, and says so until its next change.
 - Undo's steps are saved or dropped with the plan. So a suggestion that was never saved can't be
   undone later, and an Undo that was never saved is offered again.
+- A tab that's open when the saved answers are damaged goes on counting those that it had, and its
+  next answer saves them all again. A tab that's opened on damaged answers counts none of them. Each
+  says which it does, and the plan is treated in the same way.
 
 ## What's proved, and what's tested
 
@@ -246,6 +250,8 @@ A visit here is one that's on record, booked or only expected.
 - The download, the address, and what a reload keeps.
 - What happens when a save fails. Each kind of change is tried unsaved, followed by another tab's
   revival or booking, and then by each kind of change again.
+- That each warning is true, with the plan or the answers damaged before or after the tab opens, and
+  before or after a save fails.
 
 The proofs don't rule out a panic. An index or a sum that isn't proved safe is checked as the page
 runs.

@@ -4,7 +4,6 @@ import widgets/tabs
 import ./rules/focus { Topic }
 import ./rules/calendar
 import ./rules/readiness
-import ./saving
 import ./state
 import ./views/box_office { BoxOffice }
 import ./views/class_list { ClassList }
@@ -18,6 +17,7 @@ import ./views/timeline { Timeline }
 import ./views/tips { Tips }
 import ./views/toolbar { Toolbar }
 import ./views/undo_notice { UndoNotice }
+import ./views/warnings { Warnings }
 
 const config = site.Config { base: "./" }
 
@@ -27,33 +27,7 @@ view Page() {
     <Repertoire/>
     <main>
       <Toolbar/>
-      if saving.is_plan_unsaved {
-        <p class="alert danger" role="alert">"This browser couldn't save your plan."</p>
-      }
-      if saving.is_undo_unsaved {
-        <p class="alert danger" role="alert">
-          "This browser couldn't save the steps for Undo, so a reload may lose them."
-        </p>
-      }
-      if saving.is_plan_unreadable {
-        <p class="alert danger" role="alert">
-          left = if state.plan.revivals.is_empty() { "nothing" } else { "only what has a booking" }
-          "Your saved plan couldn't be read, so {left} is penciled in."
-        </p>
-      }
-      if saving.are_answers_unsaved {
-        <p class="alert danger" role="alert">"This browser couldn't save the teachers' answers."</p>
-      }
-      if saving.are_answers_unreadable {
-        <p class="alert danger" role="alert">
-          "The teachers' saved answers couldn't be read, so none of them is counted."
-        </p>
-      }
-      if saving.has_given_way {
-        <p class="alert danger" role="alert">
-          "Another tab has saved since, so this tab's unsaved changes were dropped."
-        </p>
-      }
+      <Warnings/>
       <UndoNotice/>
       <Topics/>
       <Footnote/>

@@ -4,6 +4,8 @@ import storage
 import ./rules/answer_book { AnswerBook }
 import ./rules/bookings
 import ./rules/box_office
+import ./rules/calendar { Season }
+import ./rules/plays { Play }
 import ./rules/program { Plan }
 import ./rules/undoing { Undoable }
 
@@ -52,7 +54,17 @@ pub live is_plan_unsaved = @unsaved_plan is not none
 pub live are_answers_unsaved = @unsaved_answers is not none
 pub live is_plan_unreadable = @saved_plan.is_unreadable
 pub live are_answers_unreadable = @saved_answers.is_unreadable
-pub live is_undo_unsaved = @saved_undoable.has_failed or @undoable != @saved_undoable.value
+
+pub live is_undo_unsaved = not @undoable.steps.is_empty()
+  and (@saved_undoable.has_failed or not @saved_undoable.value.steps.starts_with(@undoable.steps))
+
+// Whether this tab shows anything that was saved. If that's damaged later, a slot keeps what it had.
+pub live has_saved_revivals = @plan.revivals.any(it => @saved_plan.value.revivals.has(it))
+pub live has_saved_answers = @answers.overlaps(@saved_answers.value)
+
+pub fn is_answer_unsaved(class_id: Str, play: Play, season: Season) -> Bool {
+  @answers.reply_of(class_id, play, season) != @saved_answers.value.reply_of(class_id, play, season)
+}
 
 // If the storage was only emptied, there's no other tab's work to give way to.
 fn hear_of_plan() {

@@ -13,6 +13,17 @@ pub fn AnswerBook.new() -> AnswerBook { AnswerBook { by_class: Map() } }
 
 pub fn AnswerBook.of(self, class: Class) -> Replies { @by_class.get(class.id()) else Replies() }
 
+pub fn AnswerBook.reply_of(self, class_id: Str, play: Play, season: Season) -> Reply? {
+  answers.reply_to((try @by_class.get(class_id)).answers, play, season)
+}
+
+pub fn AnswerBook.is_empty(self) -> Bool { @by_class.all((_, replies) => replies.answers.is_empty()) }
+
+// Whether the two have any answer in common.
+pub fn AnswerBook.overlaps(self, other: AnswerBook) -> Bool {
+  @by_class.any((id, replies) => replies.answers.any(answer => other.has(id, answer)))
+}
+
 // Whether the two have the same answers, in any order.
 pub fn AnswerBook.matches(self, other: AnswerBook) -> Bool {
   @is_within(other) and other.is_within(self)
@@ -23,7 +34,7 @@ fn AnswerBook.is_within(self, other: AnswerBook) -> Bool {
 }
 
 fn AnswerBook.has(self, class_id: Str, answer: Answer) -> Bool {
-  @by_class.get(class_id) is some(replies) and replies.answers.has(answer)
+  @reply_of(class_id, answer.play, answer.season) == answer.reply
 }
 
 // Enters the answer of a class as it is on record, or with none takes it back. Returns false if

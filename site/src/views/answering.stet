@@ -27,7 +27,9 @@ pub view Answers(row: Invitation, season: Season) {
     for question in row.questions {
       <Choices row={row} question={question} on.answer={answer(question.play, value)}>
         if @latest is some((play, is_taken)) and play == question.play {
-          if is_taken and saving.are_answers_unsaved { <p>"This answer couldn't be saved."</p> }
+          if is_taken and saving.is_answer_unsaved(row.id, play, season) {
+            <p>"This answer couldn't be saved."</p>
+          }
           if not is_taken and state.obstacle(row.id, play, season) is some(obstacle) {
             <p role="alert">{refusal(row, play, season, obstacle)}</p>
           }

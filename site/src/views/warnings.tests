@@ -1,7 +1,7 @@
 // Each warning about what's saved or counted has to be true of the tab that shows it.
 import test_tabs { BrowserTab, css, open_tab, role }
-import ./entering { click_squares, enter, penciled_for }
-import ./reading { figures, named, nobody }
+import ../entering { click_squares, enter, penciled_for }
+import ../reading { figures, named, nobody }
 
 with test_tabs
 
