@@ -151,12 +151,30 @@ The brief leaves some things open, and they're decided like this.
   next answer saves them all again. A tab that's opened on damaged answers counts none of them. Each
   says which it does, and the plan is treated in the same way.
 
+## Limits
+
+Work can still be lost in these ways.
+
+- What a tab couldn't save is lost when it's reloaded or closed, or when another tab saves first. On
+  a phone, the warning about the plan can be out of sight behind the toolbar.
+- A move may be only half saved. After a reload its play is in both seasons, with no warning, and
+  the move can't be made again until the square without the bookings is rubbed out.
+- A browser that's killed can lose the last minute's changes, and says nothing. If two tabs save
+  within a few milliseconds, one change may be lost.
+- Closing the tab after a suggestion or a clear ends its Undo, and so loses the plan that it replaced.
+- Undo drops a square that was set by hand in another tab, if its step had changed that square too.
+- Moving a play there and back erases any decline that a booking replaced, and the report doesn't
+  mention that.
+- Damaged answers are lost all together, unless a tab that still has them saves first. One answer in
+  a tab that was opened on them replaces them in every tab. The same goes for a damaged plan. The old
+  text stays in storage as "answers.unread" or "plan.unread", which the page never offers.
+
 ## What's proved, and what's tested
 
 The rules below are proved for every input, in site/src/rules. **The page around them is only
 tested:** that a button uses the right rule, that its result is saved and reaches other tabs, and that
 each panel draws the right figures for the chosen plays, season and district. So no proof says that a
-booking or a plan is never lost.
+booking or a plan is never lost, and the limits above are cases in which one is.
 
 A visit here is one that's on record, booked or only expected.
 
