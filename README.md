@@ -77,10 +77,10 @@ The brief leaves some things open, and they're decided like this.
   there's no sentence.
 - The download has semicolons between its columns, for Czech spreadsheets. Each row reads back as
   the seven cells that the list shows, so several plays in "Fresh for" stay in one cell.
-- A reload never changes the plan, or what Undo would bring back. Each tab has its own steps, and
-  dismissing the offer drops them all. A step that was taken back or dismissed doesn't return. If
-  the steps can't be read, the plan still opens, with no Undo. A square that's set in another tab
-  is kept by Undo only if the step didn't change that square.
+- So long as saving works, a reload never changes the plan, or what Undo would bring back, and a step
+  that was taken back or dismissed doesn't return. Each tab has its own steps, and dismissing the
+  offer drops them all. If the steps can't be read, the plan still opens, with no Undo. A square
+  that's set in another tab is kept by Undo only if the step didn't change that square.
 - There's one plan, kept in this browser, and there are no named plans. Closing the tab may end
   Undo, and a browser that's killed may lose its last changes.
 - Undo's notice has a place of its own above the tabs, and covers nothing. The page scrolls to it

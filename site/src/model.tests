@@ -51,7 +51,9 @@ pub fn roll(plan: Plan, book: AnswerBook = AnswerBook()) -> List<Pupils> {
         on_offer: plan.revivals.filter(it => it.season == season).map(it => it.play),
         booked,
         declined: said.map(answer => answer.play).filter(play => not booked.has(play)),
-        booked_later: book.of(class).answers.filter(answer => answer.reply == :booked and answer.season > season).map(answer => Revival { play: answer.play, season: answer.season }),
+        booked_later: book.of(class).answers
+          .filter(answer => answer.reply == :booked and answer.season > season)
+          .map(answer => Revival { play: answer.play, season: answer.season }),
         had_last_booked,
         has_surely_seen,
       })

@@ -58,7 +58,7 @@ pub live are_answers_unreadable = @saved_answers.is_unreadable
 pub live is_undo_unsaved = not @undoable.steps.is_empty()
   and (@saved_undoable.has_failed or not @saved_undoable.value.steps.starts_with(@undoable.steps))
 
-// Whether this tab shows anything that was saved. If that's damaged later, a slot keeps what it had.
+// Whether this tab shows anything that was saved. A slot keeps that even once its text is damaged.
 pub live has_saved_revivals = @plan.revivals.any(it => @saved_plan.value.revivals.has(it))
 pub live has_saved_answers = @answers.overlaps(@saved_answers.value)
 

@@ -17,7 +17,9 @@ pub fn AnswerBook.reply_of(self, class_id: Str, play: Play, season: Season) -> R
   answers.reply_to((try @by_class.get(class_id)).answers, play, season)
 }
 
-pub fn AnswerBook.is_empty(self) -> Bool { @by_class.all((_, replies) => replies.answers.is_empty()) }
+pub fn AnswerBook.is_empty(self) -> Bool {
+  @by_class.all((_, replies) => replies.answers.is_empty())
+}
 
 // Whether the two have any answer in common.
 pub fn AnswerBook.overlaps(self, other: AnswerBook) -> Bool {
