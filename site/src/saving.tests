@@ -134,6 +134,26 @@ test "an unsaved booking outlasts another tab's revival, and is saved with the n
   expect figures(other, :devil)[0] == "1 class (25 children)"
 }
 
+// README.md gives this among its limits.
+test "an unsaved booking stays in its season when another tab moves its play" {
+  tab = open_tab("/")
+  click_squares(tab, [:devil])
+  while_full(tab, () => enter(tab, "Booked", :devil, komenskeho))
+  other = open_tab("/?topic=box_office")
+  other.click(put_off)
+  expect tab.texts(role(:alert)) == ["This browser couldn't save the teachers' answers."]
+  click_squares(tab, [:golem], season: "2030/31")
+  expect tab.count(role(:alert)) == 0
+  for either in [tab, other] {
+    expect penciled(either)
+      == ["Kate and the Devil in 2027/28", "Kate and the Devil in 2028/29", "The Golem in 2030/31"]
+    expect entering.on_squares(either, :devil) == ["1,549", "827"]
+    expect either.name_of(css(".slot.booked")) == "Kate and the Devil in 2027/28"
+    either.click("Box office")
+    expect named(either) == ["ZŠ Komenského, 4.A, 25, Kate and the Devil, booked"]
+  }
+}
+
 test "an unsaved revival outlasts another tab's booking" {
   (tab, other) = (open_tab("/"), open_tab("/"))
   click_squares(tab, [:devil])

@@ -56,6 +56,22 @@ test "a third booking in a season is refused, naming the other two, until one is
   expect tab.count(role(:alert)) == 0 and is_entered(tab, "Booked", :otesanek, druzstevni)
 }
 
+test "if another season's booking and two in this one are both in the way, it names the season" {
+  tab = open_tab("/?plays=devil.otesanek.golem&season=2028")
+  click_squares(tab, [:devil], season: "2028/29")
+  enter(tab, "Booked", :devil, "5.A of ZŠ Družstevní")
+  tab.click("Previous season")
+  click_squares(tab, [:devil, :otesanek, :golem])
+  for play in [Play.otesanek, Play.golem] {
+    enter(tab, "Booked", play, druzstevni)
+    expect is_entered(tab, "Booked", play, druzstevni)
+  }
+
+  enter(tab, "Booked", :devil, druzstevni)
+  expect tab.texts(role(:alert))
+    == ["4.A can't be booked for Kate and the Devil: it's already booked for that play in 2028/29."]
+}
+
 test "a tab that missed another's booking keeps it, and can't book that play again" {
   tab = open_with_devil()
   later = `{"by_class":{"2024-komenskeho-A":{"answers":[{"play":"devil","season":2028,"reply":"booked"}]}}}`

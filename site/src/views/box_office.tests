@@ -28,6 +28,19 @@ test "the box office follows the answers and the district, after a reload and in
   }
 }
 
+test "a search finds answers by their school or their word, and changes no count" {
+  tab = open_with_three_answers()
+  for (search, row) in [
+    ("radnice", "ZŠ U Radnice, 4.A, 23, Kate and the Devil, booked"),
+    ("declined", "ZŠ Komenského, 3.A, 27, Kate and the Devil, declined"),
+  ] {
+    tab.type("Search the answers", search)
+    expect named(tab) == [row]
+    expect figures(tab, :devil)
+      == ["2 classes (48 children)", "1 class (27 children)", "66 classes (1,497 children)"]
+  }
+}
+
 test "each part of a bar is as long as its children" {
   tab = open_with_three_answers()
   for (part, children) in [("booked", 48), ("declined", 27), ("expected", 1497)] {

@@ -93,6 +93,17 @@ test "each of a school's classes in one grade is followed by its own row of the 
   expect tab.texts(css(".legend .followed")) == ["ZŠ Kosmonautů, class {letter}"]
 }
 
+test "a story that runs past the last season still names the class on every step" {
+  tab = open_tab("/?topic=invite")
+  tab.click("Show Budulínek and the Fox")
+  entering.find_in_list(tab, "1.A of ZŠ Lesní")
+  tab.click("Follow 1.A of ZŠ Lesní")
+  standings = tab.texts(css(".journey small"))
+  expect standings[..2] == ["fresh", "fresh"] and standings[2..6] == List.filled(4, "wrong age")
+  expect standings[6..] == List.filled(3, "too far ahead")
+  expect tab.texts(css(".journey .when"))[6..] == ["7.A 2033/34", "8.A 2034/35", "9.A 2035/36"]
+}
+
 test "the story gives the class's size, and offers each of its year in the district once" {
   tab = open_tab("/?district=estate&class=2027-kosmonautu-C")
   year = model.at_school(2027, district: :estate).filter(p => p.grade == 1)

@@ -56,6 +56,19 @@ test "clearing leaves a revival with a booking, and a suggestion counts it among
   expect penciled(tab) == 2 and tab.stored(:local, "answers") == saved
 }
 
+test "if five revivals in a season have bookings, a suggestion keeps them all and adds none" {
+  five: List<Play> = [:fireflies, :gingerbread, :devil, :otesanek, :golem]
+  tab = open_tab("/?plays=fireflies.gingerbread.devil.otesanek.golem")
+  click_squares(tab, five)
+  for play in five[..2] { enter(tab, "Booked", play, "2.A of ZŠ Lesní") }
+  enter(tab, "Booked", :devil, komenskeho)
+  for play in five[3..] { enter(tab, "Booked", play, "4.A of ZŠ Družstevní") }
+  for target in ["Plan", "Suggest a plan"] { tab.click(target) }
+  expect penciled_for(tab, 2027) == five
+  expect penciled_for(tab, 2028) == [:fox, :goldenhair, :robots, :faust]
+  expect tab.texts(css(".totals strong")) == ["2,628", "3,080", "2,537", "2,802", "2,862", "2,431"]
+}
+
 test "a suggestion doesn't bring back a play in the season that it was put off from" {
   tab = open_tab("/")
   click_squares(tab, [:devil])
@@ -83,6 +96,15 @@ test "Undo leaves a revival with a booking, and so does taking that booking back
   expect penciled_for(tab, 2027) == [:devil] and tab.count(css(".slot.booked")) == 0
   tab.click("Rub out for 2027/28")
   expect penciled(tab) == 0
+}
+
+test "once its last booking is taken back, a suggested revival goes with its suggestion" {
+  tab = open_tab("/?topic=plan")
+  tab.click("Suggest a plan")
+  for caption in ["Booked", "No answer"] { enter(tab, caption, :devil, komenskeho) }
+  expect penciled_for(tab, 2027).has(:devil)
+  tab.click("Undo")
+  expect penciled(tab) == 0 and tab.count("Undo") == 0
 }
 
 test "rubbing out keeps a revival's declines, for if it's penciled in again" {

@@ -131,6 +131,16 @@ test "the report goes for good when the season is left, or the play is penciled 
   }
 }
 
+test "the report goes when Box office is left, and a heading on Plan leads to the moved play" {
+  tab = open_tab("/")
+  for target in ["Pencil in for 2027/28", "Box office", put_off] { tab.click(target) }
+  expect report(tab) == ["Kate and the Devil went to 2028/29, with {nobody} booked."]
+  for target in ["Plan", "Box office"] { tab.click(target) }
+  expect report(tab) == []
+  for target in ["Plan", css(".headings button", text: "28/29")] { tab.click(target) }
+  expect figures(tab, :devil) == [nobody, nobody, "79 classes (1,802 children)"]
+}
+
 fn refusal(tab: BrowserTab) -> List<Text> { tab.texts(css("#tally-devil [role=alert] :is(p, li)")) }
 
 fn saved(tab: BrowserTab) -> List<Text?> {
