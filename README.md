@@ -66,7 +66,7 @@ The brief leaves some things open, and they're decided like this.
   that unless it's penciled in.
 - A suggested plan is for the whole town, whichever district is chosen, and its notice says so.
 - A class stays together, at one size, for nine years. It makes at most two trips a season, which is
-  why plays compete. A forecast is one run of the habits that made the past bookings.
+  why plays compete. A forecast is one run of the habits that made the visits on record.
 - In the list to invite, a class's last visit is its latest to any play before the season opens. In
   the seasons ahead, that's marked "(booked)" if the class has a booking in that visit's season, and
   otherwise "(expected)".
@@ -199,7 +199,7 @@ A visit here is one that's on record, booked or only expected.
   (enrollment.stet).
 - The record, the answers and the forecast lose no class, add none and change no class's size. The
   forecast keeps every recorded or booked visit, and adds only visits to what's penciled in for a
-  season ahead (answer_book.stet, bookings.stet).
+  season ahead (answer_book.stet, habits.stet).
 - Whatever plan is saved, a class that's booked comes, is fresh that season, and has its play on
   stage. One that declined stays away (promises.stet).
 - The whole town has every class, and each is in its own district and no other (focus.stet).
@@ -278,7 +278,7 @@ The page tests read back the figures, dots, bars and rows, and compare them with
 model in site/src/model.tests. They do that with nothing penciled in, and again with the plan, the
 answers and the choices in site/src/scenes.tests, which a new panel's tests should use too. The model
 takes its visits from the forecast, so it checks what's made of them and not the visits themselves.
-What answers do to those is checked against a plain forecast in site/src/rules/bookings.tests. The
+What answers do to those is checked against a plain forecast in site/src/rules/habits.tests. The
 rules are also tested on six classes that were counted by hand.
 
 ## The code

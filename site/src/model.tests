@@ -4,7 +4,7 @@
 import random
 import ./rules/answer_book { AnswerBook }
 import ./rules/answers { Reply }
-import ./rules/bookings
+import ./rules/habits
 import ./rules/plays { Play }
 import ./rules/program { Plan, Revival }
 import ./rules/town { District }
@@ -30,7 +30,7 @@ pub data Pupils {
 
 pub fn roll(plan: Plan, book: AnswerBook = AnswerBook()) -> List<Pupils> {
   var found = List<Pupils>()
-  for class in bookings.forecast(book.add_to(bookings.invent_record()), plan) {
+  for class in habits.forecast(book.add_to(habits.invent_record()), plan) {
     var has_seen = List<Play>(), has_surely_seen = List<Play>(), had_last_booked = false
     var last_came: Int? = none
     for grade in 1..=9 {
@@ -87,7 +87,7 @@ pub const sample_answers = invent_answers()
 fn invent_answers() -> AnswerBook {
   var book = AnswerBook()
   var rng = random.new(7)
-  for class in bookings.invent_record() {
+  for class in habits.invent_record() {
     for revival in sample_plan.revivals {
       _ = book.set(class, revival.play, revival.season, Reply.all.get(rng.below(4)))
     }

@@ -2,14 +2,14 @@
 // it can be, or until another tab has saved in its place.
 import storage
 import ./rules/answer_book { AnswerBook }
-import ./rules/bookings
+import ./rules/habits
 import ./rules/box_office
 import ./rules/calendar { Season }
 import ./rules/plays { Play }
 import ./rules/program { Plan }
 import ./rules/undoing { Undoable }
 
-pub live record = bookings.invent_record()
+pub live record = habits.invent_record()
 
 // A slot whose save has failed stops hearing other tabs. So these two are only read, and always
 // have what was last saved, by any tab.

@@ -4,7 +4,7 @@ import test_tabs { BrowserTab, css, open_blank_tab, open_tab, role }
 import ./entering { click_squares, enter }
 import ./reading { figures, named, revivals }
 import ./rules/answer_book { AnswerBook }
-import ./rules/bookings
+import ./rules/habits
 import ./rules/program { Plan, Revival }
 
 with test_tabs
@@ -191,7 +191,7 @@ test "an Undo that couldn't be saved is offered again, once it's dropped or afte
   expect penciled(tab)[..2] == others_revivals
 }
 
-const on_record = bookings.invent_record()
+const on_record = habits.invent_record()
 
 fn stored_plan(tab: BrowserTab) -> Plan {
   json.decode<Plan>(tab.stored(:local, "plan") else panic("a plan is saved"))

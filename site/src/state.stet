@@ -3,7 +3,7 @@
 import router
 import ./rules/answers { Obstacle, Reply }
 import ./rules/audience
-import ./rules/bookings
+import ./rules/habits
 import ./rules/box_office
 import ./rules/calendar { Season }
 import ./rules/classes { Class }
@@ -38,7 +38,7 @@ pub live topic = @current.topic
 // stays until it's taken or dismissed.
 pub live undo_offer = saving.undoable.steps.last()?.cause
 
-pub live town_classes = bookings.forecast(@known, @plan)
+pub live town_classes = habits.forecast(@known, @plan)
 pub live classes = in_district(@town_classes, @district)
 pub live chosen_audience = audience.count(@classes, @chosen_plays, @season)
 pub live outlooks = readiness.outlooks(@classes, @plan, @season)

@@ -1,6 +1,6 @@
-import ./bookings
+import ./habits
 
-const record = bookings.invent_record()
+const record = habits.invent_record()
 
 fn on_record(id: Str) -> Class {
   record.first_where(class => class.id() == id) else panic("there's such a class")

@@ -3,7 +3,7 @@
 // The theater opened in this season, so no class has seen anything earlier.
 pub const first_season = 2013
 
-// The bookings are on record up to the end of this season.
+// The visits are on record up to the end of this season.
 pub const last_recorded = 2026
 
 // Children start school at six, so the first graders of this season have just been born.

@@ -4,6 +4,8 @@ import ./calendar { Grade, Season }
 import ./plays { Play }
 import ./town { School }
 
+// A visit is on record if its season is past. In a season ahead, it's booked if the teacher has
+// answered so, and otherwise it's only expected.
 pub data Visit { play: Play, season: Season }
 
 // A class has no grade of its own. That's worked out from the year in which it `started` school,
@@ -93,8 +95,9 @@ pub fn Class.later_booking(self, play: Play, season: Season) -> Season? {
   @answers.first_where(it => it.play == play and it.reply == :booked and it.season > season)?.season
 }
 
-// Adds a visit to the play. Returns false if its teacher would refuse, or already has.
-pub fn Class.book(edit self, play: Play, season: Season) -> Bool {
+// Adds a visit that's on record if its season is past, and otherwise only expected. Returns false
+// if its teacher would refuse, or already has.
+pub fn Class.add_unbooked_visit(edit self, play: Play, season: Season) -> Bool {
   spec is_new_to_it = every visit in old @visits { visit.play != play }
   spec has_declined = any answer in old @answers {
     answer.play == play and answer.season == season and answer.reply == :declined

@@ -12,15 +12,16 @@ test "a class is fresh for just the seasons in which it's the right age" {
 
 test "a visit follows the class up the grades, and leaves other plays fresh" {
   var class = Class(:lesni, 'A', 2020, 20)
-  expect class.book(:otesanek, 2023)
+  expect class.add_unbooked_visit(:otesanek, 2023)
   expect calendar.seasons.filter(season => class.is_fresh(:otesanek, season)) == [2022, 2023]
   expect class.is_fresh(:sharpsight, 2024)
 }
 
 test "a teacher refuses a second visit, and a play for another age" {
   var class = Class(:lesni, 'A', 2020, 20)
-  expect class.book(:otesanek, 2023)
-  expect not class.book(:otesanek, 2024) and not class.book(:otesanek, 2022)
-  expect not class.book(:faust, 2023) and not class.book(:fox, 2023)
+  expect class.add_unbooked_visit(:otesanek, 2023)
+  expect not class.add_unbooked_visit(:otesanek, 2024)
+    and not class.add_unbooked_visit(:otesanek, 2022)
+  expect not class.add_unbooked_visit(:faust, 2023) and not class.add_unbooked_visit(:fox, 2023)
   expect class.visits == [Visit { play: :otesanek, season: 2023 }]
 }

@@ -6,7 +6,7 @@ import ./plays { Play }
 
 pub fn class_of(started: u16, children: u8, visits: [(Play, Season)]) -> Class {
   var class = Class(:lesni, 'A', started, children)
-  for (play, season) in visits { expect class.book(play, season) }
+  for (play, season) in visits { expect class.add_unbooked_visit(play, season) }
 
   class
 }

@@ -30,7 +30,7 @@ test "a last visit is marked booked if any visit of its season is" {
   expect replies.give(Answer { play: :devil, season: 2027, reply: :booked })
   expect replies.give(Answer { play: :faust, season: 2028, reply: :declined })
   var class = class_of(2022, 20, []).with_answers(replies)
-  expect class.book(:goblin, 2027) and class.book(:robots, 2028)
+  expect class.add_unbooked_visit(:goblin, 2027) and class.add_unbooked_visit(:robots, 2028)
   expect [2027, 2028, 2029].map(season => list([class], Plan {}, [:golem], season)[0].last_visit)
     == ["never", "2027/28 (booked)", "2028/29 (expected)"]
 }
@@ -54,7 +54,10 @@ test "every row of the file reads back as its seven cells" (
 ) {
   classes = List.filled_by(9, years => {
     var class = Class(school, 'A', u16(season - years), children)
-    for play in seen { _ = class.book(play, max(season - 1, calendar.first_season)) }
+    for play in seen {
+      _ = class.add_unbooked_visit(play, max(season - 1, calendar.first_season))
+    }
+
     class
   })
 

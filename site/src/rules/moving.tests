@@ -1,10 +1,10 @@
 import json
 import random
 import ./answers { Reply }
-import ./bookings
+import ./habits
 import ./program { Revival }
 
-const record = bookings.invent_record()
+const record = habits.invent_record()
 
 // A class's id, and one of its answers.
 data Said { id: Text, play: Play, season: Season, reply: Reply }

@@ -1,7 +1,7 @@
 // The repertoire, from the plays for the youngest children to those for the oldest.
 import ./calendar { Grade }
 
-// `appeal` is the chance, in percent, that a teacher would like to book the play.
+// `appeal` is the chance, in percent, that a teacher would like to see the play.
 pub table Play | title: Str                   | czech_title: Str               | youngest: Grade | oldest: Grade | appeal: Int {
   fox          | "Budulínek and the Fox"      | "O Budulínkovi"                | 1               | 2             | 80
   fireflies    | "The Fireflies"              | "Broučci"                      | 1               | 3             | 72

@@ -4,7 +4,7 @@
 import ./answer_book { AnswerBook }
 import ./answers { Answer, Replies, has_booking }
 import ./audience { is_in_pool }
-import ./bookings
+import ./habits
 import ./box_office
 import ./calendar { Season }
 import ./classes { Class, Visit, id_tells_classes_apart, trips }
@@ -17,19 +17,19 @@ import ./town { District }
 
 // The page only ever holds such answers, as `AnswerBook.read`, `AnswerBook.set` and
 // `moved_answers_are_possible` claim.
-spec fn is_possible(book: AnswerBook) -> Bool { book.fits(bookings.invent_record()) }
+spec fn is_possible(book: AnswerBook) -> Bool { book.fits(habits.invent_record()) }
 
-spec fn known_with(book: AnswerBook) -> [Class] { book.add_to(bookings.invent_record()) }
+spec fn known_with(book: AnswerBook) -> [Class] { book.add_to(habits.invent_record()) }
 
 // Every count takes each class of its list once, so with this no class is ever counted twice.
 pub proof fn each_class_is_shown_once(book: AnswerBook, plan: Plan, district: District?) {
   require is_possible(book)
 
-  spec shown = in_district(bookings.forecast(known_with(book), plan), district)
+  spec shown = in_district(habits.forecast(known_with(book), plan), district)
   claim shown.all_distinct(class => class.identity())
 
   known = known_with(book)
-  town = bookings.forecast(known, plan)
+  town = habits.forecast(known, plan)
   prove town.all_distinct(class => class.identity())
 }
 
@@ -39,7 +39,7 @@ pub proof fn visits_are_possible(book: AnswerBook, saved: Plan, district: Distri
   require is_possible(book)
 
   spec plan = saved.including(box_office.booked_revivals(known_with(book)))
-  spec shown = in_district(bookings.forecast(known_with(book), plan), district)
+  spec shown = in_district(habits.forecast(known_with(book), plan), district)
   claim every class in shown {
     every visit in class.visits { plan.stages(visit.play, visit.season) }
   }
@@ -54,9 +54,9 @@ pub proof fn visits_are_possible(book: AnswerBook, saved: Plan, district: Distri
 pub proof fn answers_are_honored(book: AnswerBook, saved: Plan) {
   require is_possible(book)
 
-  spec record = bookings.invent_record()
+  spec record = habits.invent_record()
   spec plan = saved.including(box_office.booked_revivals(known_with(book)))
-  spec town = bookings.forecast(known_with(book), plan)
+  spec town = habits.forecast(known_with(book), plan)
   claim every i, class in town {
     class.identity() == record[i].identity() and class.answers == book.of(record[i]).answers
   }
@@ -80,10 +80,10 @@ pub proof fn moved_answers_are_possible(
   move: Move,
   moved: (Plan, AnswerBook),
 ) {
-  require is_possible(book) and move.make(plan, book, bookings.invent_record()) == some(moved)
+  require is_possible(book) and move.make(plan, book, habits.invent_record()) == some(moved)
   claim is_possible(moved.1)
 
-  prove every class in bookings.invent_record() { class.could_give(moved.1.of(class)) } by {
+  prove every class in habits.invent_record() { class.could_give(moved.1.of(class)) } by {
     carried_answers_fit(move, class, book.of(class), moved.1.of(class))
   }
 }
@@ -96,14 +96,14 @@ proof fn carried_answers_fit(move: Move, class: Class, was: Replies, now: Replie
 }
 
 spec fn has_booked_revivals(plan: Plan, book: AnswerBook) -> Bool {
-  every class in bookings.invent_record() {
+  every class in habits.invent_record() {
     every it in book.of(class).answers { it.reply == :declined or plan.has(it.play, it.season) }
   }
 }
 
 // So the next proof applies to any plan that the page shows.
 pub proof fn plan_has_booked_revivals(book: AnswerBook, saved: Plan, known: List<Class>) {
-  require is_possible(book) and identical(known, book.add_to(bookings.invent_record()))
+  require is_possible(book) and identical(known, book.add_to(habits.invent_record()))
   claim has_booked_revivals(saved.including(box_office.booked_revivals(known)), book)
 }
 
@@ -116,7 +116,7 @@ pub proof fn moving_back_restores(
 ) {
   require is_possible(book)
 
-  spec record = bookings.invent_record()
+  spec record = habits.invent_record()
 
   require has_booked_revivals(plan, book) and move.make(plan, book, record) == some(moved)
 
@@ -183,7 +183,7 @@ pub proof fn no_invitation_is_wasted(
 ) {
   require is_possible(book)
 
-  spec shown = in_district(bookings.forecast(known_with(book), plan), district)
+  spec shown = in_district(habits.forecast(known_with(book), plan), district)
   spec rows = invitations.list(shown, plan, plays, season)
   claim rows.all_distinct(row => row.id)
   claim every class in shown {
@@ -204,14 +204,14 @@ pub proof fn left_out_classes_add_up(
 ) {
   require is_possible(book)
 
-  spec shown = in_district(bookings.forecast(known_with(book), plan), district)
+  spec shown = in_district(habits.forecast(known_with(book), plan), district)
   spec rows = invitations.list(shown, plan, plays, season)
   spec left = invitations.left_out(shown, plays, season)
   spec whole = invitations.list(in_district(known_with(book), district), plan, plays, season)
   claim rows.size + left.size == whole.size
 
   known = known_with(book)
-  lists_add_up(known, bookings.forecast(known, plan), plan, district, plays, season)
+  lists_add_up(known, habits.forecast(known, plan), plan, district, plays, season)
 }
 
 // No class is left out twice, or left out and invited too.
@@ -224,7 +224,7 @@ pub proof fn left_out_classes_count_once(
 ) {
   require is_possible(book)
 
-  spec shown = in_district(bookings.forecast(known_with(book), plan), district)
+  spec shown = in_district(habits.forecast(known_with(book), plan), district)
   spec rows = invitations.list(shown, plan, plays, season)
   spec left = invitations.left_out(shown, plays, season)
   claim left.all_distinct(class => class.identity())

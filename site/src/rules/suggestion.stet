@@ -1,6 +1,6 @@
 // Suggests a plan for the seasons ahead. It's a sensible first draft, and not the best possible.
 import ./audience
-import ./bookings
+import ./habits
 import ./box_office
 import ./calendar { Season }
 import ./classes { Class }
@@ -24,9 +24,7 @@ pub fn suggest(known: [Class]) -> Plan {
 
   var plan = box_office.booked_revivals(known)
   for season in calendar.seasons_ahead {
-    for play in choose(bookings.forecast(known, plan), plan, season) {
-      plan.set(play, season, true)
-    }
+    for play in choose(habits.forecast(known, plan), plan, season) { plan.set(play, season, true) }
   }
 
   plan
@@ -69,9 +67,9 @@ fn is_booked_later(classes: [Class], play: Play, season: Season) -> Bool {
 }
 
 test "a suggestion stages only plays that are ready, and fills next season" {
-  record = bookings.invent_record()
+  record = habits.invent_record()
   plan = suggest(record)
-  expected = bookings.forecast(record, plan)
+  expected = habits.forecast(record, plan)
   for revival in plan.revivals {
     expect readiness.is_ready(audience.count(expected, [revival.play], revival.season))
   }

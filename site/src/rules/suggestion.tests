@@ -1,6 +1,6 @@
 import ./answer_book { AnswerBook }
 
-const record = bookings.invent_record()
+const record = habits.invent_record()
 
 // The record, with one class booked for the play in each of the seasons.
 fn with_bookings(play: Play, seasons: [Season]) -> List<Class> {

@@ -13,7 +13,7 @@ fn plan_of(revivals: [(Play, Season)]) -> Plan {
   Plan { revivals: revivals.map(((play, season)) => Revival { play, season }) }
 }
 
-test "a play has bookings in just the seasons that it was on stage" {
+test "a play has visits on record in just the seasons that it was on stage" {
   for season in calendar.seasons {
     expect Play.all.filter(play => came(record, play, season) > 0) == Plan {}.on_stage(season)
   }
@@ -43,7 +43,7 @@ test "a play loses classes to a rival for the same grades, and none to a play fo
   expect came(with_other, :fireflies, 2027) == alone
 }
 
-// The claims on `forecast` would all hold if it booked nobody.
+// The claims on `forecast` would all hold if it expected nobody.
 test "a play that's penciled in draws an audience" (plays: List<Play>) {
   plan = plan_of(calendar.seasons_ahead.flat_map(season => plays.map(play => (play, season))))
   expected = forecast(record, plan)

@@ -1,5 +1,5 @@
-// Invents the bookings. The same teachers make the past ones and the expected ones, by the same
-// habits, so a forecast is just the record carried on.
+// The teachers' habits, which make up the visits on record and those that are only expected. So a
+// forecast is just the record carried on. A booking comes from an answer, and never from a habit.
 import random { Rng }
 import ./calendar { Season }
 import ./classes { Class, trips }
@@ -88,17 +88,19 @@ fn run_season(edit all: List<Class>, on_stage: [Play], season: Season) {
     // Each class has its own dice for each season, so a change of plan never alters a teacher's
     // tastes, only what's on offer.
     var rng = random.stream(seed, index * 10_000 + season)
-    book_trips(edit all[index], on_stage, season, edit rng)
+    add_usual_trips(edit all[index], on_stage, season, edit rng)
   }
 }
 
-fn book_trips(edit class: Class, on_stage: [Play], season: Season, edit rng: Rng) {
+fn add_usual_trips(edit class: Class, on_stage: [Play], season: Season, edit rng: Rng) {
   claim is_after_season(old class, class, on_stage, season)
 
   booked = class.visits.count(visit => visit.season == season)
   var trips_left = trips_allowed(class, edit rng) - booked
   for play in wish_list(edit rng) {
-    if trips_left > 0 and on_stage.has(play) and class.book(play, season) { trips_left -= 1 }
+    if trips_left > 0 and on_stage.has(play) and class.add_unbooked_visit(play, season) {
+      trips_left -= 1
+    }
   }
 }
 
@@ -107,7 +109,7 @@ fn trips_allowed(class: Class, edit rng: Rng) -> Int {
   if rng.below(100) < second_trip_percent { 2 } else { 1 }
 }
 
-// The plays that a teacher would like to book, with the favorite first.
+// The plays that a teacher would like to see, with the favorite first.
 fn wish_list(edit rng: Rng) -> List<Play> {
   var liked = Play.all.filter(play => rng.below(100) < play.appeal)
   rng.shuffle(edit liked)
