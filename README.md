@@ -185,9 +185,9 @@ A visit here is one that's on record, booked or only expected.
   to what it has booked, and never to what it has declined (classes.stet).
 - A class can answer only for a season ahead, and for a play that it's the right age for and has no
   recorded visit to. A decline is then always taken. So is a booking, unless the class is booked for
-  that play in another season, or for two others in this one (answers.stet, answer_book.stet).
+  that play in another season, or for two others in this one (answers.stet, answer_ledger.stet).
 - A refused booking changes nothing, and the bookings that it names as in the way are real. Giving or
-  taking back an answer changes no other answer (answers.stet, answer_book.stet).
+  taking back an answer changes no other answer (answers.stet, answer_ledger.stet).
 - A class is fresh exactly when it's the right age and didn't see the play in an earlier season. So
   once it has seen a play, it's fresh for it in no later season (classes.stet).
 - A class is known by its school, letter and first year, and is never taken for another. Following
@@ -199,7 +199,7 @@ A visit here is one that's on record, booked or only expected.
   (enrollment.stet).
 - The record, the answers and the forecast lose no class, add none and change no class's size. The
   forecast keeps every recorded or booked visit, and adds only visits to what's penciled in for a
-  season ahead (answer_book.stet, habits.stet).
+  season ahead (answer_ledger.stet, habits.stet).
 - Whatever plan is saved, a class that's booked comes, is fresh that season, and has its play on
   stage. One that declined stays away (promises.stet).
 - The whole town has every class, and each is in its own district and no other (focus.stet).

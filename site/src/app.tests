@@ -1,7 +1,7 @@
 import test_tabs { BrowserTab, css, open_blank_tab, open_tab, role, wait }
 import ./model
 import ./reading { styled_number }
-import ./rules/answer_book { AnswerBook }
+import ./rules/answer_ledger { AnswerLedger }
 import ./rules/plays { Play }
 import ./rules/program { Plan }
 import ./scenes { open_with_answers, scenes }
@@ -173,8 +173,8 @@ test "with a plan, each play has the share and the verdict that the plan would l
   scene = each(scenes)
   tab = scene.open("plan")
   so_far = Plan { revivals: model.sample_plan.revivals.filter(it => it.season < scene.season) }
-  book = if scene.has_answers { model.sample_answers } else { AnswerBook() }
-  rested = model.roll(so_far, book: book)
+  ledger = if scene.has_answers { model.sample_answers } else { AnswerLedger() }
+  rested = model.roll(so_far, ledger: ledger)
     .filter(p => scene.district is none or scene.district == p.district)
   for play in Play.all {
     percents = calendar.seasons.map(

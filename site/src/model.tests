@@ -2,7 +2,7 @@
 // only the raw visits from the rules and the answers as they were entered, and walks each class up
 // the school with a list of what it has seen.
 import random
-import ./rules/answer_book { AnswerBook }
+import ./rules/answer_ledger { AnswerLedger }
 import ./rules/answers { Reply }
 import ./rules/habits
 import ./rules/plays { Play }
@@ -28,15 +28,15 @@ pub data Pupils {
   has_surely_seen: List<Play>,
 }
 
-pub fn roll(plan: Plan, book: AnswerBook = AnswerBook()) -> List<Pupils> {
+pub fn roll(plan: Plan, ledger: AnswerLedger = AnswerLedger()) -> List<Pupils> {
   var found = List<Pupils>()
-  for class in habits.forecast(book.add_to(habits.invent_record()), plan) {
+  for class in habits.forecast(ledger.add_to(habits.invent_record()), plan) {
     var has_seen = List<Play>(), has_surely_seen = List<Play>(), had_last_booked = false
     var last_came: Int? = none
     for grade in 1..=9 {
       season = Int(class.started) + grade - 1
       sees_now = class.visits.filter(visit => visit.season == season).map(visit => visit.play)
-      said = book.of(class).answers.filter(answer => answer.season == season)
+      said = ledger.of(class).answers.filter(answer => answer.season == season)
       booked = said.filter(answer => answer.reply == :booked).map(answer => answer.play)
       found.push(Pupils {
         season,
@@ -51,7 +51,7 @@ pub fn roll(plan: Plan, book: AnswerBook = AnswerBook()) -> List<Pupils> {
         on_offer: plan.revivals.filter(it => it.season == season).map(it => it.play),
         booked,
         declined: said.map(answer => answer.play).filter(play => not booked.has(play)),
-        booked_later: book.of(class).answers
+        booked_later: ledger.of(class).answers
           .filter(answer => answer.reply == :booked and answer.season > season)
           .map(answer => Revival { play: answer.play, season: answer.season }),
         had_last_booked,
@@ -84,21 +84,21 @@ pub const sample_plan = Plan {
 // About half of the classes answer each of the sample plan's invitations.
 pub const sample_answers = invent_answers()
 
-fn invent_answers() -> AnswerBook {
-  var book = AnswerBook()
+fn invent_answers() -> AnswerLedger {
+  var ledger = AnswerLedger()
   var rng = random.new(7)
   for class in habits.invent_record() {
     for revival in sample_plan.revivals {
-      _ = book.set(class, revival.play, revival.season, Reply.all.get(rng.below(4)))
+      _ = ledger.set(class, revival.play, revival.season, Reply.all.get(rng.below(4)))
     }
   }
 
-  book
+  ledger
 }
 
 const recorded = roll(Plan {})
 const planned = roll(sample_plan)
-const answered = roll(sample_plan, book: sample_answers)
+const answered = roll(sample_plan, ledger: sample_answers)
 
 // The classes of a season, if nothing is penciled in.
 pub fn at_school(season: Int, district: District? = none) -> List<Pupils> {

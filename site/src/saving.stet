@@ -1,7 +1,7 @@
 // Keeps the plan, the answers and Undo's steps in the browser. What can't be saved is shown until
 // it can be, or until another tab has saved in its place.
 import storage
-import ./rules/answer_book { AnswerBook }
+import ./rules/answer_ledger { AnswerLedger }
 import ./rules/habits
 import ./rules/box_office
 import ./rules/calendar { Season }
@@ -18,8 +18,8 @@ live saved_plan =
 
 live saved_answers = storage.slot(
   "answers",
-  AnswerBook(),
-  from_text: text => AnswerBook.read(text, @record),
+  AnswerLedger(),
+  from_text: text => AnswerLedger.read(text, @record),
   shows_notice: false,
   on.outside_change: hear_of_answers(),
 )
@@ -29,8 +29,8 @@ live plan_writer = storage.slot("plan", Plan {}, shows_notice: false)
 
 live answers_writer = storage.slot(
   "answers",
-  AnswerBook(),
-  from_text: text => AnswerBook.read(text, @record),
+  AnswerLedger(),
+  from_text: text => AnswerLedger.read(text, @record),
   shows_notice: false,
 )
 
@@ -42,7 +42,7 @@ live saved_undoable = storage.slot("undo", Undoable {}, area: :session, shows_no
 data Draft { plan: Plan, undoable: Undoable }
 
 var unsaved_plan: Draft? = none
-var unsaved_answers: AnswerBook? = none
+var unsaved_answers: AnswerLedger? = none
 
 // Whether this tab has given up what it couldn't save, since the director's last change.
 pub var has_given_way = false
@@ -104,21 +104,21 @@ pub fn save_plan(plan: Plan, undoable: Undoable) {
   save_what_is_unsaved()
 }
 
-pub fn save_answers(answers: AnswerBook) {
+pub fn save_answers(answers: AnswerLedger) {
   @unsaved_answers = answers
   save_what_is_unsaved()
 }
 
-pub fn save_both(plan: Plan, undoable: Undoable, answers: AnswerBook) {
+pub fn save_both(plan: Plan, undoable: Undoable, answers: AnswerLedger) {
   @unsaved_answers = answers
   save_plan(plan, undoable)
 }
 
 // If a write fails, but what's saved says the same already, then nothing is unsaved.
 fn save_what_is_unsaved() {
-  if @unsaved_answers is some(book) {
-    @answers_writer.set(book)
-    if not @answers_writer.has_failed or book.matches(@saved_answers.value) {
+  if @unsaved_answers is some(ledger) {
+    @answers_writer.set(ledger)
+    if not @answers_writer.has_failed or ledger.matches(@saved_answers.value) {
       @unsaved_answers = none
       @saved_answers.read_again()
     }

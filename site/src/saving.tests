@@ -3,7 +3,7 @@ import json
 import test_tabs { BrowserTab, css, open_blank_tab, open_tab, role }
 import ./entering { click_squares, enter }
 import ./reading { figures, named, revivals }
-import ./rules/answer_book { AnswerBook }
+import ./rules/answer_ledger { AnswerLedger }
 import ./rules/habits
 import ./rules/program { Plan, Revival }
 
@@ -197,14 +197,14 @@ fn stored_plan(tab: BrowserTab) -> Plan {
   json.decode<Plan>(tab.stored(:local, "plan") else panic("a plan is saved"))
 }
 
-fn stored_answers(tab: BrowserTab) -> AnswerBook {
-  json.decode<AnswerBook>(tab.stored(:local, "answers") else panic("answers are saved"))
+fn stored_answers(tab: BrowserTab) -> AnswerLedger {
+  json.decode<AnswerLedger>(tab.stored(:local, "answers") else panic("answers are saved"))
 }
 
-fn with_booking(take book: AnswerBook, class_id: Str) -> AnswerBook {
+fn with_booking(take ledger: AnswerLedger, class_id: Str) -> AnswerLedger {
   class = on_record.first_where(it => it.id() == class_id) else panic("it's a class of the town")
-  expect book.set(class, :devil, 2027, :booked)
-  book
+  expect ledger.set(class, :devil, 2027, :booked)
+  ledger
 }
 
 // Another tab has saved two revivals and a booking. This one can undo a clear of a third revival.
@@ -213,7 +213,7 @@ fn open_with_saved_work() -> BrowserTab {
   after = `{"revivals":[{"play":"devil","season":2027},{"play":"robots","season":2027}]}`
   before = after.replace("]", `,{"play":"fox","season":2027}]`)
   tab.store(:local, "plan", after)
-  tab.store(:local, "answers", json.encode(with_booking(AnswerBook(), "2024-komenskeho-A")))
+  tab.store(:local, "answers", json.encode(with_booking(AnswerLedger(), "2024-komenskeho-A")))
   tab.store(
     :session,
     "undo",
@@ -238,9 +238,9 @@ fn Deed.do_in(self, tab: BrowserTab, class: Str) {
   }
 }
 
-fn bookings_in(book: AnswerBook) -> List<(Text, Int)> {
+fn bookings_in(ledger: AnswerLedger) -> List<(Text, Int)> {
   var found = List<(Text, Int)>()
-  for id, replies in book.by_class {
+  for id, replies in ledger.by_class {
     for answer in replies.answers { found.push((id, answer.season)) }
   }
 
@@ -274,8 +274,8 @@ test "whatever a tab failed to save, and whatever it does next, another tab's wo
   while_full(tab, () => failed.do_in(tab, lesni))
   (is_booking, is_heard) = (each(false, true), each(false, true))
   if is_booking {
-    book = with_booking(stored_answers(tab), "2024-radnice-A")
-    tab.store(:local, "answers", json.encode(book), is_heard: is_heard)
+    ledger = with_booking(stored_answers(tab), "2024-radnice-A")
+    tab.store(:local, "answers", json.encode(ledger), is_heard: is_heard)
   } else {
     longer = Plan { revivals: stored_plan(tab).revivals + [fireflies] }
     tab.store(:local, "plan", json.encode(longer), is_heard: is_heard)

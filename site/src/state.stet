@@ -86,9 +86,9 @@ pub fn answer(class_id: Str, play: Play, season: Season, reply: Reply?) -> Bool 
     saving.save_plan(next, saving.undoable)
   }
 
-  var book = copy saving.answers
-  if not book.set(class_among(saving.record, class_id), play, season, reply) { return false }
-  saving.save_answers(book)
+  var ledger = copy saving.answers
+  if not ledger.set(class_among(saving.record, class_id), play, season, reply) { return false }
+  saving.save_answers(ledger)
   true
 }
 
@@ -110,12 +110,12 @@ pub fn pencil(play: Play, season: Season, is_penciled: Bool) -> Bool {
 // Returns false if the move is refused.
 pub fn move_revival(move: Move) -> Bool {
   saving.catch_up()
-  (next, book) = move.make(@plan, saving.answers, saving.record) else return false
+  (next, ledger) = move.make(@plan, saving.answers, saving.record) else return false
   var undoable = copy saving.undoable
   undoable.set_by_hand(move.play, move.from, false)
   undoable.set_by_hand(move.play, move.to, true)
   if @booked_revivals.has(move.play, move.from) {
-    saving.save_both(next, undoable, book)
+    saving.save_both(next, undoable, ledger)
   } else {
     saving.save_plan(next, undoable)
   }

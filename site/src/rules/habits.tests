@@ -1,4 +1,4 @@
-import ./answer_book { AnswerBook }
+import ./answer_ledger { AnswerLedger }
 import ./answers { Reply }
 import ./audience
 import ./program { Revival }
@@ -91,14 +91,14 @@ test "a class's answers change its visits as the ticket says, and no other class
   var rng = random.new(dice)
   squares = calendar.seasons_ahead.flat_map(season => Play.all.map(play => (play, season)))
   plan = plan_of(squares.filter(_ => rng.below(256) >= share))
-  var book = AnswerBook()
+  var ledger = AnswerLedger()
   var said = Map<Int, Map<(Play, Season), Reply>>()
   for index, class in record {
     if class.started < 2019 or rng.below(4) > 0 { continue }
     for _ in 0..30 {
       (play, season) = squares[rng.below(squares.size)]
       reply = Reply.all[rng.below(2)]
-      if book.set(class, play, season, reply) {
+      if ledger.set(class, play, season, reply) {
         said.get_or_insert(index, Map())[(play, season)] = reply
       }
     }
@@ -106,7 +106,7 @@ test "a class's answers change its visits as the ticket says, and no other class
 
   unanswered = forecast(record, plan)
   expect said.size > 20
-  for index, class in forecast(book.add_to(record), plan) {
+  for index, class in forecast(ledger.add_to(record), plan) {
     if said.get(index) is some(its_own) {
       expect calendar.seasons_ahead.map(season => Play.all.filter(p => class.sees_in(p, season)))
         == plain_forecast(index, plan, its_own)

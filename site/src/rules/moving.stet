@@ -1,5 +1,5 @@
 // Moves a revival to another season, with all of its bookings or not at all.
-import ./answer_book { AnswerBook }
+import ./answer_ledger { AnswerLedger }
 import ./answers { Answer, Replies, has_booking }
 import ./calendar { Season }
 import ./classes { Class }
@@ -87,12 +87,12 @@ fn Move.carry(self, edit replies: Replies) {
 
 // The plan and the answers after the move, or none if it's refused. `record` has the classes as
 // they are on record.
-pub fn Move.make(self, plan: Plan, book: AnswerBook, record: [Class]) -> (Plan, AnswerBook)? {
-  spec is_stopped = any class in record { @is_stopped_by(class, book.of(class).answers) }
+pub fn Move.make(self, plan: Plan, ledger: AnswerLedger, record: [Class]) -> (Plan, AnswerLedger)? {
+  spec is_stopped = any class in record { @is_stopped_by(class, ledger.of(class).answers) }
   claim (result is none) == (not plan.has(@play, @from) or plan.has(@play, @to) or is_stopped)
-  claim if result is some((next_plan, next_book)) {
+  claim if result is some((next_plan, next_ledger)) {
     next_plan.has(@play, @to) and not next_plan.has(@play, @from) and every class in record {
-      @has_carried(book.of(class).answers, next_book.of(class).answers)
+      @has_carried(ledger.of(class).answers, next_ledger.of(class).answers)
     }
   }
 
@@ -104,31 +104,35 @@ pub fn Move.make(self, plan: Plan, book: AnswerBook, record: [Class]) -> (Plan, 
     }
   }
 
-  claim if result is some((_, next_book)) {
+  claim if result is some((_, next_ledger)) {
     every class in record {
       every it: Answer {
-        it.play == @play or next_book.of(class).answers.has(it) == book.of(class).answers.has(it)
+        it.play == @play
+          or next_ledger.of(class).answers.has(it) == ledger.of(class).answers.has(it)
       }
     }
   }
 
   if not plan.has(@play, @from) or plan.has(@play, @to) { return none }
-  if record.any(class => @hindrance(class, book.of(class).answers) is not none) { return none }
+  if record.any(class => @hindrance(class, ledger.of(class).answers) is not none) { return none }
 
-  var moved_plan = plan, moved_book = book
+  var moved_plan = plan, moved_ledger = ledger
   moved_plan.set(@play, @from, false)
   moved_plan.set(@play, @to, true)
   for at, class in record {
-    invariant every c in record[..at] { @has_carried(book.of(c).answers, moved_book.of(c).answers) }
-    invariant every c in record {
-      @takes_booking(book.of(c).answers) or moved_book.of(c) == book.of(c)
+    invariant every c in record[..at] {
+      @has_carried(ledger.of(c).answers, moved_ledger.of(c).answers)
     }
 
-    var replies = book.of(class)
+    invariant every c in record {
+      @takes_booking(ledger.of(c).answers) or moved_ledger.of(c) == ledger.of(c)
+    }
+
+    var replies = ledger.of(class)
     if not @takes_booking(replies.answers) { continue }
     @carry(edit replies)
-    moved_book.by_class[class.id()] = replies
+    moved_ledger.by_class[class.id()] = replies
   }
 
-  (moved_plan, moved_book)
+  (moved_plan, moved_ledger)
 }

@@ -9,8 +9,8 @@ const record = habits.invent_record()
 // A class's id, and one of its answers.
 data Said { id: Text, play: Play, season: Season, reply: Reply }
 
-fn all_said(book: AnswerBook) -> List<Said> {
-  record.flat_map(class => book.of(class).answers
+fn all_said(ledger: AnswerLedger) -> List<Said> {
+  record.flat_map(class => ledger.of(class).answers
     .map(it => Said { id: class.id(), play: it.play, season: it.season, reply: it.reply }))
 }
 
@@ -19,17 +19,17 @@ fn on_record(id: Str) -> Class {
 }
 
 // Each booked play is penciled in. The classes are the A's of ZŠ Družstevní, by their first year.
-fn entered(said: [(Int, Play, Season, Reply)]) -> (Plan, AnswerBook) {
-  var plan = Plan {}, book = AnswerBook()
+fn entered(said: [(Int, Play, Season, Reply)]) -> (Plan, AnswerLedger) {
+  var plan = Plan {}, ledger = AnswerLedger()
   for (started, play, season, reply) in said {
     if reply == :booked { plan.set(play, season, true) }
-    expect book.set(on_record("{started}-druzstevni-A"), play, season, reply)
+    expect ledger.set(on_record("{started}-druzstevni-A"), play, season, reply)
   }
 
-  (plan, book)
+  (plan, ledger)
 }
 
-fn after(move: Move, before: (Plan, AnswerBook)) -> (Plan, AnswerBook)? {
+fn after(move: Move, before: (Plan, AnswerLedger)) -> (Plan, AnswerLedger)? {
   move.make(before.0, before.1, record)
 }
 
@@ -82,36 +82,36 @@ fn plainly_moved(move: Move, said: [Said]) -> List<Said>? {
   moved
 }
 
-fn all_booked(book: AnswerBook) -> Set<Said> {
-  Set.of(all_said(book).filter(it => it.reply == :booked))
+fn all_booked(ledger: AnswerLedger) -> Set<Said> {
+  Set.of(all_said(ledger).filter(it => it.reply == :booked))
 }
 
 const contested: List<Play> = [:devil, :otesanek, :sharpsight, :golem]
 
 // A few classes answer often, so that their bookings get in each other's way.
-fn invent_entries(seed: Int) -> (Plan, AnswerBook) {
-  var rng = random.new(seed), plan = Plan {}, book = AnswerBook()
+fn invent_entries(seed: Int) -> (Plan, AnswerLedger) {
+  var rng = random.new(seed), plan = Plan {}, ledger = AnswerLedger()
   for _ in 0..16 {
     (play, season) = (contested[rng.below(4)], calendar.seasons_ahead[rng.below(4)])
     (class, reply) = (on_record("{2025 + rng.below(2)}-lesni-A"), Reply.all[rng.below(2)])
-    if book.set(class, play, season, reply) and reply == :booked { plan.set(play, season, true) }
+    if ledger.set(class, play, season, reply) and reply == :booked { plan.set(play, season, true) }
   }
 
-  (plan, book)
+  (plan, ledger)
 }
 
 test "every move matches a plain model, can be read once it's saved, and can be moved back" {
   var made = 0, hindered = 0
   for seed in 0..80 {
-    (plan, book) = invent_entries(seed)
+    (plan, ledger) = invent_entries(seed)
     for play in contested {
       for (from, to) in [
         (2027, 2028), (2028, 2027), (2028, 2029), (2029, 2028), (2029, 2030), (2030, 2029),
       ] {
         move = Move { play, from, to }
         is_free = plan.has(play, from) and not plan.has(play, to)
-        wanted = if is_free { plainly_moved(move, all_said(book)) } else { none }
-        found = after(move, (plan, book))
+        wanted = if is_free { plainly_moved(move, all_said(ledger)) } else { none }
+        found = after(move, (plan, ledger))
         expect found.map(it => Set.of(all_said(it.1))) == wanted.map(it => Set.of(it))
         if is_free and found is none { hindered += 1 }
         moved = found else continue
@@ -122,9 +122,9 @@ test "every move matches a plain model, can be read once it's saved, and can be 
             it
           }))
 
-        expect AnswerBook.read(json.encode(moved.1), record) == moved.1
+        expect AnswerLedger.read(json.encode(moved.1), record) == moved.1
         back = after(Move { play, from: to, to: from }, moved) else panic("it can be moved back")
-        expect back.0.matches(plan) and all_booked(back.1) == all_booked(book)
+        expect back.0.matches(plan) and all_booked(back.1) == all_booked(ledger)
         made += 1
       }
     }

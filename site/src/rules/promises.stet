@@ -1,7 +1,7 @@
 // The brief's rules, for the very classes that the page shows. These follow the way that
 // state.stet takes, from the invented record through the answers and the forecast to the chosen
 // district.
-import ./answer_book { AnswerBook }
+import ./answer_ledger { AnswerLedger }
 import ./answers { Answer, Replies, has_booking }
 import ./audience { is_in_pool }
 import ./habits
@@ -15,31 +15,31 @@ import ./plays { Play }
 import ./program { Plan }
 import ./town { District }
 
-// The page only ever holds such answers, as `AnswerBook.read`, `AnswerBook.set` and
+// The page only ever holds such answers, as `AnswerLedger.read`, `AnswerLedger.set` and
 // `moved_answers_are_possible` claim.
-spec fn is_possible(book: AnswerBook) -> Bool { book.fits(habits.invent_record()) }
+spec fn is_possible(ledger: AnswerLedger) -> Bool { ledger.fits(habits.invent_record()) }
 
-spec fn known_with(book: AnswerBook) -> [Class] { book.add_to(habits.invent_record()) }
+spec fn known_with(ledger: AnswerLedger) -> [Class] { ledger.add_to(habits.invent_record()) }
 
 // Every count takes each class of its list once, so with this no class is ever counted twice.
-pub proof fn each_class_is_shown_once(book: AnswerBook, plan: Plan, district: District?) {
-  require is_possible(book)
+pub proof fn each_class_is_shown_once(ledger: AnswerLedger, plan: Plan, district: District?) {
+  require is_possible(ledger)
 
-  spec shown = in_district(habits.forecast(known_with(book), plan), district)
+  spec shown = in_district(habits.forecast(known_with(ledger), plan), district)
   claim shown.all_distinct(class => class.identity())
 
-  known = known_with(book)
+  known = known_with(ledger)
   town = habits.forecast(known, plan)
   prove town.all_distinct(class => class.identity())
 }
 
 // Whatever plan is saved, nobody is shown at a play that isn't on, or on over two trips in a
 // season.
-pub proof fn visits_are_possible(book: AnswerBook, saved: Plan, district: District?) {
-  require is_possible(book)
+pub proof fn visits_are_possible(ledger: AnswerLedger, saved: Plan, district: District?) {
+  require is_possible(ledger)
 
-  spec plan = saved.including(box_office.booked_revivals(known_with(book)))
-  spec shown = in_district(habits.forecast(known_with(book), plan), district)
+  spec plan = saved.including(box_office.booked_revivals(known_with(ledger)))
+  spec shown = in_district(habits.forecast(known_with(ledger), plan), district)
   claim every class in shown {
     every visit in class.visits { plan.stages(visit.play, visit.season) }
   }
@@ -51,14 +51,14 @@ pub proof fn visits_are_possible(book: AnswerBook, saved: Plan, district: Distri
 
 // Whatever plan is saved, a class that booked comes, to a play that's on stage, and is fresh for it
 // until then. A class that declined stays away.
-pub proof fn answers_are_honored(book: AnswerBook, saved: Plan) {
-  require is_possible(book)
+pub proof fn answers_are_honored(ledger: AnswerLedger, saved: Plan) {
+  require is_possible(ledger)
 
   spec record = habits.invent_record()
-  spec plan = saved.including(box_office.booked_revivals(known_with(book)))
-  spec town = habits.forecast(known_with(book), plan)
+  spec plan = saved.including(box_office.booked_revivals(known_with(ledger)))
+  spec town = habits.forecast(known_with(ledger), plan)
   claim every i, class in town {
-    class.identity() == record[i].identity() and class.answers == book.of(record[i]).answers
+    class.identity() == record[i].identity() and class.answers == ledger.of(record[i]).answers
   }
 
   claim every class in town {
@@ -75,16 +75,16 @@ pub proof fn answers_are_honored(book: AnswerBook, saved: Plan) {
 
 // A move books no class at the wrong age, so all that's promised here holds after any moves too.
 pub proof fn moved_answers_are_possible(
-  book: AnswerBook,
+  ledger: AnswerLedger,
   plan: Plan,
   move: Move,
-  moved: (Plan, AnswerBook),
+  moved: (Plan, AnswerLedger),
 ) {
-  require is_possible(book) and move.make(plan, book, habits.invent_record()) == some(moved)
+  require is_possible(ledger) and move.make(plan, ledger, habits.invent_record()) == some(moved)
   claim is_possible(moved.1)
 
   prove every class in habits.invent_record() { class.could_give(moved.1.of(class)) } by {
-    carried_answers_fit(move, class, book.of(class), moved.1.of(class))
+    carried_answers_fit(move, class, ledger.of(class), moved.1.of(class))
   }
 }
 
@@ -95,45 +95,48 @@ proof fn carried_answers_fit(move: Move, class: Class, was: Replies, now: Replie
   claim class.could_give(now)
 }
 
-spec fn has_booked_revivals(plan: Plan, book: AnswerBook) -> Bool {
+spec fn has_booked_revivals(plan: Plan, ledger: AnswerLedger) -> Bool {
   every class in habits.invent_record() {
-    every it in book.of(class).answers { it.reply == :declined or plan.has(it.play, it.season) }
+    every it in ledger.of(class).answers { it.reply == :declined or plan.has(it.play, it.season) }
   }
 }
 
 // So the next proof applies to any plan that the page shows.
-pub proof fn plan_has_booked_revivals(book: AnswerBook, saved: Plan, known: List<Class>) {
-  require is_possible(book) and identical(known, book.add_to(habits.invent_record()))
-  claim has_booked_revivals(saved.including(box_office.booked_revivals(known)), book)
+pub proof fn plan_has_booked_revivals(ledger: AnswerLedger, saved: Plan, known: List<Class>) {
+  require is_possible(ledger) and identical(known, ledger.add_to(habits.invent_record()))
+  claim has_booked_revivals(saved.including(box_office.booked_revivals(known)), ledger)
 }
 
 // The move back is never refused, and leaves the plan and every booking as they were.
 pub proof fn moving_back_restores(
-  book: AnswerBook,
+  ledger: AnswerLedger,
   plan: Plan,
   move: Move,
-  moved: (Plan, AnswerBook),
+  moved: (Plan, AnswerLedger),
 ) {
-  require is_possible(book)
+  require is_possible(ledger)
 
   spec record = habits.invent_record()
 
-  require has_booked_revivals(plan, book) and move.make(plan, book, record) == some(moved)
+  require has_booked_revivals(plan, ledger) and move.make(plan, ledger, record) == some(moved)
 
-  claim way_back(move).make(moved.0, moved.1, record) is some((last_plan, last_book))
+  claim way_back(move).make(moved.0, moved.1, record) is some((last_plan, last_ledger))
     and last_plan.matches(plan)
-    and every class in record { have_same_bookings(last_book.of(class), book.of(class)) }
+    and every class in record { have_same_bookings(last_ledger.of(class), ledger.of(class)) }
 
-  prove every class in record { not has_booking(book.of(class).answers, move.play, move.to) }
+  prove every class in record {
+    not has_booking(ledger.of(class).answers, move.play, move.to)
+  }
+
   prove every class in record {
     not way_back(move).is_stopped_by(class, moved.1.of(class).answers)
   } by {
-    way_back_is_free(move, class, book.of(class), moved.1.of(class))
+    way_back_is_free(move, class, ledger.of(class), moved.1.of(class))
   }
 
   if way_back(move).make(moved.0, moved.1, record) is some((_, last)) {
-    prove every class in record { have_same_bookings(last.of(class), book.of(class)) } by {
-      carrying_back_restores(move, book.of(class), moved.1.of(class), last.of(class))
+    prove every class in record { have_same_bookings(last.of(class), ledger.of(class)) } by {
+      carrying_back_restores(move, ledger.of(class), moved.1.of(class), last.of(class))
     }
   }
 }
@@ -175,56 +178,56 @@ proof fn way_back_is_free(move: Move, class: Class, was: Replies, now: Replies) 
 
 // No teacher gets two letters, or one for plays that their class has seen or is expected at sooner.
 pub proof fn no_invitation_is_wasted(
-  book: AnswerBook,
+  ledger: AnswerLedger,
   plan: Plan,
   district: District?,
   plays: [Play],
   season: Season,
 ) {
-  require is_possible(book)
+  require is_possible(ledger)
 
-  spec shown = in_district(habits.forecast(known_with(book), plan), district)
+  spec shown = in_district(habits.forecast(known_with(ledger), plan), district)
   spec rows = invitations.list(shown, plan, plays, season)
   claim rows.all_distinct(row => row.id)
   claim every class in shown {
     (any row in rows { row.id == class.id() }) == any play in plays { class.is_fresh(play, season) }
   }
 
-  each_class_is_shown_once(book, plan, district)
+  each_class_is_shown_once(ledger, plan, district)
   rows_stand_for_classes(rows, shown, class => any play in plays { class.is_fresh(play, season) })
 }
 
 // The list and the classes left out add up to the list with only the record and the bookings.
 pub proof fn left_out_classes_add_up(
-  book: AnswerBook,
+  ledger: AnswerLedger,
   plan: Plan,
   district: District?,
   plays: [Play],
   season: Season,
 ) {
-  require is_possible(book)
+  require is_possible(ledger)
 
-  spec shown = in_district(habits.forecast(known_with(book), plan), district)
+  spec shown = in_district(habits.forecast(known_with(ledger), plan), district)
   spec rows = invitations.list(shown, plan, plays, season)
   spec left = invitations.left_out(shown, plays, season)
-  spec whole = invitations.list(in_district(known_with(book), district), plan, plays, season)
+  spec whole = invitations.list(in_district(known_with(ledger), district), plan, plays, season)
   claim rows.size + left.size == whole.size
 
-  known = known_with(book)
+  known = known_with(ledger)
   lists_add_up(known, habits.forecast(known, plan), plan, district, plays, season)
 }
 
 // No class is left out twice, or left out and invited too.
 pub proof fn left_out_classes_count_once(
-  book: AnswerBook,
+  ledger: AnswerLedger,
   plan: Plan,
   district: District?,
   plays: [Play],
   season: Season,
 ) {
-  require is_possible(book)
+  require is_possible(ledger)
 
-  spec shown = in_district(habits.forecast(known_with(book), plan), district)
+  spec shown = in_district(habits.forecast(known_with(ledger), plan), district)
   spec rows = invitations.list(shown, plan, plays, season)
   spec left = invitations.left_out(shown, plays, season)
   claim left.all_distinct(class => class.identity())
@@ -232,8 +235,8 @@ pub proof fn left_out_classes_count_once(
     every row in rows { row.id != class.id() }
   }
 
-  each_class_is_shown_once(book, plan, district)
-  no_invitation_is_wasted(book, plan, district, plays, season)
+  each_class_is_shown_once(ledger, plan, district)
+  no_invitation_is_wasted(ledger, plan, district, plays, season)
   filter_keeps_distinct(shown, class => is_left_out(class, plays, season))
 }
 

@@ -1,17 +1,17 @@
-import ./answer_book { AnswerBook }
+import ./answer_ledger { AnswerLedger }
 
 const record = habits.invent_record()
 
 // The record, with one class booked for the play in each of the seasons.
 fn with_bookings(play: Play, seasons: [Season]) -> List<Class> {
-  var book = AnswerBook()
+  var ledger = AnswerLedger()
   for season in seasons {
     class = record.first_where(it => it.grade_in(season) == play.youngest)
       else panic("every grade has a class")
-    expect book.set(class, play, season, :booked)
+    expect ledger.set(class, play, season, :booked)
   }
 
-  book.add_to(record)
+  ledger.add_to(record)
 }
 
 fn runs(plan: Plan, play: Play) -> List<Season> {

@@ -9,17 +9,17 @@ fn on_record(id: Str) -> Class {
 test "a class can only answer for a season ahead, and a play that it's fresh for" {
   class = on_record("2024-komenskeho-A")
   reply = each(Reply.all)
-  var book = AnswerBook()
-  expect class.is_right_age(:kasparek, 2027) and not book.set(class, :kasparek, 2027, reply)
-  expect not book.set(class, :faust, 2027, reply) and not book.set(class, :devil, 2026, reply)
-  expect book == AnswerBook() and book.set(class, :devil, 2027, reply)
+  var ledger = AnswerLedger()
+  expect class.is_right_age(:kasparek, 2027) and not ledger.set(class, :kasparek, 2027, reply)
+  expect not ledger.set(class, :faust, 2027, reply) and not ledger.set(class, :devil, 2026, reply)
+  expect ledger == AnswerLedger() and ledger.set(class, :devil, 2027, reply)
 }
 
 test "what's saved reads back, unless no class could have given it" {
-  var book = AnswerBook()
-  expect book.set(on_record("2024-komenskeho-A"), :devil, 2027, each(Reply.all))
-  whole = json.encode(book)
-  expect AnswerBook.read(whole, record) == book
+  var ledger = AnswerLedger()
+  expect ledger.set(on_record("2024-komenskeho-A"), :devil, 2027, each(Reply.all))
+  whole = json.encode(ledger)
+  expect AnswerLedger.read(whole, record) == ledger
   for text in [
     whole.first_bytes(44),
     whole.replace("komenskeho", "atlantis"),
@@ -28,6 +28,6 @@ test "what's saved reads back, unless no class could have given it" {
     whole.replace("2027", "2026"),
     whole.replace("by_class", "classes"),
   ] {
-    expect AnswerBook.read(text, record) is none
+    expect AnswerLedger.read(text, record) is none
   }
 }

@@ -6,42 +6,48 @@ import ./classes { Class, is_answered }
 import ./plays { Play }
 
 // The keys are the classes' ids.
-pub data AnswerBook { by_class: Map<Text, Replies> }
-pub AnswerBook is Json
+pub data AnswerLedger { by_class: Map<Text, Replies> }
+pub AnswerLedger is Json
 
-pub fn AnswerBook.new() -> AnswerBook { AnswerBook { by_class: Map() } }
+pub fn AnswerLedger.new() -> AnswerLedger { AnswerLedger { by_class: Map() } }
 
-pub fn AnswerBook.of(self, class: Class) -> Replies { @by_class.get(class.id()) else Replies() }
+pub fn AnswerLedger.of(self, class: Class) -> Replies { @by_class.get(class.id()) else Replies() }
 
-pub fn AnswerBook.reply_of(self, class_id: Str, play: Play, season: Season) -> Reply? {
+pub fn AnswerLedger.reply_of(self, class_id: Str, play: Play, season: Season) -> Reply? {
   answers.reply_to((try @by_class.get(class_id)).answers, play, season)
 }
 
-pub fn AnswerBook.is_empty(self) -> Bool {
+pub fn AnswerLedger.is_empty(self) -> Bool {
   @by_class.all((_, replies) => replies.answers.is_empty())
 }
 
 // Whether the two have any answer in common.
-pub fn AnswerBook.overlaps(self, other: AnswerBook) -> Bool {
+pub fn AnswerLedger.overlaps(self, other: AnswerLedger) -> Bool {
   @by_class.any((id, replies) => replies.answers.any(answer => other.has(id, answer)))
 }
 
 // Whether the two have the same answers, in any order.
-pub fn AnswerBook.matches(self, other: AnswerBook) -> Bool {
+pub fn AnswerLedger.matches(self, other: AnswerLedger) -> Bool {
   @is_within(other) and other.is_within(self)
 }
 
-fn AnswerBook.is_within(self, other: AnswerBook) -> Bool {
+fn AnswerLedger.is_within(self, other: AnswerLedger) -> Bool {
   @by_class.all((id, replies) => replies.answers.all(answer => other.has(id, answer)))
 }
 
-fn AnswerBook.has(self, class_id: Str, answer: Answer) -> Bool {
+fn AnswerLedger.has(self, class_id: Str, answer: Answer) -> Bool {
   @reply_of(class_id, answer.play, answer.season) == answer.reply
 }
 
 // Enters the answer of a class as it is on record, or with none takes it back. Returns false if
 // it's refused.
-pub fn AnswerBook.set(edit self, class: Class, play: Play, season: Season, reply: Reply?) -> Bool {
+pub fn AnswerLedger.set(
+  edit self,
+  class: Class,
+  play: Play,
+  season: Season,
+  reply: Reply?,
+) -> Bool {
   spec was = (old self).of(class).answers
   claim result == match reply {
     none => true
@@ -81,12 +87,12 @@ pub fn AnswerBook.set(edit self, class: Class, play: Play, season: Season, reply
 }
 
 // Each class could have given its answers.
-pub spec fn AnswerBook.fits(self, record: [Class]) -> Bool {
+pub spec fn AnswerLedger.fits(self, record: [Class]) -> Bool {
   every class in record { class.could_give(@of(class)) }
 }
 
 // The classes on record, each with its answers and the visits that it has booked.
-pub fn AnswerBook.add_to(self, record: [Class]) -> List<Class> {
+pub fn AnswerLedger.add_to(self, record: [Class]) -> List<Class> {
   claim result.size == record.size
   claim every i, class in result { is_answered(record[i], @of(record[i]), class) }
 
@@ -95,10 +101,10 @@ pub fn AnswerBook.add_to(self, record: [Class]) -> List<Class> {
 
 // Reads what was saved. An answer that no class could have given makes it all unreadable, since the
 // page could neither count that answer nor let it be taken back.
-pub fn AnswerBook.read(text: Str, record: [Class]) -> AnswerBook? {
+pub fn AnswerLedger.read(text: Str, record: [Class]) -> AnswerLedger? {
   claim if result is some(found) { found.fits(record) }
 
-  book = try json.try_decode<AnswerBook>(text)
-  if record.count(class => book.by_class.has(class.id())) != book.by_class.size { return none }
-  if record.all(class => class.could_give(book.of(class))) { book } else { none }
+  ledger = try json.try_decode<AnswerLedger>(text)
+  if record.count(class => ledger.by_class.has(class.id())) != ledger.by_class.size { return none }
+  if record.all(class => class.could_give(ledger.of(class))) { ledger } else { none }
 }
