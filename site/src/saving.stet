@@ -1,6 +1,8 @@
 // Keeps the plan, the answers and Undo's steps in the browser. What can't be saved is shown until
 // it can be, or until another tab has saved in its place.
+import json
 import storage
+import ./drafts { draft_of }
 import ./rules/answer_ledger { AnswerLedger }
 import ./rules/habits
 import ./rules/box_office
@@ -11,47 +13,41 @@ import ./rules/undoing { Undoable }
 
 pub live record = habits.invent_record()
 
-// A slot whose save has failed stops hearing other tabs. So these two are only read, and always
-// have what was last saved, by any tab.
+const plan_key = "plan"
+const answers_key = "answers"
+
 live saved_plan =
-  storage.slot("plan", Plan {}, shows_notice: false, on.outside_change: hear_of_plan())
+  storage.slot(plan_key, Plan {}, shows_notice: false, on.outside_change: hear_of_plan())
 
 live saved_answers = storage.slot(
-  "answers",
+  answers_key,
   AnswerLedger(),
-  from_text: text => AnswerLedger.read(text, @record),
+  from_text: read_answers,
   shows_notice: false,
   on.outside_change: hear_of_answers(),
 )
 
-// These two are only written.
-live plan_writer = storage.slot("plan", Plan {}, shows_notice: false)
+live plan_draft = draft_of(@saved_plan, plan_key, json.try_decode<Plan>, Plan.matches)
+live answers_draft = draft_of(@saved_answers, answers_key, read_answers, AnswerLedger.matches)
 
-live answers_writer = storage.slot(
-  "answers",
-  AnswerLedger(),
-  from_text: text => AnswerLedger.read(text, @record),
-  shows_notice: false,
-)
+fn read_answers(text: Str) -> AnswerLedger? { AnswerLedger.read(text, @record) }
 
 // Every tab has the same plan, and its own Undo.
 live saved_undoable = storage.slot("undo", Undoable {}, area: :session, shows_notice: false)
 
-// Undo's steps are saved or dropped with the plan that they led to. Undoing a step that was never
-// saved would take away any of its squares that another tab has penciled in.
-data Draft { plan: Plan, undoable: Undoable }
-
-var unsaved_plan: Draft? = none
-var unsaved_answers: AnswerLedger? = none
+// Undo's steps are saved or dropped with the plan that they led to, so these count only while that
+// is unsaved. Undoing a step that was never saved would take away any of its squares that another
+// tab has penciled in.
+var unsaved_undoable = Undoable {}
 
 // Whether this tab has given up what it couldn't save, since the director's last change.
 pub var has_given_way = false
 
-pub live plan = @unsaved_plan?.plan else @saved_plan.value
-pub live answers = @unsaved_answers else @saved_answers.value
-pub live undoable = @unsaved_plan?.undoable else @saved_undoable.value
-pub live is_plan_unsaved = @unsaved_plan is not none
-pub live are_answers_unsaved = @unsaved_answers is not none
+pub live plan = @plan_draft.shown
+pub live answers = @answers_draft.shown
+pub live undoable = if @is_plan_unsaved { @unsaved_undoable } else { @saved_undoable.value }
+pub live is_plan_unsaved = @plan_draft.is_unsaved
+pub live are_answers_unsaved = @answers_draft.is_unsaved
 pub live is_plan_unreadable = @saved_plan.is_unreadable
 pub live are_answers_unreadable = @saved_answers.is_unreadable
 
@@ -78,16 +74,16 @@ fn hear_of_answers() {
 
 // Saving such a plan would leave the booking behind, if its play was moved.
 fn has_taken_off_a_booked_revival() -> Bool {
-  draft = @unsaved_plan else return false
+  draft = @plan_draft.unsaved else return false
   booked = box_office.booked_revivals(@saved_answers.value.add_to(@record))
-  booked.revivals.any(it => @saved_plan.value.revivals.has(it) and not draft.plan.revivals.has(it))
+  booked.revivals.any(it => @saved_plan.value.revivals.has(it) and not draft.revivals.has(it))
 }
 
 // Saving what this tab has would now erase another's work. It all goes together, since a move is
 // partly in the plan and partly in the answers.
 fn give_way() {
-  @unsaved_plan = none
-  @unsaved_answers = none
+  @plan_draft.drop()
+  @answers_draft.drop()
   @has_given_way = true
 }
 
@@ -100,41 +96,30 @@ pub fn catch_up() {
 }
 
 pub fn save_plan(plan: Plan, undoable: Undoable) {
-  @unsaved_plan = Draft { plan, undoable }
+  @plan_draft.set(plan)
+  @unsaved_undoable = undoable
   save_what_is_unsaved()
 }
 
 pub fn save_answers(answers: AnswerLedger) {
-  @unsaved_answers = answers
+  @answers_draft.set(answers)
   save_what_is_unsaved()
 }
 
 pub fn save_both(plan: Plan, undoable: Undoable, answers: AnswerLedger) {
-  @unsaved_answers = answers
+  @answers_draft.set(answers)
   save_plan(plan, undoable)
 }
 
-// If a write fails, but what's saved says the same already, then nothing is unsaved.
 fn save_what_is_unsaved() {
-  if @unsaved_answers is some(ledger) {
-    @answers_writer.set(ledger)
-    if not @answers_writer.has_failed or ledger.matches(@saved_answers.value) {
-      @unsaved_answers = none
-      @saved_answers.read_again()
-    }
-  }
-
-  if @unsaved_plan is some(draft) {
-    @plan_writer.set(draft.plan)
-    if not @plan_writer.has_failed or draft.plan.matches(@saved_plan.value) {
-      @unsaved_plan = none
-      @saved_plan.read_again()
-      @saved_undoable.change(it => it = copy draft.undoable)
-    }
+  _ = @answers_draft.try_to_save()
+  if @plan_draft.try_to_save() {
+    steps = @unsaved_undoable
+    @saved_undoable.change(it => it = copy steps)
   }
 }
 
 pub fn dismiss_undo() {
-  if edit @unsaved_plan is some(draft) { draft.undoable = Undoable {} }
+  @unsaved_undoable = Undoable {}
   @saved_undoable.change(it => it.steps.clear())
 }
