@@ -3,7 +3,6 @@ import ../rules/answers { Obstacle, Reply }
 import ../rules/calendar { Season }
 import ../rules/invitations { Invitation, Question }
 import ../rules/plays { Play }
-import ../saving
 import ../state
 
 const choices: List<Reply?> = [:booked, :declined, none]
@@ -27,7 +26,7 @@ pub view Answers(row: Invitation, season: Season) {
     for question in row.questions {
       <Choices row={row} question={question} on.answer={answer(question.play, value)}>
         if @latest is some((play, is_taken)) and play == question.play {
-          if is_taken and saving.is_answer_unsaved(row.id, play, season) {
+          if is_taken and state.is_answer_unsaved(row.id, play, season) {
             <p>"This answer couldn't be saved."</p>
           }
           if not is_taken and state.obstacle(row.id, play, season) is some(obstacle) {

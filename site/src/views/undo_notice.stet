@@ -2,7 +2,6 @@
 // has a place of its own in it.
 import icons { Icon }
 import ../rules/undoing { Cause }
-import ../saving
 import ../state
 
 const other_controls = ":is(button, input, select):not(#undo *)"
@@ -29,7 +28,7 @@ pub view UndoNotice() {
   }
 
   fn answer(is_undone: Bool) {
-    if is_undone { state.undo() } else { saving.dismiss_undo() }
+    if is_undone { state.undo() } else { state.dismiss_undo() }
     if @came_from.take() is some(index) { Window.focus_match(other_controls, index) }
   }
 

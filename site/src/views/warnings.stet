@@ -1,16 +1,17 @@
 // Says what couldn't be saved or read, and what this tab shows in its place.
-import ../saving
 import ../state
 
 pub view Warnings() {
-  if saving.is_plan_unsaved { <Warning>"This browser couldn't save your plan."</Warning> }
-  if saving.is_undo_unsaved {
+  troubles = state.troubles
+
+  if troubles.is_plan_unsaved { <Warning>"This browser couldn't save your plan."</Warning> }
+  if troubles.is_undo_unsaved {
     <Warning>"This browser couldn't save the steps for Undo, so a reload may lose them."</Warning>
   }
-  if saving.is_plan_unreadable {
+  if troubles.plan_damage is some(damage) {
     <Warning>
       "Your saved plan couldn't be read, "
-      if saving.has_saved_revivals {
+      if damage == :remembered {
         "but this tab still shows the revivals that it had."
       } else if state.plan.revivals.is_empty() {
         "so nothing is penciled in."
@@ -21,22 +22,22 @@ pub view Warnings() {
       }
     </Warning>
   }
-  if saving.are_answers_unsaved {
+  if troubles.are_answers_unsaved {
     <Warning>"This browser couldn't save the teachers' answers."</Warning>
   }
-  if saving.are_answers_unreadable {
+  if troubles.answers_damage is some(damage) {
     <Warning>
       "The teachers' saved answers couldn't be read, "
-      if saving.has_saved_answers {
+      if damage == :remembered {
         "but this tab still counts those that it had."
-      } else if saving.answers.is_empty() {
+      } else if not state.has_answers {
         "so none of them is counted."
       } else {
         "so only those entered in this tab since are counted."
       }
     </Warning>
   }
-  if saving.has_given_way {
+  if troubles.has_given_way {
     <Warning>"Another tab has saved since, so this tab's unsaved changes were dropped."</Warning>
   }
 }
