@@ -1,18 +1,19 @@
-// Enters the teachers' answers, as the director would.
-import test_tabs { BrowserTab, css, open_tab }
-import ./reading { figures, nobody }
-import ./rules/calendar { Season }
+// Does on the page what the director would. reading.tests reads back what comes of it.
+import test_tabs { BrowserTab }
 import ./rules/plays { Play }
+
+// Classes that are fresh for Kate and the Devil, by their names of 2027/28.
+pub const komenskeho = "4.A of ZŠ Komenského"
+pub const radnice = "4.A of ZŠ U Radnice"
+pub const druzstevni = "4.A of ZŠ Družstevní"
+pub const lesni = "2.A of ZŠ Lesní"
+
+pub const put_off = "Put off to 2028/29: Kate and the Devil"
 
 // `caption` is a button's, and `class` is written as in "4.A of ZŠ Lesní".
 pub fn enter(tab: BrowserTab, caption: Str, play: Play, class: Str) {
   find_in_list(tab, class)
   tab.click("{caption}: {play.title} for {class}")
-}
-
-pub fn is_entered(tab: BrowserTab, caption: Str, play: Play, class: Str) -> Bool {
-  find_in_list(tab, class)
-  tab.attribute("{caption}: {play.title} for {class}", "aria-pressed") == "true"
 }
 
 pub fn find_in_list(tab: BrowserTab, class: Str) {
@@ -26,24 +27,18 @@ pub fn click_squares(tab: BrowserTab, plays: [Play], season: Str = "2027/28") {
   for play in plays { tab.click("{play.title} in {season}") }
 }
 
-// The children that a play's square on Plan expects, in each season that it's penciled in for.
-pub fn on_squares(tab: BrowserTab, play: Play) -> List<Text> {
-  tab.click("Plan")
-  tab.texts(css("#plan-{play.name} strong"))
+pub fn press_if_offered(tab: BrowserTab, topic: Str, target: Str) {
+  tab.click(topic)
+  if tab.count(target) == 1 and tab.is_enabled(target) { tab.click(target) }
 }
 
-pub fn penciled_for(tab: BrowserTab, season: Season) -> List<Play> {
-  tab.click("Plan")
-  label = calendar.label(season)
-  Play.all.filter(play => tab.attribute("{play.title} in {label}", "aria-pressed") == "true")
+pub fn undo_everything(tab: BrowserTab) {
+  while tab.count("Undo") > 0 { tab.click("Undo") }
 }
 
-pub fn open_with_three_answers() -> BrowserTab {
-  tab = open_tab("/")
-  tab.click("Pencil in for 2027/28")
-  expect figures(tab, :devil) == [nobody, nobody, "68 classes (1,549 children)"]
-  for school in ["U Radnice", "Komenského"] { enter(tab, "Booked", :devil, "4.A of ZŠ {school}") }
-  enter(tab, "Declined", :devil, "3.A of ZŠ Komenského")
-  tab.click("Box office")
-  tab
+// Nothing that the steps change can be saved.
+pub fn while_full(tab: BrowserTab, steps: fn()) {
+  tab.set_storage_full(true)
+  steps()
+  tab.set_storage_full(false)
 }

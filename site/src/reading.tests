@@ -1,5 +1,7 @@
-// Reads back what the page draws.
+// Reads back what the page draws. Most of these first go to the topic that they read.
 import test_tabs { BrowserTab, css }
+import ./entering { find_in_list }
+import ./rules/calendar { Season }
 import ./rules/plays { Play }
 
 // The number in an element's only inline style, such as the 40 of "width: 40%".
@@ -11,7 +13,7 @@ pub fn styled_number(tab: BrowserTab, selector: Str) -> F64? {
 pub const nobody = "0 classes (0 children)"
 
 // The box office's counts of those that are booked, declined and only expected.
-pub fn figures(tab: BrowserTab, play: Play) -> List<Text> {
+pub fn tally_of(tab: BrowserTab, play: Play) -> List<Text> {
   tab.click("Box office")
   tab.texts(css("#tally-{play.name} dd"))
 }
@@ -22,7 +24,8 @@ pub fn named(tab: BrowserTab) -> List<Text> {
 }
 
 // The squares on Plan that are penciled in, by play and then by season.
-pub fn revivals(tab: BrowserTab) -> List<Text> {
+pub fn penciled(tab: BrowserTab) -> List<Text> {
+  tab.click("Plan")
   var found = List<Text>()
   for play in Play.all {
     squares = "#plan-{play.name} .slot[aria-pressed=true]"
@@ -34,4 +37,22 @@ pub fn revivals(tab: BrowserTab) -> List<Text> {
   }
 
   found
+}
+
+// The plays of those squares that are in the season.
+pub fn penciled_for(tab: BrowserTab, season: Season) -> List<Play> {
+  squares = penciled(tab)
+  Play.all.filter(play => squares.has("{play.title} in {calendar.label(season)}"))
+}
+
+// The children that a play's square on Plan expects, in each season that it's penciled in for.
+pub fn on_squares(tab: BrowserTab, play: Play) -> List<Text> {
+  tab.click("Plan")
+  tab.texts(css("#plan-{play.name} strong"))
+}
+
+// Whether the button is pressed in the class's row of the list to invite.
+pub fn is_entered(tab: BrowserTab, caption: Str, play: Play, class: Str) -> Bool {
+  find_in_list(tab, class)
+  tab.attribute("{caption}: {play.title} for {class}", "aria-pressed") == "true"
 }

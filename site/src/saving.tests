@@ -1,36 +1,20 @@
 // What's kept, and what the page says, when a save fails.
 import json
-import test_tabs { BrowserTab, css, open_blank_tab, open_tab, role }
-import ./entering { click_squares, enter }
-import ./reading { figures, named, revivals }
+import test_tabs { BrowserTab, css, open_tab, role }
+import ./entering {
+  click_squares, enter, komenskeho, lesni, press_if_offered, put_off, radnice, undo_everything,
+  while_full,
+}
+import ./reading { named, on_squares, penciled, tally_of }
 import ./rules/answer_ledger { AnswerLedger }
-import ./rules/habits
+import ./rules/examples { on_record }
 import ./rules/program { Plan, Revival }
+import ./scenes { open_with_saved }
 
 with test_tabs
 
-const komenskeho = "4.A of ZŠ Komenského"
-const radnice = "4.A of ZŠ U Radnice"
-const lesni = "2.A of ZŠ Lesní"
-const put_off = "Put off to 2028/29: Kate and the Devil"
 const two_classes = "2 classes (48 children)"
 const others_revivals: List<Text> = ["The Golem in 2030/31", "R.U.R. in 2030/31"]
-
-fn while_full(tab: BrowserTab, steps: fn()) {
-  tab.set_storage_full(true)
-  steps()
-  tab.set_storage_full(false)
-}
-
-fn press_if_offered(tab: BrowserTab, topic: Str, target: Str) {
-  tab.click(topic)
-  if tab.count(target) == 1 and tab.is_enabled(target) { tab.click(target) }
-}
-
-fn penciled(tab: BrowserTab) -> List<Text> {
-  tab.click("Plan")
-  revivals(tab)
-}
 
 test "a move after a failed save keeps the bookings that another tab has saved" {
   tab = open_tab("/")
@@ -40,10 +24,10 @@ test "a move after a failed save keeps the bookings that another tab has saved" 
   for class in [komenskeho, radnice] { enter(other, "Booked", :golem, class) }
   tab.click("Box office")
   tab.click(put_off)
-  expect figures(other, :golem)[0] == two_classes
+  expect tally_of(other, :golem)[0] == two_classes
   for either in [tab, other] {
     either.reload()
-    expect figures(either, :golem)[0] == two_classes
+    expect tally_of(either, :golem)[0] == two_classes
     expect penciled(either) == ["Kate and the Devil in 2028/29", "The Golem in 2027/28"]
   }
 }
@@ -60,7 +44,7 @@ test "a move after a failed save takes along a booking that another tab has save
     either.reload()
     expect penciled(either) == ["Kate and the Devil in 2028/29"]
     either.click("Next season")
-    expect figures(either, :devil)[0] == "1 class (25 children)"
+    expect tally_of(either, :devil)[0] == "1 class (25 children)"
   }
 }
 
@@ -131,7 +115,7 @@ test "an unsaved booking outlasts another tab's revival, and is saved with the n
   expect tab.texts(role(:alert)) == ["This browser couldn't save the teachers' answers."]
   click_squares(tab, [:fox])
   expect tab.count(role(:alert)) == 0 and penciled(other).size == 3
-  expect figures(other, :devil)[0] == "1 class (25 children)"
+  expect tally_of(other, :devil)[0] == "1 class (25 children)"
 }
 
 // README.md gives this among its limits.
@@ -147,7 +131,7 @@ test "an unsaved booking stays in its season when another tab moves its play" {
   for either in [tab, other] {
     expect penciled(either)
       == ["Kate and the Devil in 2027/28", "Kate and the Devil in 2028/29", "The Golem in 2030/31"]
-    expect entering.on_squares(either, :devil) == ["1,549", "827"]
+    expect on_squares(either, :devil) == ["1,549", "827"]
     expect either.name_of(css(".slot.booked")) == "Kate and the Devil in 2027/28"
     either.click("Box office")
     expect named(either) == ["ZŠ Komenského, 4.A, 25, Kate and the Devil, booked"]
@@ -160,7 +144,7 @@ test "an unsaved revival outlasts another tab's booking" {
   while_full(tab, () => click_squares(tab, [:golem]))
   enter(other, "Booked", :devil, komenskeho)
   expect tab.texts(role(:alert)) == ["This browser couldn't save your plan."]
-  expect penciled(tab).size == 2 and figures(tab, :devil)[0] == "1 class (25 children)"
+  expect penciled(tab).size == 2 and tally_of(tab, :devil)[0] == "1 class (25 children)"
 }
 
 test "what's unsaved outlasts storage that's emptied or damaged, and can then be saved" {
@@ -177,7 +161,7 @@ test "what's unsaved outlasts storage that's emptied or damaged, and can then be
   enter(tab, "Declined", :devil, lesni)
   expect tab.count(role(:alert)) == 0 and tab.stored(:local, "answers.unread") == text
   tab.reload()
-  expect penciled(tab).size == 2 and figures(tab, :devil)[0] == two_classes
+  expect penciled(tab).size == 2 and tally_of(tab, :devil)[0] == two_classes
 }
 
 test "an Undo that couldn't be saved is offered again, once it's dropped or after a reload" {
@@ -191,8 +175,6 @@ test "an Undo that couldn't be saved is offered again, once it's dropped or afte
   expect penciled(tab)[..2] == others_revivals
 }
 
-const on_record = habits.invent_record()
-
 fn stored_plan(tab: BrowserTab) -> Plan {
   json.decode<Plan>(tab.stored(:local, "plan") else panic("a plan is saved"))
 }
@@ -202,25 +184,20 @@ fn stored_answers(tab: BrowserTab) -> AnswerLedger {
 }
 
 fn with_booking(take ledger: AnswerLedger, class_id: Str) -> AnswerLedger {
-  class = on_record.first_where(it => it.id() == class_id) else panic("it's a class of the town")
-  expect ledger.set(class, :devil, 2027, :booked)
+  expect ledger.set(on_record(class_id), :devil, 2027, :booked)
   ledger
 }
 
 // Another tab has saved two revivals and a booking. This one can undo a clear of a third revival.
 fn open_with_saved_work() -> BrowserTab {
-  tab = open_blank_tab()
   after = `{"revivals":[{"play":"devil","season":2027},{"play":"robots","season":2027}]}`
   before = after.replace("]", `,{"play":"fox","season":2027}]`)
-  tab.store(:local, "plan", after)
-  tab.store(:local, "answers", json.encode(with_booking(AnswerLedger(), "2024-komenskeho-A")))
-  tab.store(
-    :session,
-    "undo",
-    "\{\"steps\":[\{\"cause\":\"cleared\",\"before\":{before},\"after\":{after}\}]\}",
+  open_with_saved(
+    "/?district=woods",
+    after,
+    answers: json.encode(with_booking(AnswerLedger(), "2024-komenskeho-A")),
+    undo: "\{\"steps\":[\{\"cause\":\"cleared\",\"before\":{before},\"after\":{after}\}]\}",
   )
-  tab.visit("/?district=woods")
-  tab
 }
 
 // None of these asks for anything to go for good, so long as each suggestion or clear is undone.
@@ -282,7 +259,7 @@ test "whatever a tab failed to save, and whatever it does next, another tab's wo
   }
 
   each(Deed.all).do_in(tab, "3.B of ZŠ Lesní")
-  while tab.count("Undo") > 0 { tab.click("Undo") }
+  undo_everything(tab)
 
   // A move takes every booking along, and leaves nothing in the old season.
   (kept, booked) = (stored_plan(tab), bookings_in(stored_answers(tab)))

@@ -1,11 +1,48 @@
-// The page with the model's sample plan penciled in, as every panel's tests see it. The last scene
-// has the sample answers too.
+// Opens the page with work already in it, for a test to start from.
 import json
-import test_tabs { BrowserTab, open_blank_tab }
+import test_tabs { BrowserTab, open_blank_tab, open_tab }
+import ./entering { enter, komenskeho, radnice }
 import ./model { Pupils }
+import ./reading { nobody, tally_of }
 import ./rules/plays { Play }
 import ./rules/town { District }
 
+// Each text is in the browser's storage, under the same name, before the page opens.
+pub fn open_with_saved(
+  address: Str,
+  plan: Str,
+  answers: Str? = none,
+  undo: Str? = none,
+) -> BrowserTab {
+  tab = open_blank_tab()
+  tab.store(:local, "plan", plan)
+  tab.store(:local, "answers", answers)
+  tab.store(:session, "undo", undo)
+  tab.visit(address)
+  tab
+}
+
+pub fn open_with_plan(address: Str) -> BrowserTab {
+  open_with_saved(address, json.encode(model.sample_plan))
+}
+
+pub fn open_with_answers(address: Str) -> BrowserTab {
+  answers = json.encode(model.sample_answers)
+  open_with_saved(address, json.encode(model.sample_plan), answers: answers)
+}
+
+pub fn open_with_three_answers() -> BrowserTab {
+  tab = open_tab("/")
+  tab.click("Pencil in for 2027/28")
+  expect tally_of(tab, :devil) == [nobody, nobody, "68 classes (1,549 children)"]
+  for class in [radnice, komenskeho] { enter(tab, "Booked", :devil, class) }
+  enter(tab, "Declined", :devil, "3.A of ZŠ Komenského")
+  tab.click("Box office")
+  tab
+}
+
+// The page with the model's sample plan penciled in, as every panel's tests see it. The last scene
+// has the sample answers too.
 pub data Scene { plays: List<Play>, district: District?, season: Int, has_answers: Bool = false }
 
 pub const scenes: List<Scene> = [
@@ -14,21 +51,6 @@ pub const scenes: List<Scene> = [
   Scene { plays: [:fireflies, :otesanek, :golem], district: :estate, season: 2030 },
   Scene { plays: [:fireflies, :devil, :golem], district: none, season: 2028, has_answers: true },
 ]
-
-pub fn open_with_plan(address: Str) -> BrowserTab {
-  tab = open_blank_tab()
-  tab.store(:local, "plan", json.encode(model.sample_plan))
-  tab.visit(address)
-  tab
-}
-
-pub fn open_with_answers(address: Str) -> BrowserTab {
-  tab = open_blank_tab()
-  tab.store(:local, "plan", json.encode(model.sample_plan))
-  tab.store(:local, "answers", json.encode(model.sample_answers))
-  tab.visit(address)
-  tab
-}
 
 pub fn Scene.open(self, topic: Str) -> BrowserTab {
   plays = @plays.map(play => "{play.name}").join(".")

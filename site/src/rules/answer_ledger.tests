@@ -1,10 +1,4 @@
-import ./habits
-
-const record = habits.invent_record()
-
-fn on_record(id: Str) -> Class {
-  record.first_where(class => class.id() == id) else panic("there's such a class")
-}
+import ./examples { on_record, record }
 
 test "a class can only answer for a season ahead, and a play that it's fresh for" {
   class = on_record("2024-komenskeho-A")

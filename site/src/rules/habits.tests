@@ -1,9 +1,8 @@
 import ./answer_ledger { AnswerLedger }
 import ./answers { Reply }
 import ./audience
+import ./examples { record }
 import ./program { Revival }
-
-const record = invent_record()
 
 fn came(all: [Class], play: Play, season: Season) -> Int {
   audience.count(all, [play], season).came.children

@@ -1,10 +1,8 @@
 import json
 import random
 import ./answers { Reply }
-import ./habits
+import ./examples { on_record, record }
 import ./program { Revival }
-
-const record = habits.invent_record()
 
 // A class's id, and one of its answers.
 data Said { id: Text, play: Play, season: Season, reply: Reply }
@@ -12,10 +10,6 @@ data Said { id: Text, play: Play, season: Season, reply: Reply }
 fn all_said(ledger: AnswerLedger) -> List<Said> {
   record.flat_map(class => ledger.of(class).answers
     .map(it => Said { id: class.id(), play: it.play, season: it.season, reply: it.reply }))
-}
-
-fn on_record(id: Str) -> Class {
-  record.first_where(class => class.id() == id) else panic("there's such a class")
 }
 
 // Each booked play is penciled in. The classes are the A's of ZŠ Družstevní, by their first year.

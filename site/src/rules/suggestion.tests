@@ -1,6 +1,5 @@
 import ./answer_ledger { AnswerLedger }
-
-const record = habits.invent_record()
+import ./examples { record }
 
 // The record, with one class booked for the play in each of the seasons.
 fn with_bookings(play: Play, seasons: [Season]) -> List<Class> {

@@ -1,10 +1,9 @@
-import test_tabs { BrowserTab, css, open_blank_tab, open_tab, role }
-import ../entering { click_squares, enter, is_entered, on_squares }
+import test_tabs { BrowserTab, css, open_tab, role }
+import ../entering { click_squares, druzstevni, enter, komenskeho, radnice }
+import ../reading { is_entered, on_squares }
+import ../scenes { open_with_saved }
 
 with test_tabs
-
-const komenskeho = "4.A of ZŠ Komenského"
-const druzstevni = "4.A of ZŠ Družstevní"
 
 fn open_with_devil() -> BrowserTab {
   tab = open_tab("/?topic=invite")
@@ -15,7 +14,7 @@ fn open_with_devil() -> BrowserTab {
 test "answers change the figures, outlast a reload, are in every tab, and aren't in the link" {
   (tab, other) = (open_with_devil(), open_tab("/"))
   address = tab.address()
-  enter(tab, "Booked", :devil, "4.A of ZŠ U Radnice")
+  enter(tab, "Booked", :devil, radnice)
   enter(other, "Booked", :devil, komenskeho)
   enter(tab, "Declined", :devil, "3.A of ZŠ Komenského")
   expect tab.address() == address and tab.is_visible("101 fresh classes in 2027/28")
@@ -99,7 +98,7 @@ test "answering by keyboard keeps the list's page, search and order, and the foc
 test "when answers can't be saved, the director is told, and they count until they can be" {
   tab = open_with_devil()
   tab.set_storage_full(true)
-  enter(tab, "Booked", :devil, "4.A of ZŠ U Radnice")
+  enter(tab, "Booked", :devil, radnice)
   enter(tab, "Booked", :devil, komenskeho)
   expect tab.texts(role(:alert)) == ["This browser couldn't save the teachers' answers."]
   expect tab.is_visible("This answer couldn't be saved.")
@@ -114,10 +113,7 @@ test "when answers can't be read, the director is told, and the plan still opens
   whole = `{"by_class":{"2025-komenskeho-A":{"answers":[{"play":"devil","season":2027,"reply":"declined"}]}}}`
   text =
     each(whole, whole.first_bytes(44), whole.replace("komenskeho", "atlantis"), "", "null", "\{}")
-  tab = open_blank_tab()
-  tab.store(:local, "plan", `{"revivals":[{"play":"devil","season":2027}]}`)
-  tab.store(:local, "answers", text)
-  tab.visit("/")
+  tab = open_with_saved("/", `{"revivals":[{"play":"devil","season":2027}]}`, answers: text)
   expect on_squares(tab, :devil) == [if text == whole { "1,522" } else { "1,549" }]
   expect tab.is_visible("The teachers' saved answers couldn't be read, so none of them is counted.")
     == (text != whole)

@@ -1,9 +1,9 @@
-import test_tabs { BrowserTab, css, open_tab }
-import ../entering { click_squares, enter, on_squares, open_with_three_answers, penciled_for }
+import test_tabs { css, open_tab }
+import ../entering { click_squares, druzstevni, enter }
 import ../model { Pupils }
-import ../reading { figures, named, nobody, styled_number }
+import ../reading { named, nobody, on_squares, penciled_for, styled_number, tally_of }
 import ../rules/town { District }
-import ../scenes { Scene }
+import ../scenes { Scene, open_with_three_answers }
 
 with test_tabs
 
@@ -12,7 +12,7 @@ test "the box office follows the answers and the district, after a reload and in
   if each(false, true) { tab.reload() }
   (booked, declined) = ("2 classes (48 children)", "1 class (27 children)")
   for either in [tab, open_tab("/?plays={each("", "faust")}")] {
-    expect figures(either, :devil) == [booked, declined, "66 classes (1,497 children)"]
+    expect tally_of(either, :devil) == [booked, declined, "66 classes (1,497 children)"]
     expect either.texts(css(".total strong")) == [booked]
     expect named(either).sorted() == [
       "ZŠ Komenského, 3.A, 27, Kate and the Devil, declined",
@@ -20,9 +20,9 @@ test "the box office follows the answers and the district, after a reload and in
       "ZŠ U Radnice, 4.A, 23, Kate and the Devil, booked",
     ]
     either.click("Staré Město")
-    expect figures(either, :devil) == [booked, declined, "12 classes (286 children)"]
+    expect tally_of(either, :devil) == [booked, declined, "12 classes (286 children)"]
     either.click("Podhradí")
-    expect figures(either, :devil) == [nobody, nobody, "9 classes (215 children)"]
+    expect tally_of(either, :devil) == [nobody, nobody, "9 classes (215 children)"]
     expect either.has_text(css(".answered"), "No class has answered.")
     expect either.texts(css(".total strong")) == [nobody]
   }
@@ -36,7 +36,7 @@ test "a search finds answers by their school or their word, and changes no count
   ] {
     tab.type("Search the answers", search)
     expect named(tab) == [row]
-    expect figures(tab, :devil)
+    expect tally_of(tab, :devil)
       == ["2 classes (48 children)", "1 class (27 children)", "66 classes (1,497 children)"]
   }
 }
@@ -52,9 +52,9 @@ test "each part of a bar is as long as its children" {
 test "a class that's booked for two plays is in the total once" {
   tab = open_tab("/?plays=devil.otesanek.golem")
   click_squares(tab, [:devil, :otesanek, :golem])
-  for play in [Play.devil, Play.golem] { enter(tab, "Booked", play, "4.A of ZŠ Družstevní") }
+  for play in [Play.devil, Play.golem] { enter(tab, "Booked", play, druzstevni) }
   one = "1 class (25 children)"
-  expect [Play.devil, Play.otesanek, Play.golem].map(play => figures(tab, play)[0])
+  expect [Play.devil, Play.otesanek, Play.golem].map(play => tally_of(tab, play)[0])
     == [one, nobody, one]
   expect tab.texts(css(".total strong")) == [one]
 }
@@ -64,12 +64,12 @@ test "a booking that's taken back lets the class be expected sooner, and its pla
   tab.click("Pencil in for 2028/29")
   enter(tab, "Booked", :devil, "4.A of ZŠ Komenského")
   for target in ["Previous season", "Pencil in for 2027/28"] { tab.click(target) }
-  expect figures(tab, :devil) == [nobody, nobody, "67 classes (1,522 children)"]
+  expect tally_of(tab, :devil) == [nobody, nobody, "67 classes (1,522 children)"]
   tab.click("Next season")
   tab.press_in("Take back: Kate and the Devil for 4.A of ZŠ Komenského", "enter")
   expect tab.count(css(".answered:focus, .answered :focus")) == 1
   tab.click("Previous season")
-  expect figures(tab, :devil) == [nobody, nobody, "68 classes (1,549 children)"]
+  expect tally_of(tab, :devil) == [nobody, nobody, "68 classes (1,549 children)"]
   expect penciled_for(tab, 2028) == [:devil]
 }
 
@@ -79,9 +79,9 @@ test "a decline can still be taken back once its class is expected sooner, and i
   enter(tab, "Declined", :devil, "4.A of ZŠ Komenského")
   click_squares(tab, [:devil])
   expect on_squares(tab, :devil)[0] == "1,549"
-  expect figures(tab, :devil)[1] == "1 class (27 children)"
+  expect tally_of(tab, :devil)[1] == "1 class (27 children)"
   tab.click("Take back: Kate and the Devil for 4.A of ZŠ Komenského")
-  expect figures(tab, :devil)[1] == nobody
+  expect tally_of(tab, :devil)[1] == nobody
 }
 
 test "a double click takes back one answer, and not the one that moves up under the pointer" {
@@ -96,10 +96,10 @@ test "with nothing penciled in, or in a past season, the box office says why it'
   tab.click("Pencil in for 2027/28")
   enter(tab, "Declined", :devil, "3.A of ZŠ Komenského")
   tab.click("Rub out for 2027/28")
-  expect figures(tab, :devil) == [] and tab.count(css(".answered")) == 0
+  expect tally_of(tab, :devil) == [] and tab.count(css(".answered")) == 0
   expect tab.is_visible("Nothing is penciled in for 2027/28, so there's nothing to answer.")
   tab.click("Pencil in for 2027/28")
-  expect figures(tab, :devil) == [nobody, "1 class (27 children)", "67 classes (1,522 children)"]
+  expect tally_of(tab, :devil) == [nobody, "1 class (27 children)", "67 classes (1,522 children)"]
   for target in ["Previous season", "Include The Water Goblin"] { tab.click(target) }
   expect tab.is_visible("Answers are for the seasons ahead, and 2026/27 is on record.")
   expect tab.count(css(".tallies, .answered")) == 0
@@ -132,7 +132,7 @@ test "with many answers, every figure is right, and every class that answered is
   expect tab.texts(css(".total strong")) == [counted(all, p => not p.booked.is_empty())]
   var answers = List<Text>()
   for play in plays {
-    expect figures(tab, play) == [
+    expect tally_of(tab, play) == [
       counted(all, p => p.booked.has(play)),
       counted(all, p => p.declined.has(play)),
       counted(all, p => p.comes([play]) and not p.booked.has(play)),

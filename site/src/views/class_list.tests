@@ -1,6 +1,6 @@
 import csv
 import test_tabs { BrowserTab, css, open_tab }
-import ../entering { click_squares, enter, find_in_list }
+import ../entering { click_squares, enter, find_in_list, komenskeho }
 import ../model { Pupils }
 import ../rules/plays { Play }
 import ../rules/town { District }
@@ -159,7 +159,7 @@ test "the download has semicolons between its columns, and keeps several plays i
 test "the download has an answer for each chosen play that's penciled in and fresh" {
   tab = open_tab("/?plays=devil.otesanek.golem")
   click_squares(tab, [:devil, :golem])
-  enter(tab, "Booked", :devil, "4.A of ZŠ Komenského")
+  enter(tab, "Booked", :devil, komenskeho)
   enter(tab, "Declined", :devil, "3.A of ZŠ Komenského")
   tab.type("Search the classes", "")
   rows = download(tab)
@@ -176,8 +176,6 @@ test "the download has an answer for each chosen play that's penciled in and fre
   expect rows.count(row => row[6] == "Kate and the Devil: declined") == 1
   expect rows == [headings] + listed(tab)
 }
-
-const komenskeho = "4.A of ZŠ Komenského"
 
 fn open_with_later_booking() -> BrowserTab {
   tab = open_tab("/?season=2028")

@@ -1,5 +1,5 @@
 import test_tabs { BrowserTab, css, open_tab }
-import ../entering { click_squares, enter }
+import ../entering { click_squares, druzstevni, enter, find_in_list }
 import ../model
 import ../scenes { open_with_plan }
 
@@ -96,7 +96,7 @@ test "each of a school's classes in one grade is followed by its own row of the 
 test "a story that runs past the last season still names the class on every step" {
   tab = open_tab("/?topic=invite")
   tab.click("Show Budulínek and the Fox")
-  entering.find_in_list(tab, "1.A of ZŠ Lesní")
+  find_in_list(tab, "1.A of ZŠ Lesní")
   tab.click("Follow 1.A of ZŠ Lesní")
   standings = tab.texts(css(".journey small"))
   expect standings[..2] == ["fresh", "fresh"] and standings[2..6] == List.filled(4, "wrong age")
@@ -119,15 +119,14 @@ fn fourth_grade(tab: BrowserTab) -> List<Text> {
 
 test "a class that declines goes to another play, and a booking uses up its trip" {
   tab = open_tab("/?plays=devil.otesanek.golem&class=2024-druzstevni-A")
-  class = "4.A of ZŠ Družstevní"
   click_squares(tab, [:devil, :otesanek, :golem])
   expect fourth_grade(tab) == ["Greedy Otesánek (expected)", "expected"]
-  enter(tab, "Declined", :otesanek, class)
+  enter(tab, "Declined", :otesanek, druzstevni)
   expect fourth_grade(tab) == ["The Golem (expected)", "expected"]
-  enter(tab, "No answer", :otesanek, class)
-  enter(tab, "Booked", :devil, class)
+  enter(tab, "No answer", :otesanek, druzstevni)
+  enter(tab, "Booked", :devil, druzstevni)
   expect fourth_grade(tab) == ["Kate and the Devil (booked)", "booked"]
-  enter(tab, "Booked", :golem, class)
+  enter(tab, "Booked", :golem, druzstevni)
   tab.click("Show Greedy Otesánek")
   expect fourth_grade(tab) == ["Kate and the Devil (booked)", "The Golem (booked)", "fresh"]
 }

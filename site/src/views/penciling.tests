@@ -1,16 +1,12 @@
 import random
 import test_tabs { BrowserTab, css, open_tab, role }
-import ../entering { click_squares, enter, is_entered, on_squares, penciled_for }
+import ../entering {
+  click_squares, druzstevni, enter, find_in_list, komenskeho, lesni, press_if_offered, put_off,
+  radnice,
+}
+import ../reading { is_entered, on_squares, penciled, penciled_for }
 
 with test_tabs
-
-const komenskeho = "4.A of ZŠ Komenského"
-const radnice = "4.A of ZŠ U Radnice"
-
-fn penciled(tab: BrowserTab) -> Int {
-  tab.click("Plan")
-  tab.count(css(".slot[aria-pressed=true]"))
-}
 
 fn open_with_golem_booked() -> BrowserTab {
   tab = open_tab("/?plays=devil.golem")
@@ -25,7 +21,7 @@ test "a revival with a booking is marked, and can't be rubbed out on Plan or on 
   expect tab.texts(role(:alert)) == ["The Golem can't be rubbed out of 2027/28: 1 class is booked."]
   expect tab.name_of(css(".slot.booked")) == "The Golem in 2027/28"
   enter(tab, "Booked", :golem, radnice)
-  enter(tab, "Declined", :golem, "4.A of ZŠ Družstevní")
+  enter(tab, "Declined", :golem, druzstevni)
   for target in ["Podhradí", "Show The Golem", "Rub out for 2027/28"] { tab.click(target) }
   expect tab.texts(role(:alert))
     == ["The Golem can't be rubbed out of 2027/28: 2 classes are booked."]
@@ -46,23 +42,23 @@ test "clearing leaves a revival with a booking, and a suggestion counts it among
   tab = open_with_golem_booked()
   saved = tab.stored(:local, "answers")
   for target in ["Plan", "Clear the plan"] { tab.click(target) }
-  expect penciled(tab) == 1 and penciled_for(tab, 2027) == [:golem]
+  expect penciled(tab).size == 1 and penciled_for(tab, 2027) == [:golem]
   expect tab.is_disabled("Clear the plan")
   tab.click("Suggest a plan")
   expect penciled_for(tab, 2027) == [:fireflies, :devil, :golem, :faust]
   expect tab.texts(css(".totals strong"))[0] == "3,207"
   expect penciled_for(tab, 2028) == [:gingerbread, :goldenhair, :otesanek, :robots]
   for _ in 0..2 { tab.click("Undo") }
-  expect penciled(tab) == 2 and tab.stored(:local, "answers") == saved
+  expect penciled(tab).size == 2 and tab.stored(:local, "answers") == saved
 }
 
 test "if five revivals in a season have bookings, a suggestion keeps them all and adds none" {
   five: List<Play> = [:fireflies, :gingerbread, :devil, :otesanek, :golem]
   tab = open_tab("/?plays=fireflies.gingerbread.devil.otesanek.golem")
   click_squares(tab, five)
-  for play in five[..2] { enter(tab, "Booked", play, "2.A of ZŠ Lesní") }
+  for play in five[..2] { enter(tab, "Booked", play, lesni) }
   enter(tab, "Booked", :devil, komenskeho)
-  for play in five[3..] { enter(tab, "Booked", play, "4.A of ZŠ Družstevní") }
+  for play in five[3..] { enter(tab, "Booked", play, druzstevni) }
   for target in ["Plan", "Suggest a plan"] { tab.click(target) }
   expect penciled_for(tab, 2027) == five
   expect penciled_for(tab, 2028) == [:fox, :goldenhair, :robots, :faust]
@@ -73,9 +69,7 @@ test "a suggestion doesn't bring back a play in the season that it was put off f
   tab = open_tab("/")
   click_squares(tab, [:devil])
   for class in [komenskeho, radnice] { enter(tab, "Booked", :devil, class) }
-  for target in ["Box office", "Put off to 2028/29: Kate and the Devil", "Plan", "Suggest a plan"] {
-    tab.click(target)
-  }
+  for target in ["Box office", put_off, "Plan", "Suggest a plan"] { tab.click(target) }
 
   expect penciled_for(tab, 2027) == [:fireflies, :gingerbread, :otesanek, :faust]
   expect penciled_for(tab, 2028) == [:fox, :goldenhair, :devil, :robots]
@@ -90,12 +84,12 @@ test "Undo leaves a revival with a booking, and so does taking that booking back
   enter(tab, "Booked", :devil, radnice)
   tab.reload()
   tab.click("Undo")
-  expect is_entered(tab, "Booked", :devil, radnice) and penciled(tab) == 1
+  expect is_entered(tab, "Booked", :devil, radnice) and penciled(tab).size == 1
   enter(tab, each("No answer", "Declined"), :devil, radnice)
   tab.reload()
   expect penciled_for(tab, 2027) == [:devil] and tab.count(css(".slot.booked")) == 0
   tab.click("Rub out for 2027/28")
-  expect penciled(tab) == 0
+  expect penciled(tab).size == 0
 }
 
 test "once its last booking is taken back, a suggested revival goes with its suggestion" {
@@ -104,7 +98,7 @@ test "once its last booking is taken back, a suggested revival goes with its sug
   for caption in ["Booked", "No answer"] { enter(tab, caption, :devil, komenskeho) }
   expect penciled_for(tab, 2027).has(:devil)
   tab.click("Undo")
-  expect penciled(tab) == 0 and tab.count("Undo") == 0
+  expect penciled(tab).size == 0 and tab.count("Undo") == 0
 }
 
 test "rubbing out keeps a revival's declines, for if it's penciled in again" {
@@ -172,13 +166,13 @@ test "whatever two tabs do, a booking lasts with its play on stage, and none cla
     tab.click("Plan")
     if rng.below(2) == 0 {
       target = [square, "Clear the plan", "Suggest a plan", "Undo"][rng.below(4)]
-      if tab.count(target) == 1 and tab.is_enabled(target) { tab.click(target) }
+      press_if_offered(tab, "Plan", target)
       if rng.below(4) == 0 { tab.reload() }
     } else {
       if tab.attribute(square, "aria-pressed") == "false" { tab.click(square) }
       caption = ["Booked", "Booked", "Booked", "Declined", "No answer"][rng.below(5)]
       class = "{4 + at}.A of ZŠ Družstevní"
-      entering.find_in_list(tab, class)
+      find_in_list(tab, class)
       if tab.count("{caption}: {play.title} for {class}") == 0 { continue }
       enter(tab, caption, play, class)
       if caption != "Booked" and booked.get(play) == season { _ = booked.swap_remove(play) }

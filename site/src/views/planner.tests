@@ -1,12 +1,11 @@
-import test_tabs { BrowserTab, css, open_blank_tab, open_tab, role, wait }
+import test_tabs { BrowserTab, css, open_tab, role, wait }
+import ../entering { undo_everything }
 import ../model
-import ../reading { revivals }
+import ../reading { penciled }
 import ../rules/program { Plan }
-import ../scenes { scenes }
+import ../scenes { open_with_saved, scenes }
 
 with test_tabs
-
-fn penciled(tab: BrowserTab) -> Int { tab.count(css(".slot[aria-pressed=true]")) }
 
 test "penciled plays use up their audience, and a class at both is totaled once" {
   tab = open_tab("/?topic=plan&district=castle")
@@ -56,9 +55,9 @@ test "the plan outlasts a reload, and two tabs both add to it" {
   tab.click("The Golem in 2030/31")
   other.click("R.U.R. in 2030/31")
   tab.reload()
-  expect penciled(tab) == 2 and penciled(other) == 2
+  expect penciled(tab).size == 2 and penciled(other).size == 2
   tab.click("The Golem in 2030/31")
-  expect penciled(other) == 1
+  expect penciled(other).size == 1
 }
 
 test "the director is told when the plan can't be saved" {
@@ -68,15 +67,8 @@ test "the director is told when the plan can't be saved" {
   expect tab.is_visible("This browser couldn't save your plan.")
 }
 
-fn open_with_saved(text: Str) -> BrowserTab {
-  tab = open_blank_tab()
-  tab.store(:local, "plan", text)
-  tab.visit("/?topic=plan")
-  tab
-}
-
 test "the director is told when the saved plan can't be read, until there's a new one" {
-  tab = open_with_saved(`{"revivals":[{"play":"hamlet","season":2029}]}`)
+  tab = open_with_saved("/?topic=plan", `{"revivals":[{"play":"hamlet","season":2029}]}`)
   expect tab.texts(role(:alert)) == ["Your saved plan couldn't be read, so nothing is penciled in."]
   tab.click("The Golem in 2030/31")
   expect tab.count(role(:alert)) == 0
@@ -93,8 +85,9 @@ test "a saved plan is either shown whole, or the director is told that it isn't"
     "null",
   )
 
-  tab = open_with_saved(text)
-  expect (penciled(tab), tab.count(role(:alert))) == if text == whole { (2, 0) } else { (0, 1) }
+  tab = open_with_saved("/?topic=plan", text)
+  expect (penciled(tab).size, tab.count(role(:alert)))
+    == if text == whole { (2, 0) } else { (0, 1) }
 }
 
 test "a suggested plan replaces the one that was there, and Undo brings that back" {
@@ -102,26 +95,23 @@ test "a suggested plan replaces the one that was there, and Undo brings that bac
   expect tab.is_disabled("Clear the plan")
   tab.click("The Golem in 2027/28")
   tab.click("Suggest a plan")
-  expect penciled(tab) > 12 and tab.attribute("The Golem in 2027/28", "aria-pressed") == "false"
+  expect penciled(tab).size > 12
+    and tab.attribute("The Golem in 2027/28", "aria-pressed") == "false"
 
   // The second press changes nothing, so it mustn't offer a second Undo.
   tab.click("Suggest a plan")
   tab.click("Undo")
-  expect penciled(tab) == 1 and tab.attribute("The Golem in 2027/28", "aria-pressed") == "true"
+  expect penciled(tab) == ["The Golem in 2027/28"]
 }
 
 test "undoing a clear keeps what has been penciled in since" {
   tab = open_tab("/?topic=plan")
   tab.click("The Golem in 2027/28")
   tab.click("Clear the plan")
-  expect penciled(tab) == 0
+  expect penciled(tab).size == 0
   tab.click("R.U.R. in 2029/30")
   tab.click("Undo")
-  expect penciled(tab) == 2
-}
-
-fn undo_everything(tab: BrowserTab) {
-  while tab.count("Undo") > 0 { tab.click("Undo") }
+  expect penciled(tab).size == 2
 }
 
 test "the director's own plan can still be had back after a long look at the suggested one" {
@@ -130,7 +120,7 @@ test "the director's own plan can still be had back after a long look at the sug
   tab.click("Suggest a plan")
   wait(10m)
   undo_everything(tab)
-  expect penciled(tab) == 1 and tab.attribute("The Golem in 2027/28", "aria-pressed") == "true"
+  expect penciled(tab) == ["The Golem in 2027/28"]
 }
 
 test "undoing both a clear and a suggestion brings back a revival that was also suggested" {
@@ -139,8 +129,7 @@ test "undoing both a clear and a suggestion brings back a revival that was also 
   tab.click("Clear the plan")
   tab.click("Suggest a plan")
   undo_everything(tab)
-  expect penciled(tab) == 1
-  expect tab.attribute("Kate and the Devil in 2027/28", "aria-pressed") == "true"
+  expect penciled(tab) == ["Kate and the Devil in 2027/28"]
 }
 
 test "Undo offers one step at a time, until the offer is dismissed" {
@@ -149,11 +138,11 @@ test "Undo offers one step at a time, until the offer is dismissed" {
   expect tab.is_visible("Penciled in a suggested plan for the whole town.")
     and not tab.is_visible("Cleared the plan.")
   tab.click("Undo")
-  expect penciled(tab) == 0 and tab.is_visible("Cleared the plan.")
+  expect penciled(tab).size == 0 and tab.is_visible("Cleared the plan.")
   tab.click("Dismiss")
   tab.click("Suggest a plan")
   tab.click("Undo")
-  expect penciled(tab) == 0 and tab.count("Undo") == 0
+  expect penciled(tab).size == 0 and tab.count("Undo") == 0
 }
 
 test "Undo keeps what another tab has penciled in since" {
@@ -161,7 +150,7 @@ test "Undo keeps what another tab has penciled in since" {
   tab.click("Suggest a plan")
   other.click("The Golem in 2027/28")
   tab.click("Undo")
-  expect penciled(tab) == 1 and penciled(other) == 1
+  expect penciled(tab).size == 1 and penciled(other).size == 1
 }
 
 // The suggestion has the first two of these, and not the third.
@@ -194,7 +183,7 @@ test "whatever was cleared or suggested, Undo leads back to just what was set by
   }
 
   undo_everything(tab)
-  expect penciled(tab) == by_hand.count((_, is_penciled) => is_penciled)
+  expect penciled(tab).size == by_hand.count((_, is_penciled) => is_penciled)
   for square, is_penciled in by_hand {
     expect tab.attribute(square.label, "aria-pressed") == "{is_penciled}"
   }
@@ -204,7 +193,7 @@ test "a revival that's penciled in by hand stays, though an earlier suggestion h
   tab = open_tab("/?topic=plan")
   for target in ["Suggest a plan", "Clear the plan", Square.devil.label] { tab.click(target) }
   undo_everything(tab)
-  expect penciled(tab) == 1 and tab.attribute(Square.devil.label, "aria-pressed") == "true"
+  expect penciled(tab) == [Square.devil.label]
 }
 
 test "every play is marked ready in just the seasons that it's four fifths fresh" {
@@ -248,13 +237,13 @@ test "a plan that was cleared and then replaced can be had back, across reloads"
   tab.click("R.U.R. in 2027/28")
   tab.reload()
   tab.click("Undo")
-  expect revivals(tab) == ["R.U.R. in 2027/28"]
+  expect penciled(tab) == ["R.U.R. in 2027/28"]
   tab.reload()
   tab.click("Undo")
   all_three: List<Text> = [Square.devil.label, "The Golem in 2029/30", "R.U.R. in 2027/28"]
-  expect revivals(tab) == all_three
+  expect penciled(tab) == all_three
   tab.reload()
-  expect revivals(tab) == all_three and tab.count("Undo") == 0
+  expect penciled(tab) == all_three and tab.count("Undo") == 0
 }
 
 table Press | label: Str {
@@ -267,7 +256,7 @@ table Press | label: Str {
 }
 
 fn plan_and_offer(tab: BrowserTab) -> (Text?, Int, List<Text>) {
-  (tab.stored(:local, "plan"), penciled(tab), tab.texts(css(".undo-notice")))
+  (tab.stored(:local, "plan"), penciled(tab).size, tab.texts(css(".undo-notice")))
 }
 
 test "a reload never changes the plan, the offer, or what each Undo brings back" {
@@ -297,7 +286,7 @@ test "steps that were dismissed don't return after a reload" {
   tab = open_tab("/?topic=plan")
   for target in ["Suggest a plan", "Clear the plan", "Dismiss"] { tab.click(target) }
   tab.reload()
-  expect penciled(tab) == 0 and tab.count("Undo") == 0
+  expect penciled(tab).size == 0 and tab.count("Undo") == 0
 }
 
 test "after a reload, each tab offers just its own steps" {
@@ -307,9 +296,9 @@ test "after a reload, each tab offers just its own steps" {
   other.click("Suggest a plan")
   for either in [tab, other] { either.reload() }
   other.click("Undo")
-  expect penciled(other) == 0 and other.count("Undo") == 0
+  expect penciled(other).size == 0 and other.count("Undo") == 0
   tab.click("Undo")
-  expect revivals(other) == [Square.golem.label] and tab.count("Undo") == 0
+  expect penciled(other) == [Square.golem.label] and tab.count("Undo") == 0
 }
 
 test "if the steps can't be read, the plan opens with no Undo, and a new step can be undone" {
@@ -324,16 +313,14 @@ test "if the steps can't be read, the plan opens with no Undo, and a new step ca
     "null",
   )
 
-  tab = open_blank_tab()
-  tab.store(:local, "plan", `{"revivals":[{"play":"golem","season":2027}]}`)
-  tab.store(:session, "undo", text)
-  tab.visit("/?topic=plan")
-  expect revivals(tab) == [Square.golem.label] and tab.count(role(:alert)) == 0
+  plan = `{"revivals":[{"play":"golem","season":2027}]}`
+  tab = open_with_saved("/?topic=plan", plan, undo: text)
+  expect penciled(tab) == [Square.golem.label] and tab.count(role(:alert)) == 0
   expect (tab.count("Undo") == 1) == (text == whole)
   tab.click("Clear the plan")
   tab.reload()
   tab.click("Undo")
-  expect revivals(tab) == [Square.golem.label]
+  expect penciled(tab) == [Square.golem.label]
 }
 
 test "when the steps can't be saved, the director is told, and Undo still works" {
@@ -343,17 +330,17 @@ test "when the steps can't be saved, the director is told, and Undo still works"
   tab.click("Suggest a plan")
   expect tab.is_visible("This browser couldn't save the steps for Undo, so a reload may lose them.")
   tab.click("Undo")
-  expect revivals(tab) == [Square.golem.label]
+  expect penciled(tab) == [Square.golem.label]
 }
 
 test "a suggestion says that it's for the whole town, and stays once its notice is dismissed" {
   tab = open_tab("/?topic=plan")
   for target in ["Rybníky", "Suggest a plan"] { tab.click(target) }
   expect tab.is_visible("Penciled in a suggested plan for the whole town.")
-  suggested = revivals(tab)
+  suggested = penciled(tab)
   expect suggested.filter_map(label => label.strip_suffix(" in 2027/28").map(title => "{title}"))
     == ["The Fireflies", "Kate and the Devil", "Greedy Otesánek", "Doctor Faust"]
   tab.click("Dismiss")
   tab.reload()
-  expect revivals(tab) == suggested and tab.count("Undo") == 0
+  expect penciled(tab) == suggested and tab.count("Undo") == 0
 }

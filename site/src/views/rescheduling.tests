@@ -1,14 +1,12 @@
 import random
 import test_tabs { BrowserTab, css, open_tab, role }
-import ../entering { click_squares, enter, on_squares, open_with_three_answers, penciled_for }
-import ../reading { figures, named, nobody }
-import ../scenes
+import ../entering { click_squares, druzstevni, enter, komenskeho, press_if_offered, put_off }
+import ../reading { named, nobody, on_squares, penciled_for, tally_of }
+import ../scenes { open_with_answers, open_with_three_answers }
 
 with test_tabs
 
 const one_class = "1 class (25 children)"
-const komenskeho = "4.A of ZŠ Komenského"
-const put_off = "Put off to 2028/29: Kate and the Devil"
 const bring_back = "Bring forward to 2027/28: Kate and the Devil"
 
 fn report(tab: BrowserTab) -> List<Text> { tab.texts(css("#move-report p")) }
@@ -30,7 +28,7 @@ test "a play that's put off takes its bookings along, after a reload and in anot
   if each(false, true) { tab.reload() }
   for either in [tab, other] {
     expect plays_in(either, "2027/28") == [] and plays_in(either, "2028/29").size == 1
-    expect figures(either, :devil)
+    expect tally_of(either, :devil)
       == ["2 classes (48 children)", nobody, "77 classes (1,754 children)"]
     expect named(either).sorted() == [
       "ZŠ Komenského, 5.A, 25, Kate and the Devil, booked",
@@ -44,7 +42,7 @@ test "a play that's put off takes its bookings along, after a reload and in anot
 test "a play that's moved back finds its decline where it was" {
   tab = open_with_three_answers()
   for target in [put_off, "Next season", bring_back, "Previous season"] { tab.click(target) }
-  expect figures(tab, :devil)
+  expect tally_of(tab, :devil)
     == ["2 classes (48 children)", "1 class (27 children)", "66 classes (1,497 children)"]
   expect on_squares(tab, :devil) == ["1,545"] and penciled_for(tab, 2028) == []
 }
@@ -58,9 +56,9 @@ test "a move covers the whole town, and leaves a class's other booking where it 
     == ["Kate and the Devil went to 2028/29, with {one_class} booked in the whole town."]
   tab.click("Whole town")
   expect plays_in(tab, "2027/28") == ["The Golem"]
-  expect figures(tab, :golem) == [one_class, nobody, "48 classes (1,087 children)"]
+  expect tally_of(tab, :golem) == [one_class, nobody, "48 classes (1,087 children)"]
   expect plays_in(tab, "2028/29") == ["Kate and the Devil"]
-  expect figures(tab, :devil) == [one_class, nobody, "78 classes (1,777 children)"]
+  expect tally_of(tab, :devil) == [one_class, nobody, "78 classes (1,777 children)"]
 }
 
 test "there's a button for each neighboring season, unless it's on record or past the last" {
@@ -85,7 +83,7 @@ test "a booking that moves replaces its class's decline in the new season" {
 
   enter(tab, "Booked", :devil, komenskeho)
   for target in ["Box office", put_off, "Next season"] { tab.click(target) }
-  expect figures(tab, :devil) == [one_class, nobody, "78 classes (1,777 children)"]
+  expect tally_of(tab, :devil) == [one_class, nobody, "78 classes (1,777 children)"]
 }
 
 test "a double click makes one move, which Undo keeps" {
@@ -138,7 +136,7 @@ test "the report goes when Box office is left, and a heading on Plan leads to th
   for target in ["Plan", "Box office"] { tab.click(target) }
   expect report(tab) == []
   for target in ["Plan", css(".headings button", text: "28/29")] { tab.click(target) }
-  expect figures(tab, :devil) == [nobody, nobody, "79 classes (1,802 children)"]
+  expect tally_of(tab, :devil) == [nobody, nobody, "79 classes (1,802 children)"]
 }
 
 fn refusal(tab: BrowserTab) -> List<Text> { tab.texts(css("#tally-devil [role=alert] :is(p, li)")) }
@@ -156,7 +154,7 @@ test "a play can't be moved to a season that it's already penciled in for" {
   expect refusal(tab)
     == ["Kate and the Devil can't be moved: it's already penciled in for 2028/29."]
   expect report(tab) == [] and saved(tab) == before
-  expect figures(tab, :devil)[0] == one_class and on_squares(tab, :devil).size == 3
+  expect tally_of(tab, :devil)[0] == one_class and on_squares(tab, :devil).size == 3
 }
 
 // One booking could go to 2028/29, and two can't. Undo has steps that a move would change.
@@ -167,9 +165,7 @@ fn open_with_two_in_the_way() -> BrowserTab {
   click_squares(tab, [:otesanek, :golem], season: "2028/29")
   for play in [Play.otesanek, Play.golem] { enter(tab, "Booked", play, "5.A of ZŠ Družstevní") }
   tab.click("Previous season")
-  for class in [komenskeho, "6.A of ZŠ Lesní", "4.A of ZŠ Družstevní"] {
-    enter(tab, "Booked", :devil, class)
-  }
+  for class in [komenskeho, "6.A of ZŠ Lesní", druzstevni] { enter(tab, "Booked", :devil, class) }
 
   tab.click("Box office")
   tab
@@ -276,7 +272,7 @@ test "on a phone, a move by keyboard is reported in sight, and the focus stays i
 }
 
 test "on a phone, both buttons and a refusal fit and cover nothing" {
-  tab = scenes.open_with_answers("/?topic=box_office&season=2028")
+  tab = open_with_answers("/?topic=box_office&season=2028")
   tab.resize(390, 600)
   tab.press_in(each(bring_back, "Put off to 2029/30: Kate and the Devil"), "enter")
   expect_in_sight_and_covering_nothing(tab, "[role=alert] p")
@@ -318,9 +314,7 @@ test "whatever two tabs move, clear, suggest or undo, each booking stays with it
       made += 1
     }
 
-    other.click("Plan")
-    target = ["Clear the plan", "Suggest a plan", "Undo"][rng.below(3)]
-    if other.count(target) == 1 and other.is_enabled(target) { other.click(target) }
+    press_if_offered(other, "Plan", ["Clear the plan", "Suggest a plan", "Undo"][rng.below(3)])
     for i, booked in plays {
       expect other.name_of(css("#plan-{booked.name} .booked[aria-pressed=true]"))
         == "{booked.title} in {calendar.label(seasons[i])}"

@@ -1,7 +1,7 @@
 // Each warning about what's saved or counted has to be true of the tab that shows it.
 import test_tabs { BrowserTab, css, open_tab, role }
-import ../entering { click_squares, enter, penciled_for }
-import ../reading { figures, named, nobody }
+import ../entering { click_squares, enter, komenskeho, lesni, press_if_offered, while_full }
+import ../reading { named, nobody, penciled_for, tally_of }
 
 with test_tabs
 
@@ -18,13 +18,13 @@ test "a tab that's open when its work is damaged keeps it, and says so" {
   click_squares(tab, [:devil])
   for school in ["Komenského", "U Radnice"] { enter(tab, "Booked", :devil, "4.A of ZŠ {school}") }
   tab.store(:local, "answers", "null")
-  expect figures(tab, :devil)[0] == "2 classes (48 children)"
+  expect tally_of(tab, :devil)[0] == "2 classes (48 children)"
   expect tab.texts(role(:alert)) == [counts_old]
   other = open_tab("/")
-  expect figures(other, :devil)[0] == nobody and other.texts(role(:alert)) == [counts_none]
-  enter(tab, "Booked", :devil, "2.A of ZŠ Lesní")
+  expect tally_of(other, :devil)[0] == nobody and other.texts(role(:alert)) == [counts_none]
+  enter(tab, "Booked", :devil, lesni)
   for either in [tab, other] {
-    expect figures(either, :devil)[0] == "3 classes (67 children)"
+    expect tally_of(either, :devil)[0] == "3 classes (67 children)"
     expect either.count(role(:alert)) == 0
   }
 
@@ -37,10 +37,10 @@ type Timing = never_full | before_damage | after_damage
 
 // A revival and an answer, which can't be saved. The list asks about Kate and the Devil.
 fn work_while_full(tab: BrowserTab) {
-  tab.set_storage_full(true)
-  click_squares(tab, [:golem])
-  if penciled_for(tab, 2027).has(:devil) { enter(tab, "Declined", :devil, "2.A of ZŠ Lesní") }
-  tab.set_storage_full(false)
+  while_full(tab, () => {
+    click_squares(tab, [:golem])
+    if penciled_for(tab, 2027).has(:devil) { enter(tab, "Declined", :devil, lesni) }
+  })
 }
 
 // Whether the warning is true of what the tab shows. The Fireflies and ZŠ Komenského's answer were
@@ -70,7 +70,7 @@ fn is_true(tab: BrowserTab, warning: Str) -> Bool {
 test "whatever is damaged, and whenever, the tab warns of it, and every warning is true" {
   tab = open_tab("/")
   click_squares(tab, [:fireflies, :devil])
-  if each(false, true) { enter(tab, "Booked", :devil, "4.A of ZŠ Komenského") }
+  if each(false, true) { enter(tab, "Booked", :devil, komenskeho) }
   timing = each(Timing.all)
   if timing == :before_damage { work_while_full(tab) }
   key = each("plan", "answers")
@@ -104,9 +104,7 @@ test "the tab warns that a reload may lose Undo's steps just if it would lose on
   if each(false, true) { tab.click("Suggest a plan") }
   tab.set_storage_full(true)
   presses = ["Suggest a plan", "Clear the plan", "Undo", "Dismiss"]
-  for target in [each(presses), each(presses)] {
-    if tab.count(target) == 1 and tab.is_enabled(target) { tab.click(target) }
-  }
+  for target in [each(presses), each(presses)] { press_if_offered(tab, "Plan", target) }
 
   is_warned = tab.has_text(css("main"), "couldn't save the steps for Undo")
   saved = tab.stored(:session, "undo") else ""
