@@ -1,20 +1,174 @@
-// What's kept, and what the page says, when a save fails.
+// What's kept, and what the page says, when a save fails or what's saved is damaged.
+// views/warnings.tests goes on to check every warning against the tab that shows it.
 import json
 import test_tabs { BrowserTab, css, open_tab, role }
 import ./entering {
   click_squares, enter, komenskeho, lesni, press_if_offered, put_off, radnice, undo_everything,
   while_full,
 }
-import ./reading { named, on_squares, penciled, tally_of }
+import ./reading { is_entered, named, on_squares, penciled, penciled_for, tally_of }
 import ./rules/answer_ledger { AnswerLedger }
 import ./rules/examples { on_record }
 import ./rules/program { Plan, Revival }
-import ./scenes { open_with_saved }
+import ./scenes {
+  open_with_devil, open_with_golem_booked, open_with_saved, open_with_three_answers,
+}
 
 with test_tabs
 
 const two_classes = "2 classes (48 children)"
 const others_revivals: List<Text> = ["The Golem in 2030/31", "R.U.R. in 2030/31"]
+
+// When a save fails.
+
+test "the director is told when the plan can't be saved" {
+  tab = open_tab("/?topic=plan")
+  tab.set_storage_full(true)
+  tab.click("The Golem in 2030/31")
+  expect tab.is_visible("This browser couldn't save your plan.")
+}
+
+test "when the steps can't be saved, the director is told, and Undo still works" {
+  tab = open_tab("/?topic=plan")
+  tab.click("The Golem in 2027/28")
+  tab.set_storage_full(true)
+  tab.click("Suggest a plan")
+  expect tab.is_visible("This browser couldn't save the steps for Undo, so a reload may lose them.")
+  tab.click("Undo")
+  expect penciled(tab) == ["The Golem in 2027/28"]
+}
+
+test "when answers can't be saved, the director is told, and they count until they can be" {
+  tab = open_with_devil()
+  tab.set_storage_full(true)
+  enter(tab, "Booked", :devil, radnice)
+  enter(tab, "Booked", :devil, komenskeho)
+  expect tab.texts(role(:alert)) == ["This browser couldn't save the teachers' answers."]
+  expect tab.is_visible("This answer couldn't be saved.")
+  tab.set_storage_full(false)
+  enter(tab, "Declined", :devil, "3.A of ZŠ Komenského")
+  expect tab.count(role(:alert)) == 0
+  tab.reload()
+  expect on_squares(tab, :devil) == ["1,545"]
+}
+
+test "a booking that couldn't be saved still holds its play, which couldn't be saved either" {
+  tab = open_tab("/")
+  tab.set_storage_full(true)
+  click_squares(tab, [:devil, :golem])
+  enter(tab, "Booked", :devil, radnice)
+  click_squares(tab, [:devil])
+  expect penciled_for(tab, 2027) == [:devil, :golem] and is_entered(tab, "Booked", :devil, radnice)
+}
+
+test "a move that can't be saved is still made whole, and the page says that it wasn't saved" {
+  tab = open_with_three_answers()
+  tab.set_storage_full(true)
+  tab.click(put_off)
+  expect tab.texts(role(:alert)) == [
+    "This browser couldn't save your plan.",
+    "This browser couldn't save the teachers' answers.",
+  ]
+  expect on_squares(tab, :devil) == ["1,802"]
+}
+
+// When what's saved is damaged.
+
+test "the director is told when the saved plan can't be read, until there's a new one" {
+  tab = open_with_saved("/?topic=plan", `{"revivals":[{"play":"hamlet","season":2029}]}`)
+  expect tab.texts(role(:alert)) == ["Your saved plan couldn't be read, so nothing is penciled in."]
+  tab.click("The Golem in 2030/31")
+  expect tab.count(role(:alert)) == 0
+}
+
+test "a saved plan is either shown whole, or the director is told that it isn't" {
+  whole = `{"revivals":[{"play":"golem","season":2028},{"play":"fox","season":2029}]}`
+  text = each(
+    whole,
+    whole.first_bytes(44),
+    whole.replace("2029", "2033"),
+    whole.replace("season", "year"),
+    "",
+    "null",
+  )
+
+  tab = open_with_saved("/?topic=plan", text)
+  expect (penciled(tab).size, tab.count(role(:alert)))
+    == if text == whole { (2, 0) } else { (0, 1) }
+}
+
+test "if the steps can't be read, the plan opens with no Undo, and a new step can be undone" {
+  whole = `{"steps":[{"cause":"cleared","before":{"revivals":[{"play":"fox","season":2029}]},"after":{"revivals":[]}}]}`
+  text = each(
+    whole,
+    whole.first_bytes(44),
+    whole.replace("fox", "hamlet"),
+    whole.replace("2029", "2033"),
+    whole.replace("cleared", "burned"),
+    "",
+    "null",
+  )
+
+  plan = `{"revivals":[{"play":"golem","season":2027}]}`
+  tab = open_with_saved("/?topic=plan", plan, undo: text)
+  expect penciled(tab) == ["The Golem in 2027/28"] and tab.count(role(:alert)) == 0
+  expect (tab.count("Undo") == 1) == (text == whole)
+  tab.click("Clear the plan")
+  tab.reload()
+  tab.click("Undo")
+  expect penciled(tab) == ["The Golem in 2027/28"]
+}
+
+test "a booking keeps its play on stage even if the saved plan can't be read" {
+  tab = open_with_golem_booked()
+  tab.store(:local, "plan", "null")
+  tab.reload()
+  expect tab.texts(role(:alert))
+    == ["Your saved plan couldn't be read, so only what has a booking is penciled in."]
+  expect penciled_for(tab, 2027) == [:golem]
+  enter(tab, "No answer", :golem, komenskeho)
+  tab.reload()
+  expect penciled_for(tab, 2027) == [:golem]
+}
+
+test "when answers can't be read, the director is told, and the plan still opens" {
+  whole = `{"by_class":{"2025-komenskeho-A":{"answers":[{"play":"devil","season":2027,"reply":"declined"}]}}}`
+  text =
+    each(whole, whole.first_bytes(44), whole.replace("komenskeho", "atlantis"), "", "null", "\{}")
+  tab = open_with_saved("/", `{"revivals":[{"play":"devil","season":2027}]}`, answers: text)
+  expect on_squares(tab, :devil) == [if text == whole { "1,522" } else { "1,549" }]
+  expect tab.is_visible("The teachers' saved answers couldn't be read, so none of them is counted.")
+    == (text != whole)
+  enter(tab, "Booked", :devil, komenskeho)
+  expect tab.count(role(:alert)) == 0
+}
+
+test "a move leaves saved answers that can't be read as they are" {
+  tab = open_with_three_answers()
+  tab.store(:local, "answers", "null")
+  tab.reload()
+  tab.click(put_off)
+  expect penciled_for(tab, 2028) == [:devil] and tab.stored(:local, "answers") == "null"
+}
+
+test "what's unsaved outlasts storage that's emptied or damaged, and can then be saved" {
+  tab = open_tab("/")
+  click_squares(tab, [:devil])
+  enter(tab, "Booked", :devil, komenskeho)
+  while_full(tab, () => {
+    enter(tab, "Booked", :devil, radnice)
+    click_squares(tab, [:golem])
+  })
+
+  text = each<Str?>(none, "null")
+  for key in ["plan", "answers"] { tab.store(:local, key, text) }
+  enter(tab, "Declined", :devil, lesni)
+  expect tab.count(role(:alert)) == 0 and tab.stored(:local, "answers.unread") == text
+  tab.reload()
+  expect penciled(tab).size == 2 and tally_of(tab, :devil)[0] == two_classes
+}
+
+// When a save fails, and there's another tab.
 
 test "a move after a failed save keeps the bookings that another tab has saved" {
   tab = open_tab("/")
@@ -145,23 +299,6 @@ test "an unsaved revival outlasts another tab's booking" {
   enter(other, "Booked", :devil, komenskeho)
   expect tab.texts(role(:alert)) == ["This browser couldn't save your plan."]
   expect penciled(tab).size == 2 and tally_of(tab, :devil)[0] == "1 class (25 children)"
-}
-
-test "what's unsaved outlasts storage that's emptied or damaged, and can then be saved" {
-  tab = open_tab("/")
-  click_squares(tab, [:devil])
-  enter(tab, "Booked", :devil, komenskeho)
-  while_full(tab, () => {
-    enter(tab, "Booked", :devil, radnice)
-    click_squares(tab, [:golem])
-  })
-
-  text = each<Str?>(none, "null")
-  for key in ["plan", "answers"] { tab.store(:local, key, text) }
-  enter(tab, "Declined", :devil, lesni)
-  expect tab.count(role(:alert)) == 0 and tab.stored(:local, "answers.unread") == text
-  tab.reload()
-  expect penciled(tab).size == 2 and tally_of(tab, :devil)[0] == two_classes
 }
 
 test "an Undo that couldn't be saved is offered again, once it's dropped or after a reload" {

@@ -1,7 +1,7 @@
 // Opens the page with work already in it, for a test to start from.
 import json
 import test_tabs { BrowserTab, open_blank_tab, open_tab }
-import ./entering { enter, komenskeho, radnice }
+import ./entering { click_squares, enter, komenskeho, radnice }
 import ./model { Pupils }
 import ./reading { nobody, tally_of }
 import ./rules/plays { Play }
@@ -29,6 +29,19 @@ pub fn open_with_plan(address: Str) -> BrowserTab {
 pub fn open_with_answers(address: Str) -> BrowserTab {
   answers = json.encode(model.sample_answers)
   open_with_saved(address, json.encode(model.sample_plan), answers: answers)
+}
+
+pub fn open_with_devil() -> BrowserTab {
+  tab = open_tab("/?topic=invite")
+  tab.click("Pencil in for 2027/28")
+  tab
+}
+
+pub fn open_with_golem_booked() -> BrowserTab {
+  tab = open_tab("/?plays=devil.golem")
+  click_squares(tab, [:devil, :golem])
+  enter(tab, "Booked", :golem, komenskeho)
+  tab
 }
 
 pub fn open_with_three_answers() -> BrowserTab {

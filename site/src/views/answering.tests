@@ -1,15 +1,9 @@
-import test_tabs { BrowserTab, css, open_tab, role }
+import test_tabs { css, open_tab, role }
 import ../entering { click_squares, druzstevni, enter, komenskeho, radnice }
 import ../reading { is_entered, on_squares }
-import ../scenes { open_with_saved }
+import ../scenes { open_with_devil }
 
 with test_tabs
-
-fn open_with_devil() -> BrowserTab {
-  tab = open_tab("/?topic=invite")
-  tab.click("Pencil in for 2027/28")
-  tab
-}
 
 test "answers change the figures, outlast a reload, are in every tab, and aren't in the link" {
   (tab, other) = (open_with_devil(), open_tab("/"))
@@ -93,32 +87,6 @@ test "answering by keyboard keeps the list's page, search and order, and the foc
   }
 
   expect tab.value("Search the classes") == ".A" and tab.is_enabled("Previous page")
-}
-
-test "when answers can't be saved, the director is told, and they count until they can be" {
-  tab = open_with_devil()
-  tab.set_storage_full(true)
-  enter(tab, "Booked", :devil, radnice)
-  enter(tab, "Booked", :devil, komenskeho)
-  expect tab.texts(role(:alert)) == ["This browser couldn't save the teachers' answers."]
-  expect tab.is_visible("This answer couldn't be saved.")
-  tab.set_storage_full(false)
-  enter(tab, "Declined", :devil, "3.A of ZŠ Komenského")
-  expect tab.count(role(:alert)) == 0
-  tab.reload()
-  expect on_squares(tab, :devil) == ["1,545"]
-}
-
-test "when answers can't be read, the director is told, and the plan still opens" {
-  whole = `{"by_class":{"2025-komenskeho-A":{"answers":[{"play":"devil","season":2027,"reply":"declined"}]}}}`
-  text =
-    each(whole, whole.first_bytes(44), whole.replace("komenskeho", "atlantis"), "", "null", "\{}")
-  tab = open_with_saved("/", `{"revivals":[{"play":"devil","season":2027}]}`, answers: text)
-  expect on_squares(tab, :devil) == [if text == whole { "1,522" } else { "1,549" }]
-  expect tab.is_visible("The teachers' saved answers couldn't be read, so none of them is counted.")
-    == (text != whole)
-  enter(tab, "Booked", :devil, komenskeho)
-  expect tab.count(role(:alert)) == 0
 }
 
 test "the answers and a refusal fit the list, on a phone and on a desktop" {

@@ -5,15 +5,9 @@ import ../entering {
   radnice,
 }
 import ../reading { is_entered, on_squares, penciled, penciled_for }
+import ../scenes { open_with_golem_booked }
 
 with test_tabs
-
-fn open_with_golem_booked() -> BrowserTab {
-  tab = open_tab("/?plays=devil.golem")
-  click_squares(tab, [:devil, :golem])
-  enter(tab, "Booked", :golem, komenskeho)
-  tab
-}
 
 test "a revival with a booking is marked, and can't be rubbed out on Plan or on the stage" {
   tab = open_with_golem_booked()
@@ -111,18 +105,6 @@ test "rubbing out keeps a revival's declines, for if it's penciled in again" {
   expect tab.count(css(".answers")) > 0 and on_squares(tab, :devil) == ["1,522"]
 }
 
-test "a booking keeps its play on stage even if the saved plan can't be read" {
-  tab = open_with_golem_booked()
-  tab.store(:local, "plan", "null")
-  tab.reload()
-  expect tab.texts(role(:alert))
-    == ["Your saved plan couldn't be read, so only what has a booking is penciled in."]
-  expect penciled_for(tab, 2027) == [:golem]
-  enter(tab, "No answer", :golem, komenskeho)
-  tab.reload()
-  expect penciled_for(tab, 2027) == [:golem]
-}
-
 test "a tab that missed another's booking still can't take its play off the stage" {
   tab = open_tab("/?topic=plan")
   tab.click("Suggest a plan")
@@ -134,15 +116,6 @@ test "a tab that missed another's booking still can't take its play off the stag
   tab.click(each("Kate and the Devil in 2027/28", "Clear the plan", "Suggest a plan", "Undo"))
   expect tab.name_of(css(".slot.booked[aria-pressed=true]")) == "Kate and the Devil in 2027/28"
   expect (tab.stored(:local, "plan") else "").contains(`{"play":"devil","season":2027}`)
-}
-
-test "a booking that couldn't be saved still holds its play, which couldn't be saved either" {
-  tab = open_tab("/")
-  tab.set_storage_full(true)
-  click_squares(tab, [:devil, :golem])
-  enter(tab, "Booked", :devil, radnice)
-  click_squares(tab, [:devil])
-  expect penciled_for(tab, 2027) == [:devil, :golem] and is_entered(tab, "Booked", :devil, radnice)
 }
 
 // In both seasons, this class is the right age for all three plays, and has seen none on record.

@@ -1,9 +1,9 @@
-import test_tabs { BrowserTab, css, open_tab, role, wait }
+import test_tabs { BrowserTab, css, open_tab, wait }
 import ../entering { undo_everything }
 import ../model
 import ../reading { penciled }
 import ../rules/program { Plan }
-import ../scenes { open_with_saved, scenes }
+import ../scenes { scenes }
 
 with test_tabs
 
@@ -58,36 +58,6 @@ test "the plan outlasts a reload, and two tabs both add to it" {
   expect penciled(tab).size == 2 and penciled(other).size == 2
   tab.click("The Golem in 2030/31")
   expect penciled(other).size == 1
-}
-
-test "the director is told when the plan can't be saved" {
-  tab = open_tab("/?topic=plan")
-  tab.set_storage_full(true)
-  tab.click("The Golem in 2030/31")
-  expect tab.is_visible("This browser couldn't save your plan.")
-}
-
-test "the director is told when the saved plan can't be read, until there's a new one" {
-  tab = open_with_saved("/?topic=plan", `{"revivals":[{"play":"hamlet","season":2029}]}`)
-  expect tab.texts(role(:alert)) == ["Your saved plan couldn't be read, so nothing is penciled in."]
-  tab.click("The Golem in 2030/31")
-  expect tab.count(role(:alert)) == 0
-}
-
-test "a saved plan is either shown whole, or the director is told that it isn't" {
-  whole = `{"revivals":[{"play":"golem","season":2028},{"play":"fox","season":2029}]}`
-  text = each(
-    whole,
-    whole.first_bytes(44),
-    whole.replace("2029", "2033"),
-    whole.replace("season", "year"),
-    "",
-    "null",
-  )
-
-  tab = open_with_saved("/?topic=plan", text)
-  expect (penciled(tab).size, tab.count(role(:alert)))
-    == if text == whole { (2, 0) } else { (0, 1) }
 }
 
 test "a suggested plan replaces the one that was there, and Undo brings that back" {
@@ -299,38 +269,6 @@ test "after a reload, each tab offers just its own steps" {
   expect penciled(other).size == 0 and other.count("Undo") == 0
   tab.click("Undo")
   expect penciled(other) == [Square.golem.label] and tab.count("Undo") == 0
-}
-
-test "if the steps can't be read, the plan opens with no Undo, and a new step can be undone" {
-  whole = `{"steps":[{"cause":"cleared","before":{"revivals":[{"play":"fox","season":2029}]},"after":{"revivals":[]}}]}`
-  text = each(
-    whole,
-    whole.first_bytes(44),
-    whole.replace("fox", "hamlet"),
-    whole.replace("2029", "2033"),
-    whole.replace("cleared", "burned"),
-    "",
-    "null",
-  )
-
-  plan = `{"revivals":[{"play":"golem","season":2027}]}`
-  tab = open_with_saved("/?topic=plan", plan, undo: text)
-  expect penciled(tab) == [Square.golem.label] and tab.count(role(:alert)) == 0
-  expect (tab.count("Undo") == 1) == (text == whole)
-  tab.click("Clear the plan")
-  tab.reload()
-  tab.click("Undo")
-  expect penciled(tab) == [Square.golem.label]
-}
-
-test "when the steps can't be saved, the director is told, and Undo still works" {
-  tab = open_tab("/?topic=plan")
-  tab.click(Square.golem.label)
-  tab.set_storage_full(true)
-  tab.click("Suggest a plan")
-  expect tab.is_visible("This browser couldn't save the steps for Undo, so a reload may lose them.")
-  tab.click("Undo")
-  expect penciled(tab) == [Square.golem.label]
 }
 
 test "a suggestion says that it's for the whole town, and stays once its notice is dismissed" {

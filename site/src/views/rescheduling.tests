@@ -1,5 +1,5 @@
 import random
-import test_tabs { BrowserTab, css, open_tab, role }
+import test_tabs { BrowserTab, css, open_tab }
 import ../entering { click_squares, druzstevni, enter, komenskeho, press_if_offered, put_off }
 import ../reading { named, nobody, on_squares, penciled_for, tally_of }
 import ../scenes { open_with_answers, open_with_three_answers }
@@ -222,25 +222,6 @@ test "a tab that missed another's rubbing out doesn't put the play back on stage
   expect report(tab)
     == ["Kate and the Devil can't be moved: it's no longer penciled in for 2027/28."]
   expect on_squares(tab, :devil) == []
-}
-
-test "a move that can't be saved is still made whole, and the page says that it wasn't saved" {
-  tab = open_with_three_answers()
-  tab.set_storage_full(true)
-  tab.click(put_off)
-  expect tab.texts(role(:alert)) == [
-    "This browser couldn't save your plan.",
-    "This browser couldn't save the teachers' answers.",
-  ]
-  expect on_squares(tab, :devil) == ["1,802"]
-}
-
-test "a move leaves saved answers that can't be read as they are" {
-  tab = open_with_three_answers()
-  tab.store(:local, "answers", "null")
-  tab.reload()
-  tab.click(put_off)
-  expect penciled_for(tab, 2028) == [:devil] and tab.stored(:local, "answers") == "null"
 }
 
 fn expect_in_sight_and_covering_nothing(tab: BrowserTab, message: Str) {
