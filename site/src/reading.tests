@@ -56,3 +56,12 @@ pub fn is_entered(tab: BrowserTab, caption: Str, play: Play, class: Str) -> Bool
   find_in_list(tab, class)
   tab.attribute("{caption}: {play.title} for {class}", "aria-pressed") == "true"
 }
+
+// The plays under one of the repertoire's headings, such as "ready".
+pub fn plays_in_group(tab: BrowserTab, name: Str) -> List<Text> {
+  tab.texts(css("[data-group={name}] .title"))
+}
+
+pub fn chosen_titles(tab: BrowserTab) -> List<Text> {
+  tab.texts(css(".repertoire .chosen .title")).sorted()
+}

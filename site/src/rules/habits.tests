@@ -60,7 +60,8 @@ test "what's penciled in for later never changes who is expected sooner" (plan: 
   }
 }
 
-// One class's plays in each season ahead, worked out from the ticket's words and the class's dice.
+// One class's plays in each season ahead, worked out from README.md's rules for answers and the
+// class's dice.
 fn plain_forecast(index: Int, plan: Plan, said: Map<(Play, Season), Reply>) -> List<List<Play>> {
   class = record[index]
   var has_seen = class.visits.map(visit => visit.play)
@@ -83,7 +84,7 @@ fn plain_forecast(index: Int, plan: Plan, said: Map<(Play, Season), Reply>) -> L
   years
 }
 
-test "a class's answers change its visits as the ticket says, and no other class's" (
+test "a class's answers change its visits as a plain forecast does, and no other class's" (
   dice: u32,
   share: u8,
 ) {

@@ -61,7 +61,7 @@ test "a booking can be a class's second in the new season, but not its third" {
   expect (after(Move { play: :devil, from: 2027, to: 2028 }, before) is none) == (reply == :booked)
 }
 
-// The ticket's words: carry every booking over, and then see whether a rule is broken.
+// A move as README.md tells it: carry every booking over, and then see whether a rule is broken.
 fn plainly_moved(move: Move, said: [Said]) -> List<Said>? {
   going = said.filter(it => it.play == move.play and it.season == move.from and it.reply == :booked)
   var moved = said.list()

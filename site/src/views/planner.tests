@@ -35,20 +35,6 @@ test "the record marks a play's past runs" {
     == "2016/17: 100% fresh, and {came} children came"
 }
 
-test "a play penciled in from the stage has to rest afterward, until it's rubbed out" {
-  tab = open_tab("/")
-  tab.click("Pencil in for 2027/28")
-  expect tab.is_visible("Kate and the Devil is penciled in")
-  expect tab.count(css("#cell-2027-2 [data-standing=came]")) == 1
-  tab.click("Next season")
-  expect tab.has_text(css(".verdict h2"), "should rest until")
-  tab.click("Previous season")
-  tab.click("Rub out for 2027/28")
-  expect tab.is_visible("Kate and the Devil is ready to return")
-  tab.click("Previous season")
-  expect tab.count(css(".pencil")) == 0
-}
-
 test "the plan outlasts a reload, and two tabs both add to it" {
   (tab, other) = (open_tab("/?topic=plan"), open_tab("/?topic=plan"))
   tab.click("The Golem in 2030/31")

@@ -1,6 +1,6 @@
 import test_tabs { css, open_tab }
 import ../model
-import ../reading { styled_number }
+import ../reading { chosen_titles, styled_number }
 import ../scenes { open_with_plan, scenes }
 
 with test_tabs
@@ -32,7 +32,7 @@ test "the rivals are ranked by how much of the pool they want" {
 test "a square chooses its pair, and one on the diagonal chooses a single play" {
   tab = open_tab("/?topic=rivals")
   tab.click(css("#pair-golem-goblin"))
-  expect tab.texts(css(".repertoire .chosen .title")).sorted() == ["The Golem", "The Water Goblin"]
+  expect chosen_titles(tab) == ["The Golem", "The Water Goblin"]
   tab.click(css("#pair-faust-faust"))
   expect tab.is_visible("Doctor Faust is ready to return")
 }
@@ -85,7 +85,7 @@ test "a square for the plays that are chosen already adds no step for Back" {
   tab.click(css("#pair-{first}"))
   tab.click(css("#pair-{second}"))
   tab.back()
-  expect tab.texts(css(".repertoire .chosen .title")) == ["Kate and the Devil"]
+  expect chosen_titles(tab) == ["Kate and the Devil"]
 }
 
 test "a square's shade is its share of the largest pool" {

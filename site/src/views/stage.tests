@@ -32,6 +32,20 @@ test "the headline follows a play through its life" {
   }
 }
 
+test "a play penciled in from the stage has to rest afterward, until it's rubbed out" {
+  tab = open_tab("/")
+  tab.click("Pencil in for 2027/28")
+  expect tab.is_visible("Kate and the Devil is penciled in")
+  expect tab.count(css("#cell-2027-2 [data-standing=came]")) == 1
+  tab.click("Next season")
+  expect tab.has_text(css(".verdict h2"), "should rest until")
+  tab.click("Previous season")
+  tab.click("Rub out for 2027/28")
+  expect tab.is_visible("Kate and the Devil is ready to return")
+  tab.click("Previous season")
+  expect tab.count(css(".pencil")) == 0
+}
+
 test "several plays count each class once, and say what adding them up would give" {
   plays: List<Play> = [:kasparek, :devil, :golem]
   tab = open_tab("/?plays=kasparek.devil.golem&season=2018")
