@@ -112,12 +112,11 @@ pub fn entries(classes: [Class], plays: [Play], season: Season) -> List<Entry> {
 
 fn entry(class: Class, play: Play, season: Season) -> Entry? {
   reply = try class.reply_to(play, season)
-  grade = class.grade_in(season) else panic("a class that answered is at school")
   Entry {
     class_id: class.id(),
     play,
     school: class.school.title,
-    class: "{grade}.{class.letter}",
+    class: class.name_in(season),
     children: class.children,
     title: play.title,
     answer: reply.name,

@@ -49,6 +49,14 @@ pub fn Class.grade_in(self, season: Season) -> Grade? {
   Grade.of(season - @started + 1)
 }
 
+// What the class is called in one of its nine years, such as "4.A". That year needn't be a Season,
+// since a class may start school before the first, or leave after the last.
+pub fn Class.name_in(self, year: Int) -> Text {
+  require @started <= year < Int(@started) + calendar.top_grade
+
+  "{year - @started + 1}.{@letter}"
+}
+
 pub fn Class.is_right_age(self, play: Play, season: Season) -> Bool {
   claim result == (play.youngest <= season - @started + 1 <= play.oldest)
 

@@ -5,6 +5,12 @@ test "a class moves up one grade a season, and then leaves" {
   expect class.grade_in(2029) is none
 }
 
+test "a class is named by its grade and letter, even in a year that isn't a season" {
+  expect Class(:lesni, 'B', 2005, 20).name_in(2005) == "1.B"
+  expect Class(:lesni, 'A', 2024, 20).name_in(2027) == "4.A"
+  expect Class(:lesni, 'C', 2032, 20).name_in(2040) == "9.C"
+}
+
 test "a class is fresh for just the seasons in which it's the right age" {
   class = Class(:lesni, 'A', 2020, 20)
   expect calendar.seasons.filter(season => class.is_fresh(:otesanek, season)) == [2022, 2023, 2024]

@@ -84,14 +84,13 @@ fn invite(class: Class, plan: Plan, plays: [Play], season: Season) -> Invitation
   claim is_for(result, class, plays, season) and tells_last_visit(result, class, season)
   claim asks_rightly(result, class, plan, plays, season)
 
-  grade = class.grade_in(season) else panic("a fresh class is at school")
   fresh_for = plays.filter(play => class.is_fresh(play, season))
   penciled = fresh_for.filter(play => calendar.is_ahead(season) and plan.has(play, season))
   earlier = class.visits.map(visit => visit.season).filter(visited => visited < season)
   Invitation {
     id: class.id(),
     school: class.school.title,
-    class: "{grade}.{class.letter}",
+    class: class.name_in(season),
     district: class.school.district.title,
     children: class.children,
     fresh_for: fresh_for.map(play => "{play.title}").join("; "),

@@ -48,7 +48,7 @@ view Step(class: Class, grade: Int) {
       }
     </div>
     <div class="tread">
-      <span class="when"><strong>"{grade}.{class.letter}"</strong> " {calendar.label(year)}"</span>
+      <span class="when"><strong>{class.name_in(year)}</strong> " {calendar.label(year)}"</span>
       if Season.of(year) is some(season) {
         standing = audience.standing(class, state.chosen_plays, season)
         <small data-standing={standing.name}>{describe(class, standing, season)}</small>

@@ -85,14 +85,13 @@ view Refusal(move: Move) {
 
 // The class has its name of the chosen season, as in the list where its booking can be taken back.
 fn explain(move: Move, class: Class, why: Hindrance) -> Text {
-  grade = class.grade_in(move.from) else panic("a class that's booked is at school")
   reason = match why {
     :wrong_age => "would be too {if move.to < move.from { "young" } else { "old" }} for it ({words.grades(move.play)})"
     :two_bookings(one, other) =>
       "already has two bookings in {calendar.label(move.to)}, {one.title} and {other.title}"
   }
 
-  "{grade}.{class.letter} of {class.school.title} {reason}."
+  "{class.name_in(move.from)} of {class.school.title} {reason}."
 }
 
 pub view MoveReport(edit latest: Attempt?) {
