@@ -2,6 +2,7 @@
 // just one standing, which is how it's kept from being counted twice.
 import ./calendar { Season }
 import ./classes { Class }
+import ./counting { Count }
 import ./plays { Play }
 
 pub type Standing =
@@ -20,13 +21,6 @@ pub fn standing(class: Class, plays: [Play], season: Season) -> Standing {
   if not plays.any(play => class.is_right_age(play, season)) { return :wrong_age }
   if plays.any(play => class.sees_in(play, season)) { return :came }
   if plays.any(play => class.is_fresh(play, season)) { :untapped } else { :seen }
-}
-
-pub data Count { classes: Int = 0, children: Int = 0 }
-
-fn Count.add(edit self, class: Class) {
-  @classes += 1
-  @children += class.children
 }
 
 // `came` is a part of `fresh`. Together, `fresh` and `seen` are everyone who is the right age.

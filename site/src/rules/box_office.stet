@@ -1,9 +1,10 @@
 // What the teachers' answers come to, for each revival.
 import fields
 import ./answers { has_booking }
-import ./audience { Count }
+import ./audience
 import ./calendar { Season }
 import ./classes { Class, Visit }
+import ./counting { Count, count_where, is_count_of }
 import ./plays { Play }
 import ./program { Plan, Revival }
 
@@ -25,11 +26,6 @@ pub fn booked_revivals(classes: [Class]) -> Plan {
   }
 
   booked
-}
-
-spec fn is_count_of(count: Count, classes: [Class], is_counted: fn(Class) -> Bool) -> Bool {
-  count.classes == classes.count(is_counted)
-    and count.children == classes.sum(c => if is_counted(c) { Int(c.children) } else { 0 })
 }
 
 pub data Tally { key play: Play, booked: Count, declined: Count, expected: Count }
@@ -82,15 +78,6 @@ pub fn total_booked(classes: [Class], season: Season) -> Count {
   claim is_count_of(result, classes, c => any play: Play { has_booking(c.answers, play, season) })
 
   count_where(classes, class => class.answers.any(answer => answer.is_booking_in(season)))
-}
-
-fn count_where(classes: [Class], is_counted: fn(Class) -> Bool) -> Count {
-  claim is_count_of(result, classes, is_counted)
-
-  Count {
-    classes: classes.count(is_counted),
-    children: classes.sum(class => if is_counted(class) { Int(class.children) } else { 0 }),
-  }
 }
 
 // One class's answer to one play.

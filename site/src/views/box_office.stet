@@ -1,8 +1,8 @@
 // Who has booked, who has declined and who is only expected, at each play that's penciled in.
 import extra/data_table
-import ../rules/audience { Count }
 import ../rules/box_office { Entry, Tally }
 import ../rules/calendar
+import ../rules/counting { Count }
 import ../rules/plays { Play }
 import ../state
 import ./heads { Emblem }

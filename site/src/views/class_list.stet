@@ -3,6 +3,7 @@ import browser
 import icons { Icon }
 import extra/data_table
 import ../rules/calendar
+import ../rules/counting { count_all }
 import ../rules/invitations { Invitation }
 import ../state
 import ./answering { Answers }
@@ -72,10 +73,8 @@ view LeftOut() {
 
   if @classes.is_empty() { return }
 
-  children = @classes.sum(class => Int(class.children))
-
   <p class="left-out">
-    "Left out: {words.classes(@classes.size)} ({words.children(children)}) that would be fresh but "
+    "Left out: {words.classes_and_children(count_all(@classes))} that would be fresh but "
     "for visits expected under your plan."
   </p>
 }

@@ -1,8 +1,8 @@
 // The box office's buttons that move a revival by a season, and what the page says of a move.
-import ../rules/audience { Count }
 import ../rules/box_office
 import ../rules/calendar
 import ../rules/classes { Class }
+import ../rules/counting { Count }
 import ../rules/moving { Hindrance, Move }
 import ../rules/plays { Play }
 import ../rules/program { Plan }

@@ -1,6 +1,6 @@
 // Phrases that several views share.
-import ../rules/audience { Count }
 import ../rules/calendar { Season }
+import ../rules/counting { Count }
 import ../rules/plays { Play }
 import ../rules/town { District }
 
