@@ -31,6 +31,12 @@ pub fn reply_to(answers: [Answer], play: Play, season: Season) -> Reply? {
   answers.first_where(answer => answer.is_about(play, season))?.reply
 }
 
+// The plays of a class's two bookings in the season, if it has that many and so no trip left.
+pub fn two_bookings_in(answers: [Answer], season: Season) -> (Play, Play)? {
+  [one, other, ..] = answers.filter(answer => answer.is_booking_in(season)) else return none
+  (one.play, other.play)
+}
+
 pub type Obstacle = booked_in(Season) | two_bookings(Play, Play)
 
 pub spec fn has_booking(answers: [Answer], play: Play, season: Season) -> Bool {
@@ -64,8 +70,8 @@ pub fn obstacle(answers: [Answer], play: Play, season: Season) -> Obstacle? {
     return :booked_in(found.season)
   }
 
-  [one, other, ..] = others.filter(answer => answer.is_booking_in(season)) else return none
-  :two_bookings(one.play, other.play)
+  (one, other) = try two_bookings_in(others, season)
+  :two_bookings(one, other)
 }
 
 // One class's answers. Saved ones that break these claims can't be read.

@@ -1,6 +1,6 @@
 // Moves a revival to another season, with all of its bookings or not at all.
 import ./answer_ledger { AnswerLedger }
-import ./answers { Answer, Replies, has_booking }
+import ./answers { Answer, Replies, has_booking, two_bookings_in }
 import ./calendar { Season }
 import ./classes { Class }
 import ./plays { Play }
@@ -44,8 +44,8 @@ pub fn Move.hindrance(self, class: Class, answers: [Answer]) -> Hindrance? {
 
   if not @takes_booking(answers) { return none }
   if not class.is_right_age(@play, @to) { return :wrong_age }
-  [one, other, ..] = answers.filter(answer => answer.is_booking_in(@to)) else return none
-  :two_bookings(one.play, other.play)
+  (one, other) = try two_bookings_in(answers, @to)
+  :two_bookings(one, other)
 }
 
 // The classes whose bookings are in the move's way.

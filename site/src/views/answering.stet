@@ -4,6 +4,7 @@ import ../rules/calendar { Season }
 import ../rules/invitations { Invitation, Question }
 import ../rules/plays { Play }
 import ../state
+import ./words
 
 const choices: List<Reply?> = [:booked, :declined, none]
 
@@ -66,8 +67,7 @@ view Choices(row: Invitation, question: Question, children: view(), on.answer: R
 fn refusal(row: Invitation, play: Play, season: Season, obstacle: Obstacle) -> Text {
   reason = match obstacle {
     :booked_in(other) => "it's already booked for that play in {calendar.label(other)}"
-    :two_bookings(one, other) =>
-      "it already has two bookings in {calendar.label(season)}, {one.title} and {other.title}"
+    :two_bookings(one, other) => "it already has {words.two_bookings(season, one, other)}"
   }
 
   "{row.class} can't be booked for {play.title}: {reason}."

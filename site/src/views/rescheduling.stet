@@ -87,8 +87,7 @@ view Refusal(move: Move) {
 fn explain(move: Move, class: Class, why: Hindrance) -> Text {
   reason = match why {
     :wrong_age => "would be too {if move.to < move.from { "young" } else { "old" }} for it ({words.grades(move.play)})"
-    :two_bookings(one, other) =>
-      "already has two bookings in {calendar.label(move.to)}, {one.title} and {other.title}"
+    :two_bookings(one, other) => "already has {words.two_bookings(move.to, one, other)}"
   }
 
   "{class.name_in(move.from)} of {class.school.title} {reason}."

@@ -16,6 +16,10 @@ pub fn classes_and_children(count: Count) -> Text {
   "{classes(count.classes)} ({children(count.children)})"
 }
 
+pub fn two_bookings(season: Season, one: Play, other: Play) -> Text {
+  "two bookings in {calendar.label(season)}, {one.title} and {other.title}"
+}
+
 pub fn place(district: District?) -> Text { district?.title else "Loutkov" }
 
 pub fn selection(plays: [Play]) -> Text {
