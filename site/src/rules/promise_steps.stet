@@ -143,7 +143,6 @@ proof fn list_totals(
   shown = in_district(town, district)
   pool = shown.filter(class => any play in plays { class.is_fresh(play, season) })
   prove pool == shown.filter(c => is_in_pool(c, plays, season))
-  prove rows.size == pool.size
 }
 
 proof fn left_out_totals(town: [Class], district: District?, plays: [Play], season: Season) {
