@@ -4,12 +4,12 @@
 import router
 import ./rules/answers { Obstacle, Reply }
 import ./rules/audience
-import ./rules/habits
 import ./rules/box_office
 import ./rules/calendar { Season }
 import ./rules/classes { Class }
 import ./rules/focus { Focus, Topic, in_district }
 import ./rules/following
+import ./rules/habits
 import ./rules/moving { Move }
 import ./rules/plays { Play }
 import ./rules/program { Plan }

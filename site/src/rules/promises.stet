@@ -4,11 +4,11 @@
 import ./answer_ledger { AnswerLedger }
 import ./answers { Answer, Replies, has_booking }
 import ./audience { is_in_pool }
-import ./habits
 import ./box_office
 import ./calendar { Season }
 import ./classes { Class, Visit, id_tells_classes_apart, trips }
 import ./focus { in_district }
+import ./habits
 import ./invitations { Invitation, is_left_out }
 import ./moving { Move }
 import ./plays { Play }

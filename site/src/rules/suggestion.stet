@@ -1,9 +1,9 @@
 // Suggests a plan for the seasons ahead. It's a sensible first draft, and not the best possible.
 import ./audience
-import ./habits
 import ./box_office
 import ./calendar { Season }
 import ./classes { Class }
+import ./habits
 import ./plays { Play }
 import ./program { Plan }
 import ./readiness
