@@ -16,9 +16,8 @@ pub helper draft_of<T: Json + Copy + Owned>(
 
   pub var unsaved: T? = none
   pub live is_unsaved = @unsaved is not none
-  pub live shown = @unsaved else saved.value
 
-  pub fn set(value: T) { @unsaved = value }
+  pub fn set(take value: T) { @unsaved = value }
 
   pub fn drop() { @unsaved = none }
 

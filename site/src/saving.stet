@@ -66,14 +66,14 @@ pub helper kept_work(record: List<Class>) {
   var has_given_way = false
 
   // This may lack a revival that has a booking, which `state.plan` never does.
-  pub live penciled = @plan_draft.shown
-  pub live ledger = @answers_draft.shown
+  pub live penciled = @plan_draft.unsaved else @saved_plan.value
+  pub live ledger = @answers_draft.unsaved else @saved_answers.value
   pub live undoable = if @plan_draft.is_unsaved { @unsaved_undoable } else { @saved_undoable.value }
 
   // This is the only way to save a plan or an answer, and `make` is given the function that does
   // it. It catches up first, since a tab that the browser has frozen may have missed another's
   // saves.
-  pub fn change<R>(make: fn(fn(Parts)) -> R) -> R {
+  pub fn change<R>(make: fn(fn(take Parts)) -> R) -> R {
     @has_given_way = false
     @saved_answers.read_again()
     @saved_plan.read_again()
@@ -81,9 +81,9 @@ pub helper kept_work(record: List<Class>) {
   }
 
   // This also tries again to save whatever couldn't be saved before.
-  fn save(parts: Parts) {
-    if parts.ledger is some(ledger) { @answers_draft.set(ledger) }
-    if parts.penciled is some((plan, undoable)) {
+  fn save(take parts: Parts) {
+    if take parts.ledger is some(ledger) { @answers_draft.set(ledger) }
+    if take parts.penciled is some((plan, undoable)) {
       @plan_draft.set(plan)
       @unsaved_undoable = undoable
     }
